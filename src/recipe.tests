@@ -1,0 +1,53 @@
+test "a recipe has a name, steps, and a wait after any step" {
+  text = """
+    # Serves four.
+    dish Fried  rice
+
+    step 3m Rinse
+    step 15m Simmer, covered
+      wait at least 10m
+    step 90s Heat the wok
+      wait at most 1m
+    step 5m\tFry
+      wait 30s to 10m
+    """
+  expect parse(text) == Recipe {
+    name: "Fried rice",
+    steps: [
+      Step { title: "Rinse", takes: 180 },
+      Step { title: "Simmer, covered", takes: 900, wait: Wait { shortest: 600 } },
+      Step { title: "Heat the wok", takes: 90, wait: Wait { longest: 60 } },
+      Step { title: "Fry", takes: 300, wait: Wait { shortest: 30, longest: 600 } },
+    ],
+  }
+}
+
+test "a recipe that was saved on Windows is read" {
+  expect parse("\u{feff}dish Soup\r\nstep 1m Stir\r\n") == parse("dish Soup\nstep 1m Stir")
+}
+
+fn mistake_in(text: Str) -> (Int, Mistake)? {
+  _ = parse(text) catch e { return (e.line_number, e.mistake) }
+  none
+}
+
+test "a mistake is reported with its line" {
+  expect mistake_in("") == (1, :no_dish)
+  expect mistake_in("step 1m Stir") == (1, :no_dish)
+  expect mistake_in("dish Soup\n# soon") == (2, :no_steps)
+  expect mistake_in("dish Soup\ndish Stew") == (2, :second_dish)
+  expect mistake_in("dish Soup\nstir") == (2, :unknown_line)
+  expect mistake_in(each("dish", "dish \x1b[2J")) == (1, :bad_name)
+  expect mistake_in("dish Soup\nstep 1m") == (2, :bad_name)
+  expect mistake_in("dish Soup\n" + each("step", "step 5 Stir")) == (2, :bad_span)
+  expect mistake_in("dish Soup\nwait 1m to 2m") == (2, :misplaced_wait)
+  expect mistake_in("dish Soup\nstep 1m Stir\nwait 5m") == (3, :bad_wait)
+  expect mistake_in("dish Soup\nstep 1m Stir\nwait 2m to 1m") == (3, :backward_wait)
+  expect mistake_in("dish Soup\nstep 1m Stir\nwait 0 to 1m\nwait 0 to 2m") == (4, :misplaced_wait)
+}
+
+test "a damaged recipe is read or refused, and never panics" (position: u8, inserted: Text) {
+  text = "dish Soup\nstep 1m Stir\nwait 1m to 2m\nstep 1h Boil\nwait at most 5m\n"
+  at = Int(position) % text.size
+  _ = mistake_in(text[..at] + inserted + text[at + 1..])
+}
