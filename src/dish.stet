@@ -1,0 +1,85 @@
+// One dish: its recipe, and what its cook has reported so far.
+import ./recipe { Name, Recipe, Step, Steps, Wait }
+import ./times { Span, Time }
+
+// A step that has begun. It ends when its timer does, unless the cook reports otherwise.
+pub data Run { start: Time, end: Time } where start <= end
+
+pub type Dish {
+  pub readonly name: Name,
+  pub readonly steps: Steps,
+  // Steps begin in order, so these are the first steps' runs.
+  pub readonly runs: List<Run> = [],
+  // The cook can't begin the next step before this.
+  pub readonly held_until: Time? = none,
+} where runs.size <= steps.size
+  // Nothing that a cook reports moves the start of a step that has begun.
+  claim every method { continues(old self, self) }
+
+// Says that `after` is the same dish, and that each step that had begun still has its start.
+pub spec fn continues(before: Dish, after: Dish) -> Bool {
+  after.name == before.name
+    and after.steps.size == before.steps.size
+    and after.runs.size >= before.runs.size
+    and every i in 0..before.runs.size { after.runs[i].start == before.runs[i].start }
+}
+
+pub table Refusal | message: Str {
+  no_step_left    | "every step has already begun"
+  not_begun       | "no step has begun yet"
+  not_running     | "no step is running"
+  keeps           | "its wait has no limit to raise"
+  too_long        | "that's too long to plan for"
+}
+
+pub fn Dish.new(recipe: Recipe) -> Dish { Dish { name: recipe.name, steps: recipe.steps } }
+
+pub fn Dish.has_begun(self) -> Bool { @runs.size > 0 }
+
+pub fn Dish.next_step(self) -> read Step? { @steps.get(@runs.size) }
+
+pub fn Dish.is_running(self, now: Time) -> Bool { @runs.last() is some(run) and now < run.end }
+
+pub fn Dish.is_ready(self, now: Time) -> Bool { @runs.size == @steps.size and not @is_running(now) }
+
+// Begins the next step, even outside its wait, since the cook is saying what has happened. That
+// ends a step that's still running, and any delay.
+pub fn Dish.begin_next(edit self, now: Time) {
+  claim if succeeds {
+    @runs.size == old @runs.size + 1 and @runs[@runs.size - 1].start == now
+  }
+
+  step = @next_step() else fail Refusal.no_step_left
+  end = Time.of(now + step.takes) else fail Refusal.too_long
+  if @is_running(now) { @finish(now) }
+  @runs.push(Run { start: now, end })
+  @held_until = none
+}
+
+// Ends the running step before its timer does.
+pub fn Dish.finish(edit self, now: Time) {
+  if not @is_running(now) { fail Refusal.not_running }
+  edit run = @runs[@runs.size - 1]
+  run.end = max(run.start, now)  // The clock may have been set back since it began.
+}
+
+// Gives the latest step more time. If its timer has already rung, that counts from now.
+pub fn Dish.extend(edit self, by: Span, now: Time) {
+  if not @has_begun() { fail Refusal.not_begun }
+  edit run = @runs[@runs.size - 1]
+  run.end = Time.of(max(run.end, now) + by) else fail Refusal.too_long
+}
+
+// Keeps the next step from being planned before `until`, or with none, lets it be planned freely.
+pub fn Dish.hold(edit self, until: Time?) {
+  if @runs.size == @steps.size { fail Refusal.no_step_left }
+  @held_until = until
+}
+
+// Lets the food stand longer after the latest step than its recipe says.
+pub fn Dish.allow(edit self, extra: Span) {
+  if not @has_begun() { fail Refusal.not_begun }
+  edit wait = @steps[@runs.size - 1].wait
+  longest = wait.longest else fail Refusal.keeps
+  wait.longest = Span.of(longest + extra) else fail Refusal.too_long
+}
