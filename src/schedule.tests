@@ -1,0 +1,173 @@
+import ./recipe { Recipe, Step }
+import ./samples { begun_at, dish_of, fish_text, rice_text, salad_text }
+
+fn timetable_at(minute: u8, dishes: [Dish]) -> Timetable {
+  :possible(timetable) = outlook(dishes, Int(minute) * 60) else panic("it's impossible")
+  timetable
+}
+
+fn suggested_minutes(minute: u8, dishes: [Dish]) -> List<List<Int>> {
+  timetable_at(minute, dishes).dishes.map(times => times.suggested.map(start => start / 60))
+}
+
+test "every dish is timed to be ready with the slowest" {
+  dishes = [dish_of(fish_text), dish_of(rice_text), dish_of(salad_text)]
+  expect suggested_minutes(0, dishes) == [[0, 30], [8, 10, 30], [25, 30]]
+  expect timetable_at(0, []) == Timetable { meal: 0, dishes: [] }
+}
+
+test "one cook's delay moves the other dishes' remaining steps" {
+  var fish = begun_at(fish_text, [0])
+  fish.extend(300, 540)
+  expect suggested_minutes(9, [fish, begun_at(rice_text, [8])]) == [[0, 35], [8, 15, 35]]
+}
+
+test "a suggestion stays a minute before a deadline" {
+  // The rinsed rice has to be on by minute 12, though minute 20 would suit the meal.
+  dishes = [dish_of("dish Stew\nstep 40m Stew"), begun_at(rice_text, [0])]
+  expect suggested_minutes(0, dishes)[1] == [0, 11, 40]
+}
+
+test "a conflict names every dish that's too slow, and no other" {
+  stew = dish_of("dish Stew\nstep 1h Stew")
+  dishes = [dish_of(salad_text), begun_at(fish_text, [0]), stew, stew]
+  expect outlook(dishes, 0) == :impossible([:apart(1, [2, 3])])
+}
+
+test "a wait may be used to its last second" {
+  expect outlook([begun_at(rice_text, [0])], 720) is :possible(_)
+  expect outlook([begun_at(rice_text, [0])], 721) == :impossible([:overdue(0)])
+}
+
+test "a wait that was broken in the past doesn't spoil the rest of the plan" {
+  expect suggested_minutes(40, [begun_at(rice_text, [0, 40])]) == [[0, 40, 60]]
+}
+
+// The rest compares the schedule with a general solver for difference constraints, which knows
+// nothing of chains. Its points are the clock's zero, the meal, and the start of each step.
+
+type Small = Int where 0 <= it <= 4
+data SmallStep { takes: Small, shortest: Small, slack: Small? }
+data SmallDish { first: SmallStep, more: [SmallStep?; 2], starts: [Small?; 3], held: Small? }
+
+// Units of 40 seconds put some waits on each side of the margin.
+const unit = 40
+const zero_point = 0
+const meal_point = 1
+
+fn SmallDish.dish(self) -> Dish {
+  steps = ([@first] + @more.filter_map(step => step)).map(step => Step {
+    title: "Step",
+    takes: step.takes * unit,
+    wait: Wait {
+      shortest: step.shortest * unit,
+      longest: step.slack.map(slack => (step.shortest + slack) * unit),
+    },
+  })
+
+  var dish = Dish.new(Recipe { name: "Dish", steps })
+  for start in @starts.filter_map(start => start).first_items(steps.size) {
+    dish.begin_next(start * unit)
+  }
+
+  if @held is some(until) and dish.runs.size < steps.size { dish.hold(until * 2 * unit) }
+  dish
+}
+
+// Point `to` is at most `most` seconds after point `from`.
+data Limit { from: Int, to: Int, most: Int }
+
+// Returns the limits, and the points that stand for each dish's times.
+fn limits_of(dishes: [Dish], now: Int) -> (List<Limit>, List<List<Int>>) {
+  var limits: List<Limit> = [Limit { from: meal_point, to: zero_point, most: -now }]
+  var all_points = List<List<Int>>()
+  for d, dish in dishes {
+    points = List.filled_by(dish.steps.size, i => 2 + d * 3 + i) + [meal_point]
+    for i, step in dish.steps {
+      // The wait after this step is measured from `offset` seconds after the point `anchor`.
+      var anchor = points[i], offset: Int = step.takes
+      if dish.runs.get(i) is some(run) {
+        limits.push(Limit { from: zero_point, to: points[i], most: run.start })
+        limits.push(Limit { from: points[i], to: zero_point, most: -run.start })
+        anchor = zero_point
+        offset = run.end
+      } else {
+        not_before = max(now, dish.held_until else 0)
+        limits.push(Limit { from: points[i], to: zero_point, most: -not_before })
+      }
+
+      if i + 1 < dish.runs.size { continue }
+      limits.push(Limit { from: points[i + 1], to: anchor, most: -offset - step.wait.shortest })
+      if step.wait.longest is some(longest) {
+        limits.push(Limit { from: anchor, to: points[i + 1], most: offset + longest })
+      }
+    }
+
+    all_points.push(points)
+  }
+
+  (limits, all_points)
+}
+
+// Returns the most that each point can be after each other, by Floyd and Warshall's method, or none
+// if the limits contradict each other.
+fn solve(limits: [Limit]) -> List<List<Int?>>? {
+  size = 2 + 3 * 3
+  var most = List.filled(size, List<Int?>.filled(size, none))
+  for limit in limits {
+    most[limit.from][limit.to] = min(limit.most, most[limit.from][limit.to] else limit.most)
+  }
+
+  for via in 0..size {
+    for from in 0..size {
+      for to in 0..size {
+        if most[from][via] is some(a) and most[via][to] is some(b) {
+          most[from][to] = min(a + b, most[from][to] else (a + b))
+        }
+      }
+    }
+  }
+
+  for point in 0..size {
+    if most[point][point] is some(gap) and gap < 0 { return none }
+  }
+
+  most
+}
+
+fn can_meet(dishes: [Dish], now: Int) -> Bool { solve(limits_of(dishes, now).0) is not none }
+
+test "the schedule agrees with a general solver" (small: [SmallDish?; 3], ticks: Small) {
+  dishes = small.filter_map(dish => dish).map(dish => dish.dish())
+  now = ticks * 2 * unit
+  (limits, points) = limits_of(dishes, now)
+  match outlook(dishes, now) {
+    :possible(timetable) => {
+      most = solve(limits) else panic("the solver finds it impossible")
+      expect most[meal_point][zero_point] == -timetable.meal
+
+      var suggested = Map.of_pairs([(zero_point, 0), (meal_point, timetable.meal)])
+      for d, times in timetable.dishes {
+        for i, point in points[d] {
+          expect most[point][zero_point] == -times.allowed[i].earliest
+          expect most[zero_point][point] == times.allowed[i].latest
+          expect suggested.get_or_insert(point, times.suggested[i]) == times.suggested[i]
+        }
+      }
+
+      expect limits.all(limit => suggested[limit.to] - suggested[limit.from] <= limit.most)
+    }
+    :impossible(conflicts) => {
+      expect solve(limits) is none and not conflicts.is_empty()
+      for conflict in conflicts {
+        match conflict {
+          :overdue(d) => expect not can_meet([dishes[d]], now)
+          :apart(d, slower) => {
+            expect can_meet([dishes[d]], now)
+            expect slower.all(other => not can_meet([dishes[d], dishes[other]], now))
+          }
+        }
+      }
+    }
+  }
+}
