@@ -6,8 +6,9 @@
 //
 // A list of a dish's times has one item for the start of each step, and then one for the table.
 import ./dish { Dish }
-import ./recipe { Wait }
+import ./recipe { Step, Wait }
 import ./times { Time }
+import ./waits { is_dinner_at, is_in_time, is_served_at, is_workable }
 
 // Nobody starts on the second, so a suggestion stays this far before a deadline where it can.
 const margin = 60
@@ -29,6 +30,14 @@ pub type Conflict =
 pub type Outlook = possible(Timetable) | impossible(List<Conflict>)
 
 pub fn Window.closes_before(self, time: Int) -> Bool { @latest is some(latest) and latest < time }
+
+pub spec fn is_within(time: Int, window: Window) -> Bool {
+  window.earliest <= time and if window.latest is some(latest) { time <= latest }
+}
+
+spec fn are_within(times: [Int], windows: [Window]) -> Bool {
+  times.size == windows.size and every i, time in times { is_within(time, windows[i]) }
+}
 
 fn Window.overlap(self, other: Window) -> Window {
   latest = if other.latest is some(limit) { some(min(limit, @latest else limit)) } else { @latest }
@@ -62,8 +71,36 @@ pub fn next_window(dish: Dish, now: Time) -> Window {
   free.overlap(exactly(run.end).after(0, dish.steps[dish.runs.size - 1].wait))
 }
 
+// Says that `next` is `window` moved on by a step and its wait.
+spec fn follows(window: Window, step: Step, next: Window) -> Bool {
+  next.earliest == window.earliest + step.takes + step.wait.shortest
+    and if window.latest is some(latest) and step.wait.longest is some(longest) {
+      next.latest is some(limit) and limit == latest + step.takes + longest
+    } else {
+      next.latest is none
+    }
+}
+
 // Returns the dish's windows as they'd be if it were cooked alone.
 pub fn windows_alone(dish: Dish, now: Time) -> List<Window> {
+  claim result.size == dish.steps.size + 1
+  claim every i in 0..dish.runs.size { result[i] == exactly(dish.runs[i].start) }
+  claim result[dish.runs.size] == next_window(dish, now)
+  claim every i in dish.runs.size..dish.steps.size {
+    follows(result[i], dish.steps[i], result[i + 1])
+  }
+
+  claim every i in dish.runs.size..=dish.steps.size {
+    result[i].earliest >= result[dish.runs.size].earliest
+      and (is_overdue(dish, now) or is_within(result[i].earliest, result[i]))
+  }
+
+  claim every times: [Int] {
+    if is_workable(dish, now, times) {
+      every i in 0..result.size { is_within(times[i], result[i]) }
+    }
+  }
+
   var windows = dish.runs.map(run => exactly(run.start))
   windows.push(next_window(dish, now))
   for i in dish.runs.size..dish.steps.size {
@@ -73,7 +110,17 @@ pub fn windows_alone(dish: Dish, now: Time) -> List<Window> {
   windows
 }
 
-pub fn table_window(dish: Dish, now: Time) -> Window { windows_alone(dish, now)[dish.steps.size] }
+spec fn is_served_within(dish: Dish, now: Int, window: Window) -> Bool {
+  every times: [Int] {
+    if is_workable(dish, now, times) { is_within(times[dish.steps.size], window) }
+  }
+}
+
+pub fn table_window(dish: Dish, now: Time) -> Window {
+  claim is_served_within(dish, now, result)
+
+  windows_alone(dish, now)[dish.steps.size]
+}
 
 fn is_overdue(dish: Dish, now: Time) -> Bool {
   next = next_window(dish, now)
@@ -83,10 +130,18 @@ fn is_overdue(dish: Dish, now: Time) -> Bool {
 // Starts each step as late as it can without holding up the meal. The food is then at its freshest,
 // and the most of each wait is left to absorb someone else's delay.
 fn suggested_starts(dish: Dish, now: Time, meal: Int) -> List<Int> {
+  proved require not is_overdue(dish, now) and is_within(meal, table_window(dish, now))
+  claim is_served_at(dish, now, result, meal)
+
   alone = windows_alone(dish, now)
   var starts = alone.map(window => window.earliest)
   starts[dish.steps.size] = meal
   for i in reverse dish.runs.size..dish.steps.size {
+    invariant starts.size == alone.size and starts[dish.steps.size] == meal
+    invariant every j in 0..dish.runs.size { starts[j] == dish.runs[j].start }
+    invariant every j in i..starts.size { is_within(starts[j], alone[j]) }
+    invariant every j in i + 1..starts.size { is_in_time(dish, now, starts, j) }
+
     step = dish.steps[i]
     var start = starts[i + 1] - step.takes - step.wait.shortest
     if alone[i].latest is some(deadline) { start = min(start, deadline - margin) }
@@ -102,6 +157,13 @@ fn suggested_starts(dish: Dish, now: Time, meal: Int) -> List<Int> {
 
 // Returns the starts that still let the dish be served in the meal's window.
 fn allowed_starts(dish: Dish, now: Time, meal: Window) -> List<Window> {
+  claim result.size == dish.steps.size + 1
+  claim every times: [Int] {
+    if is_workable(dish, now, times) and is_within(times[dish.steps.size], meal) {
+      are_within(times, result)
+    }
+  }
+
   var windows = windows_alone(dish, now)
   windows[dish.steps.size] = meal
   for i in reverse dish.runs.size..dish.steps.size {
@@ -111,34 +173,118 @@ fn allowed_starts(dish: Dish, now: Time, meal: Window) -> List<Window> {
   windows
 }
 
-fn find_conflicts(dishes: [Dish], now: Time) -> List<Conflict> {
-  tables = dishes.map(dish => table_window(dish, now))
-  var conflicts = List<Conflict>()
-  for i, dish in dishes {
-    if is_overdue(dish, now) {
-      conflicts.push(:overdue(i))
-      continue
-    }
+// Says that the dishes that the conflict names can't be served together, however they're timed.
+pub spec fn is_real(conflict: Conflict, dishes: [Dish], now: Int) -> Bool {
+  match conflict {
+    :overdue(i) => i < dishes.size and every times: [Int] { not is_workable(dishes[i], now, times) }
+    :apart(i, slower) => i < dishes.size
+      and slower.size > 0
+      and every j in slower { j < dishes.size and never_meet(dishes[i], dishes[j], now) }
+  }
+}
 
-    var slower = List<Size>()
-    for j, other in tables {
-      if tables[i].closes_before(other.earliest) { slower.push(j) }
+pub spec fn never_meet(first: Dish, second: Dish, now: Int) -> Bool {
+  every times: [Int] {
+    every others: [Int] {
+      if is_workable(first, now, times) and is_workable(second, now, others) {
+        times[first.steps.size] < others[second.steps.size]
+      }
     }
+  }
+}
 
-    if not slower.is_empty() { conflicts.push(:apart(i, slower)) }
+// Returns the dishes that can't be ready before this window closes.
+fn too_slow_for(window: Window, tables: [Window]) -> List<Size> {
+  claim every j in result { j < tables.size and window.closes_before(tables[j].earliest) }
+  claim every j, other in tables {
+    if window.closes_before(other.earliest) { result.has(j) }
   }
 
-  conflicts
+  var slower = List<Size>()
+  for j, other in tables {
+    if window.closes_before(other.earliest) { slower.push(j) }
+  }
+
+  slower
+}
+
+// `tables` has each dish's `table_window`.
+fn conflict_of(i: Size, dishes: [Dish], tables: [Window], now: Time) -> Conflict? {
+  proved require i < dishes.size, are_table_windows(tables, dishes, now)
+  claim if result is some(conflict) { is_real(conflict, dishes, now) }
+  claim if result is none { is_on_course(dishes[i], tables[i], tables, now) }
+
+  if is_overdue(dishes[i], now) {
+    spec alone = windows_alone(dishes[i], now)
+    return :overdue(i)
+  }
+
+  slower = too_slow_for(tables[i], tables)
+  if slower.is_empty() { none } else { :apart(i, slower) }
+}
+
+spec fn are_table_windows(tables: [Window], dishes: [Dish], now: Int) -> Bool {
+  tables.size == dishes.size and every i, dish in dishes { is_served_within(dish, now, tables[i]) }
+}
+
+spec fn is_on_course(dish: Dish, own: Window, tables: [Window], now: Time) -> Bool {
+  not is_overdue(dish, now) and every other in tables { not own.closes_before(other.earliest) }
+}
+
+// Returns the times that are in every window, from now on.
+fn shared_window(tables: [Window], now: Time) -> Window {
+  claim every time: Int {
+    is_within(time, result) == (time >= now and every own in tables { is_within(time, own) })
+  }
+
+  claim every own in tables { own.earliest <= result.earliest }
+  claim result.earliest == now or any own in tables { own.earliest == result.earliest }
+
+  var shared = Window { earliest: now }
+  for own in tables { shared = shared.overlap(own) }
+  shared
 }
 
 // Plans the meal for as soon as every dish can be ready.
 pub fn outlook(dishes: [Dish], now: Time) -> Outlook {
-  var meal = Window { earliest: now }
-  for dish in dishes { meal = meal.overlap(table_window(dish, now)) }
-  if meal.closes_before(meal.earliest) or dishes.any(dish => is_overdue(dish, now)) {
-    return :impossible(find_conflicts(dishes, now))
+  // The suggestions keep every step that has begun, respect every wait, and meet at the table.
+  claim if result is :possible(timetable) {
+    timetable.dishes.size == dishes.size and every i, dish in dishes {
+      is_served_at(dish, now, timetable.dishes[i].suggested, timetable.meal)
+    }
   }
 
+  // No workable way to cook the meal is ruled out by the allowed starts, or serves it sooner.
+  claim if result is :possible(timetable) {
+    every plan: [List<Int>] {
+      every served: Int {
+        if is_dinner_at(dishes, now, plan, served) {
+          served >= timetable.meal
+            and every i, times in plan { are_within(times, timetable.dishes[i].allowed) }
+        }
+      }
+    }
+  }
+
+  // Nobody is told that dinner is impossible when it isn't, or without being told why.
+  claim if result is :impossible(conflicts) {
+    conflicts.size > 0 and every conflict in conflicts { is_real(conflict, dishes, now) }
+  }
+
+  tables = dishes.map(dish => table_window(dish, now))
+  var conflicts = List<Conflict>()
+  for i in 0..dishes.size {
+    invariant every conflict in conflicts { is_real(conflict, dishes, now) }
+    invariant if conflicts.is_empty() {
+      every j in 0..i { is_on_course(dishes[j], tables[j], tables, now) }
+    }
+
+    if conflict_of(i, dishes, tables, now) is some(conflict) { conflicts.push(conflict) }
+  }
+
+  if not conflicts.is_empty() { return :impossible(conflicts) }
+
+  meal = shared_window(tables, now)
   :possible(Timetable {
     meal: meal.earliest,
     dishes: dishes.map(dish => DishTimes {

@@ -1,0 +1,34 @@
+// What it means to respect the recorded waits. The claims in schedule.stet are stated in these
+// terms, which share no code with it.
+import ./dish { Dish }
+
+// `times` has the start of each of the dish's steps, and then the time that it's served.
+pub spec fn is_workable(dish: Dish, now: Int, times: [Int]) -> Bool {
+  times.size == dish.steps.size + 1 and every i in 0..times.size { is_in_time(dish, now, times, i) }
+}
+
+pub spec fn is_served_at(dish: Dish, now: Int, times: [Int], meal: Int) -> Bool {
+  is_workable(dish, now, times) and times[dish.steps.size] == meal
+}
+
+// `plan` has the times of each dish.
+pub spec fn is_dinner_at(dishes: [Dish], now: Int, plan: [List<Int>], meal: Int) -> Bool {
+  meal >= now
+    and plan.size == dishes.size
+    and every i, dish in dishes { is_served_at(dish, now, plan[i], meal) }
+}
+
+// A step that has begun keeps its start. Anything else comes no sooner than now or the end of the
+// cook's delay, and within the wait after the step before it.
+pub spec fn is_in_time(dish: Dish, now: Int, times: [Int], i: Int) -> Bool {
+  if not (0 <= i <= dish.steps.size and i < times.size) { return false }
+  if i < dish.runs.size { return times[i] == dish.runs[i].start }
+  if times[i] < now { return false }
+  if dish.held_until is some(until) and times[i] < until { return false }
+  if i == 0 { return true }
+
+  step = dish.steps[i - 1]
+  end = if i == dish.runs.size { Int(dish.runs[i - 1].end) } else { times[i - 1] + step.takes }
+  waited = times[i] - end
+  waited >= step.wait.shortest and if step.wait.longest is some(longest) { waited <= longest }
+}
