@@ -1,0 +1,84 @@
+// The dishes of one dinner, and every way that they can change.
+import unicode
+import ./dish { Dish, Refusal, continues }
+import ./recipe { Name, Recipe }
+import ./schedule
+import ./times { Span, Time }
+
+pub type Plan { pub readonly dishes: List<Dish> = [] }
+
+pub type Change = add(Recipe) | report(name: Text, Report) | drop(name: Text) | serve
+
+// What a cook can say about a dish.
+pub type Report = start | done | more(Span) | delay(Span) | allow(Span)
+
+pub type Problem = name_taken(Name) | unknown_dish(Text) | not_ready(Name) | refused(Name, Refusal)
+
+// Says that every dish that was cooking is still there, and that its begun steps have their starts.
+pub spec fn keeps_cooking(before: Plan, after: Plan) -> Bool {
+  every dish in before.dishes {
+    dish.runs.size == 0 or any later in after.dishes { continues(dish, later) }
+  }
+}
+
+pub fn Plan.new() -> Plan { Plan {} }
+
+// Finds a dish by its name, in any case.
+pub fn Plan.find(self, name: Str) -> Size? {
+  claim if result is some(index) { index < @dishes.size }
+
+  key = unicode.name_key(name)
+  @dishes.find_where(dish => unicode.name_key(dish.name) == key)
+}
+
+fn Plan.position_of(self, name: Str) -> Size { @find(name) else fail Problem.unknown_dish(name) }
+
+pub fn Plan.apply(edit self, change: Change, now: Time) {
+  claim change is :drop(_) | :serve or keeps_cooking(old self, self)
+
+  match change {
+    :add(recipe) => {
+      if @find(recipe.name) is not none { fail Problem.name_taken(recipe.name) }
+      @dishes.push(Dish.new(recipe))
+    }
+    :report(name, report) => {
+      index = @position_of(name)
+      @record(index, report, now) catch refusal {
+        fail Problem.refused(@dishes[index].name, refusal)
+      }
+    }
+    :drop(name) => _ = @dishes.remove(@position_of(name))
+    :serve => {
+      if @dishes.first_where(dish => not dish.is_ready(now)) is some(dish) {
+        fail Problem.not_ready(dish.name)
+      }
+
+      @dishes.clear()
+    }
+  }
+}
+
+fn Plan.record(edit self, index: Size, report: Report, now: Time) {
+  require index < @dishes.size
+
+  match report {
+    :start => @dishes[index].begin_next(now)
+    :done => @dishes[index].finish(now)
+    :more(span) => @dishes[index].extend(span, now)
+    :delay(0) => @dishes[index].hold(none)
+    :delay(span) => {
+      until = Time.of(@expected_start(index, now) + span) else fail Refusal.too_long
+      @dishes[index].hold(until)
+    }
+    :allow(span) => @dishes[index].allow(span)
+  }
+}
+
+// Returns when the cook was expected to move on, which is what a delay counts from.
+fn Plan.expected_start(self, index: Size, now: Time) -> Int {
+  dish = @dishes[index]
+  match schedule.outlook(@dishes, now) {
+    :possible(timetable) => timetable.dishes[index].suggested[dish.runs.size]
+    :impossible(_) => schedule.next_window(dish, now).earliest
+  }
+}

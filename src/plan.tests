@@ -1,0 +1,71 @@
+import ./recipe
+import ./samples { fish_text, rice_text }
+
+fn fish_and_rice() -> Plan {
+  var plan = Plan.new()
+  for text in [fish_text, rice_text] { plan.apply(:add(recipe.parse(text)), 0) }
+  plan
+}
+
+fn meal_minute(plan: Plan, now: Time) -> Int? {
+  :possible(timetable) = schedule.outlook(plan.dishes, now) else return none
+  timetable.meal / 60
+}
+
+test "a dish is known by its name, in any case" {
+  var plan = fish_and_rice()
+  expect plan.find("rICE") == 1
+  expect plan.apply(:add(recipe.parse("dish FISH\nstep 1m Fry")), 0) fails :name_taken("FISH")
+  expect plan.apply(:report("soup", :start), 0) fails :unknown_dish("soup")
+  expect plan.apply(:report("fish", :done), 0) fails :refused("Fish", :not_running)
+  expect plan == fish_and_rice()
+}
+
+test "delays count from the suggested start, add up, and can be taken back" {
+  var plan = fish_and_rice()
+  plan.apply(:report("rice", :delay(300)), 0)
+  expect meal_minute(plan, 0) == 35
+  plan.apply(:report("rice", :delay(60)), 0)
+  expect meal_minute(plan, 0) == 36
+  plan.apply(:report("rice", :delay(0)), 0)
+  expect meal_minute(plan, 0) == 30
+}
+
+test "a delay that breaks the plan is recorded, and a longer wait mends it" {
+  var plan = fish_and_rice()
+  plan.apply(:report("fish", :start), 0)
+  plan.apply(:report("rice", :delay(360)), 0)
+  plan.apply(:report("rice", :delay(60)), 0)
+  plan.apply(:report("fish", :allow(119)), 0)
+  expect meal_minute(plan, 0) is none
+  plan.apply(:report("fish", :allow(1)), 0)
+  expect meal_minute(plan, 0) == 37
+}
+
+test "dinner is served only when every dish is ready" {
+  var plan = fish_and_rice()
+  plan.apply(:report("fish", :start), 0)
+  expect plan.apply(:serve, 1799) fails :not_ready("Fish")
+  expect plan.apply(:serve, 1800) fails :not_ready("Rice")
+  plan.apply(:drop("rice"), 1800)
+  expect plan.dishes.map(dish => dish.name) == ["Fish"]
+  plan.apply(:serve, 1800)
+  expect plan == Plan.new()
+}
+
+test "cooks who start each step when it's suggested eat on time" (late_minutes: u8) {
+  var plan = fish_and_rice()
+  plan.apply(:report("fish", :delay(Int(late_minutes) * 60)), 0)
+  meal = 30 + Int(late_minutes)
+  for minute in 0..meal {
+    :possible(timetable) = schedule.outlook(plan.dishes, minute * 60) else panic("it's impossible")
+    expect timetable.meal == meal * 60
+    for i, dish in copy plan.dishes {
+      if timetable.dishes[i].suggested[dish.runs.size] == minute * 60 {
+        plan.apply(:report(dish.name, :start), minute * 60)
+      }
+    }
+  }
+
+  plan.apply(:serve, meal * 60)
+}
