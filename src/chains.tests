@@ -1,0 +1,78 @@
+import time
+import zone { Zone }
+import ./samples { begun_at, dish_of, fish_text, rice_text }
+
+fn explained_at(minute: u8, dishes: [Dish]) -> Text {
+  clock = WallClock { zone: Zone.new_utc(), now: Int(minute) * 60 }
+  :impossible(conflicts) = schedule.outlook(dishes, clock.now) else return ""
+  conflicts.flat_map(conflict => explain(conflict, dishes, clock)).join("\n")
+}
+
+test "a dish that began too early is set against the slowest" {
+  stew = dish_of("dish Stew\nstep 10m Brown\nstep 50m Braise\nwait at least 5m")
+  pie = dish_of("dish Pie\nstep 50m Bake")
+  expect explained_at(1, [pie, begun_at(rice_text, [0]), stew]) == """
+    Rice can no longer meet Pie or Stew at the table.
+      Rice has to be served by 00:47:00:
+        Rinse ends at 00:02:00, then it waits at most 10m
+        Simmer takes 15m, then it waits at most 20m
+      But Stew can't be served before 01:06:00:
+        it's already 00:01:00
+        Brown takes 10m
+        Braise takes 50m, then it waits at least 5m
+      Rice would have to be allowed 19m more after Rinse.
+    """
+}
+
+test "a chain starts at the running step, if that's what holds the dish up" {
+  expect explained_at(31, [begun_at(fish_text, [0]), begun_at(rice_text, [15, 20])]) == """
+    Fish can no longer meet Rice at the table.
+      Fish has to be served by 00:35:00:
+        Bake ended at 00:30:00, then it waits at most 5m
+      But Rice can't be served before 00:40:00:
+        Simmer ends at 00:35:00, then it waits at least 5m
+      Fish would have to be allowed 5m more after Bake.
+    """
+}
+
+test "a cook's delay can conflict with the dish's own wait" {
+  var rice = begun_at(rice_text, [0])
+  rice.hold(900)
+  expect explained_at(3, [rice]) == """
+    Rice can no longer start Simmer in time.
+      It has to start Simmer by 00:12:00:
+        Rinse ended at 00:02:00, then it waits at most 10m
+      But its cook is delayed until 00:15:00.
+      Rice would have to be allowed 3m more after Rinse.
+    """
+}
+
+test "a finished dish can stand for too long" {
+  expect explained_at(36, [begun_at(fish_text, [0])]) == """
+    Fish can no longer be served in time.
+      It has to be served by 00:35:00:
+        Bake ended at 00:30:00, then it waits at most 5m
+      But it's already 00:36:00.
+      Fish would have to be allowed 1m more after Bake.
+    """
+}
+
+// Adds up a chain as a cook would, from the time of day and the lengths in its words.
+fn total_of(chain: [Text]) -> Int {
+  chain.join(" ").words().list().sum(word => {
+    bare = word.trim_chars(",")
+    if time.TimeOfDay.parse(bare) is some(at) { return at.ms_since_midnight() / 1000 }
+    times.parse_span(bare) else 0
+  })
+}
+
+test "each chain adds up to the time that it explains" (starts: [u8?; 2], held: u8?, minute: u8) {
+  var rice = begun_at(rice_text, starts.filter_map(start => start))
+  if held is some(until) and rice.runs.size < 2 { rice.hold(Int(until) * 60) }
+  clock = WallClock { zone: Zone.new_utc(), now: Int(minute) * 60 }
+  window = schedule.table_window(rice, clock.now)
+  expect total_of(shortest_chain(rice, clock)) == window.earliest
+  if rice.has_begun() {
+    expect total_of(longest_chain(rice, 2, clock)) == window.latest
+  }
+}
