@@ -1,0 +1,137 @@
+// What the cooks read: when dinner is or why it can't be, and what to do next for each dish.
+import unicode
+import ./chains
+import ./dish { Dish }
+import ./schedule { DishTimes, Outlook, Window }
+import ./times { span_text }
+import ./wall_clock { WallClock }
+
+pub type Tone = plain | heading | past | due | trouble
+pub data Line { text: Text, tone: Tone = :plain }
+
+// One dish's part of the board.
+pub data Card { name: Text, advice: Line, steps: List<Line> }
+
+// The cards are in the order of the plan's dishes.
+pub data Board { overview: List<Line>, cards: List<Card> }
+
+pub fn Board.new(dishes: [Dish], clock: WallClock) -> Board {
+  outlook = schedule.outlook(dishes, clock.now)
+  var cards = List<Card>()
+  for i, dish in dishes {
+    times = if outlook is :possible(timetable) { some(timetable.dishes[i]) } else { none }
+    cards.push(Card {
+      name: dish.name,
+      advice: advice(dish, times, clock),
+      steps: step_lines(dish, times, clock),
+    })
+  }
+
+  Board { overview: overview(dishes, outlook, clock), cards }
+}
+
+pub fn Board.text(self) -> Text {
+  var text = ""
+  for line in @overview { text.add("{line.text}\n") }
+  for card in @cards {
+    text.add("\n{card.name}: {card.advice.text}\n")
+    for line in card.steps { text.add("  {line.text}\n") }
+  }
+
+  text
+}
+
+fn overview(dishes: [Dish], outlook: Outlook, clock: WallClock) -> List<Line> {
+  if dishes.is_empty() { return [Line { text: "Nothing is planned." }] }
+  match outlook {
+    :possible(timetable) => [meal_line(timetable.meal, dishes, clock)]
+    :impossible(conflicts) => conflicts.flat_map(conflict => {
+      chains.explain(conflict, dishes, clock)
+        .map(text => Line { text, tone: if text.starts_with(" ") { :plain } else { :trouble } })
+    })
+  }
+}
+
+fn meal_line(meal: Int, dishes: [Dish], clock: WallClock) -> Line {
+  if meal == clock.now and dishes.all(dish => dish.is_ready(clock.now)) {
+    return Line { text: "Dinner is ready. Serve it now.", tone: :due }
+  }
+
+  Line {
+    text: "Dinner is at {clock.text(meal)}, in {span_text(meal - clock.now)}.",
+    tone: :heading,
+  }
+}
+
+// Says what the dish's cook should do next. There are no `times` while the plan is impossible.
+fn advice(dish: Dish, times: DishTimes?, clock: WallClock) -> Line {
+  var text = ""
+  if dish.runs.last() is some(run) and dish.is_running(clock.now) {
+    text = "{dish.steps[dish.runs.size - 1].title} has {span_text(run.end - clock.now)} left. "
+  }
+
+  step = dish.next_step()
+    else return Line { text: text + if text.is_empty() { "Done." } else { "Then it's done." } }
+
+  planned = times else return Line { text: "{text}Next is {step.title}." }
+  start = planned.suggested[dish.runs.size]
+  if start > clock.now {
+    return Line { text: "{text}Start {step.title} in {span_text(start - clock.now)}." }
+  }
+
+  deadline = planned.allowed[dish.runs.size].latest.map(latest => ", and by {clock.text(latest)}")
+  Line { text: "Start {step.title} now{deadline else ""}.", tone: :due }
+}
+
+fn step_lines(dish: Dish, times: DishTimes?, clock: WallClock) -> List<Line> {
+  rows = List.filled_by(dish.steps.size, i => step_cells(dish, i, times, clock))
+  var lines = List<Line>()
+  for i, text in unicode.format_table(rows, [:left, :right]).lines() {
+    is_over = dish.runs.get(i) is some(run) and run.end <= clock.now
+    lines.push(Line { text, tone: if is_over { :past } else { :plain } })
+  }
+
+  lines
+}
+
+fn step_cells(dish: Dish, index: Int, times: DishTimes?, clock: WallClock) -> List<Text> {
+  step = dish.steps[index]
+  if dish.runs.get(index) is some(run) {
+    verb = if run.end > clock.now { "ends" } else { "ended" }
+    return [
+      step.title,
+      span_text(run.end - run.start),
+      "began {clock.text(run.start)}",
+      "{verb} {clock.text(run.end)}{broken_wait(dish, index)}",
+    ]
+  }
+
+  planned = times else return [step.title, span_text(step.takes)]
+  [
+    step.title,
+    span_text(step.takes),
+    "start {clock.text(planned.suggested[index])}",
+    "allowed {window_text(planned.allowed[index], clock)}",
+  ]
+}
+
+fn window_text(window: Window, clock: WallClock) -> Text {
+  latest = window.latest else return "from {clock.text(window.earliest)}"
+  "{clock.text(window.earliest)} to {clock.text(latest)}"
+}
+
+// Says so if a step began outside the wait before it.
+fn broken_wait(dish: Dish, index: Int) -> Text {
+  if index == 0 { return "" }
+  wait = dish.steps[index - 1].wait
+  waited = dish.runs[index].start - dish.runs[index - 1].end
+  if waited < wait.shortest {
+    return " (began {span_text(wait.shortest - waited)} too soon)"
+  }
+
+  if wait.longest is some(longest) and waited > longest {
+    return " (began {span_text(waited - longest)} too late)"
+  }
+
+  ""
+}
