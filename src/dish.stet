@@ -1,4 +1,5 @@
 // One dish: its recipe, and what its cook has reported so far.
+import json { Json }
 import ./recipe { Name, Recipe, Step, Steps, Wait }
 import ./times { Span, Time }
 
@@ -15,6 +16,8 @@ pub type Dish {
 } where runs.size <= steps.size
   // Nothing that a cook reports moves the start of a step that has begun.
   claim every method { continues(old self, self) }
+
+pub Dish is Json
 
 // Says that `after` is the same dish, and that each step that had begun still has its start.
 pub spec fn continues(before: Dish, after: Dish) -> Bool {

@@ -1,4 +1,5 @@
 // The dishes of one dinner, and every way that they can change.
+import json { Json }
 import unicode
 import ./dish { Dish, Refusal, continues }
 import ./recipe { Name, Recipe }
@@ -6,6 +7,8 @@ import ./schedule
 import ./times { Span, Time }
 
 pub type Plan { pub readonly dishes: List<Dish> = [] }
+
+pub Plan is Json { is_saved = true }
 
 pub type Change = add(Recipe) | report(name: Text, Report) | drop(name: Text) | serve
 

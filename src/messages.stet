@@ -1,0 +1,28 @@
+// What a cook is told when something can't be done.
+import io
+import ./kitchen { Trouble }
+import ./plan { Problem }
+
+pub fn for_problem(problem: Problem) -> Text {
+  match problem {
+    :name_taken(name) => "{name} is already in the plan"
+    :unknown_dish(name) => "{name} isn't in the plan"
+    :not_ready(name) => "{name} isn't ready, so finish it or drop it first"
+    :refused(name, refusal) => "{name}: {refusal.message}"
+  }
+}
+
+pub fn for_trouble(trouble: Trouble) -> Text {
+  match trouble {
+    :damaged_plan(reason) => "plan.json can't be read, so it was left as it is: {reason}"
+    :clock_out_of_range => "this computer's clock isn't between the years 1970 and 9999"
+  }
+}
+
+pub fn for_file(error: io.Error) -> Text {
+  if error.reason is :busy {
+    "another terminal is holding the plan, so try again"
+  } else {
+    "{error}"
+  }
+}
