@@ -13,6 +13,8 @@ pub type Dish {
   pub readonly runs: List<Run> = [],
   // The cook can't begin the next step before this.
   pub readonly held_until: Time? = none,
+  // A terminal added it, so it's only in the plan while that's open, until it begins.
+  pub readonly is_from_terminal: Bool = false,
 } where runs.size <= steps.size
   // Nothing that a cook reports moves the start of a step that has begun.
   claim every method { continues(old self, self) }
@@ -35,7 +37,9 @@ pub table Refusal | message: Str {
   too_long        | "that's too long to plan for"
 }
 
-pub fn Dish.new(recipe: Recipe) -> Dish { Dish { name: recipe.name, steps: recipe.steps } }
+pub fn Dish.new(recipe: Recipe, is_from_terminal: Bool = false) -> Dish {
+  Dish { name: recipe.name, steps: recipe.steps, is_from_terminal }
+}
 
 pub fn Dish.has_begun(self) -> Bool { @runs.size > 0 }
 

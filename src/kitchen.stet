@@ -1,8 +1,12 @@
 // The folder that the cooks share. Its plan.json holds the constraints, and never the times that
 // are worked out from them, since those change as the clock runs.
+import codec
 import io
 import json
+import sha256
+import unicode
 import ./plan { Change, Plan, keeps_cooking }
+import ./recipe { Recipe }
 import ./times { Time }
 
 // A turn takes milliseconds, so a process that holds the lock for this long has been stopped.
@@ -10,36 +14,85 @@ const lock_wait = 5s
 
 pub data Kitchen { folder: Path }
 
-// The plan as it was at one moment.
-pub data Snapshot { plan: Plan, now: Time }
+// The plan as it was at one moment, and the names of the dishes that had a terminal open.
+pub data Snapshot { plan: Plan, attended: Set<Text>, now: Time }
+
+// A terminal holds its dish's seat for as long as it's open. The seat is a lock, which the kernel
+// releases however the process ends, so a terminal that closes has nothing to write.
+pub type Seat { lock: io.Lock }
+
+pub data SeatTaken { name: Text }
 
 pub type Trouble = damaged_plan(reason: Text) | clock_out_of_range
 
 pub fn Kitchen.look(self) -> Snapshot {
   _lock = io.lock("{@folder}/", lock_wait, shared: true) catch io.Error { reason: :missing, .. } {
-    return Snapshot { plan: Plan.new(), now: read_clock() }
+    return Snapshot { plan: Plan.new(), attended: Set(), now: read_clock() }
   }
 
-  Snapshot { plan: @load(), now: read_clock() }
+  @current()
 }
 
-// Every change goes through here, and is durable when this returns.
+// The change is durable when this returns.
 pub fn Kitchen.apply(self, change: Change) -> Snapshot {
+  _lock = @lock_to_change()
+  @commit(change)
+}
+
+// Puts the dish in the plan if it isn't there, and takes its seat.
+pub fn Kitchen.join(self, recipe: Recipe) -> Seat {
+  _lock = @lock_to_change()
+  if @is_seat_taken(recipe.name) { fail SeatTaken { name: recipe.name } }
+
+  // The seat is still free here, so a dish of this name that was abandoned makes way for this one.
+  _ = @commit(:join(recipe))
+  io.make_folders(@seat_path(recipe.name), durable: false)
+  Seat { lock: io.lock(@seat_path(recipe.name), 0s) }
+}
+
+// The lock is on the folder, because each save replaces the file. Seats are only tested or taken
+// under it, so a test never gets in the way of a terminal that's joining.
+fn Kitchen.lock_to_change(self) -> io.Lock {
+  io.make_folders(@folder)
+  io.lock("{@folder}/", lock_wait)
+}
+
+// Every change is saved here, by a caller that holds the lock.
+fn Kitchen.commit(self, change: Change) -> Snapshot {
   claim before Kitchen.save(_, saved) {
     last Kitchen.load returned loaded
       and (change is :drop(_) | :serve or keeps_cooking(loaded, saved))
   }
 
-  io.make_folders(@folder)
+  var snapshot = @current()
+  snapshot.plan.apply(change, snapshot.now)
+  @save(snapshot.plan)
+  snapshot
+}
 
-  // The lock is on the folder, because each save replaces the file. The kernel releases it however
-  // this process ends.
-  _lock = io.lock("{@folder}/", lock_wait)
-  var plan = @load()
-  now = read_clock()
-  plan.apply(change, now)
-  @save(plan)
-  Snapshot { plan, now }
+fn Kitchen.current(self) -> Snapshot {
+  var plan = @load(), attended = Set<Text>()
+  for dish in plan.dishes {
+    if @is_seat_taken(dish.name) { attended.add(dish.name) }
+  }
+
+  plan.withdraw_abandoned(attended)
+  Snapshot { plan, attended, now: read_clock() }
+}
+
+// A seat is a folder, which other users can lock too. Its name is a hash, since a dish's can be
+// long or have a slash.
+fn Kitchen.seat_path(self, name: Str) -> Path {
+  "{@folder}/seats/{codec.hex(sha256.sha256(unicode.name_key(name)))}/"
+}
+
+fn Kitchen.is_seat_taken(self, name: Str) -> Bool {
+  _probe = io.lock(@seat_path(name), 0s, shared: true) catch e {
+    if e.reason is :busy | :missing { return e.reason is :busy }
+    fail e
+  }
+
+  false
 }
 
 fn Kitchen.load(self) -> Plan {

@@ -10,7 +10,13 @@ pub type Plan { pub readonly dishes: List<Dish> = [] }
 
 pub Plan is Json { is_saved = true }
 
-pub type Change = add(Recipe) | report(name: Text, Report) | drop(name: Text) | serve
+pub type Change =
+  | add(Recipe)
+  // A terminal adds the dish, or takes it up as it stands if it's already there.
+  | join(Recipe)
+  | report(name: Text, Report)
+  | drop(name: Text)
+  | serve
 
 // What a cook can say about a dish.
 pub type Report = start | done | more(Span) | delay(Span) | allow(Span)
@@ -36,6 +42,16 @@ pub fn Plan.find(self, name: Str) -> Size? {
 
 fn Plan.position_of(self, name: Str) -> Size { @find(name) else fail Problem.unknown_dish(name) }
 
+// Removes the dishes whose terminals closed before they began. `attended` has the names of those
+// whose terminals are open.
+pub fn Plan.withdraw_abandoned(edit self, attended: Set<Text>) {
+  claim every dish in (old self).dishes {
+    if dish.runs.size > 0 { @dishes.has(dish) }
+  }
+
+  @dishes.retain(dish => dish.has_begun() or not dish.is_from_terminal or attended.has(dish.name))
+}
+
 pub fn Plan.apply(edit self, change: Change, now: Time) {
   claim change is :drop(_) | :serve or keeps_cooking(old self, self)
 
@@ -43,6 +59,9 @@ pub fn Plan.apply(edit self, change: Change, now: Time) {
     :add(recipe) => {
       if @find(recipe.name) is not none { fail Problem.name_taken(recipe.name) }
       @dishes.push(Dish.new(recipe))
+    }
+    :join(recipe) => if @find(recipe.name) is none {
+      @dishes.push(Dish.new(recipe, is_from_terminal: true))
     }
     :report(name, report) => {
       index = @position_of(name)
