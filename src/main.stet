@@ -1,15 +1,20 @@
 // dinner [--kitchen FOLDER] COMMAND
 import cli
 import io
+import screen_io { ScreenIo }
 import settings
 import system
-import zone
+import terminal
+import zone { Zone }
+import extra/term_ui as ui
 import ./board { Board }
 import ./kitchen { Kitchen, Snapshot }
 import ./messages
 import ./plan { Change, Report }
 import ./recipe { Recipe }
+import ./session { Session }
 import ./times { Span }
+import ./view
 import ./wall_clock { WallClock }
 
 // Times several cooks' dishes so that they reach the table together.
@@ -19,7 +24,8 @@ data Options {
 }
 
 type Command =
-  | add(recipe: cli.File)          // add a dish to the plan
+  | cook(recipe: cli.File)         // follow a recipe in this terminal, or take its dish up again
+  | add(recipe: cli.File)          // add a dish that has no terminal of its own
   | show                           // print what to do next for each dish
   | start(dish: Text)              // the dish's next step begins now
   | done(dish: Text)               // its running step has ended early
@@ -30,6 +36,9 @@ type Command =
   | serve                          // everything is on the table, so clear the plan
 
 Options is cli.Cli { kitchen as "-k --kitchen FOLDER", command as "COMMAND" }
+
+// How long the screen has to close after a signal.
+const time_to_stop = 5s
 
 // A mistake in what the cook typed, or in the recipe that it names.
 data BadInput { message: Text }
@@ -51,11 +60,32 @@ fn read_span(text: Str) -> Span {
   times.parse_span(text) else fail BadInput { message: "expected {times.span_help}" }
 }
 
+fn cook(kitchen: Kitchen, local: Zone, recipe: Recipe) {
+  if not Terminal.is_terminal(:input) or not Terminal.is_terminal(:output) {
+    fail BadInput { message: "cook needs a terminal, but add doesn't" }
+  }
+
+  _seat = kitchen.join(recipe)
+  var session = Session.new(kitchen, local, recipe.name)
+  (_, received) = terminal.full_screen(time_to_stop, screen => with ScreenIo = screen.io() {
+    ui.run(edit session, (edit draft, edit provider) => with ui.View = edit provider {
+      view.show(edit draft)
+    })
+  }) catch e {
+    fail BadInput { message: "can't use the terminal: {e}" }
+  }
+
+  // After a hangup there's nowhere to print.
+  if received is some(signal) { return Signals.exit_with_signal(signal) }
+  Console.print(session.farewell())
+}
+
 fn run(options: Options) {
   folder = options.kitchen?.path() else default_folder()
   kitchen = Kitchen { folder }
   local = zone.local(system.time_zone()) catch e { fail BadInput { message: "{e}" } }
   snapshot = match options.command {
+    :cook(file) => return cook(kitchen, local, read_recipe(file))
     :add(file) => kitchen.apply(:add(read_recipe(file)))
     :show => kitchen.look()
     :start(dish) => kitchen.apply(:report(dish, :start))
@@ -80,6 +110,7 @@ fn main() -> u8 {
   run(options) catch e {
     return match e {
       plan.Problem(problem) => report_error(1, messages.for_problem(problem))
+      kitchen.SeatTaken(seat) => report_error(1, "{seat.name} is open in another terminal")
       BadInput(bad) => report_error(2, bad.message)
       settings.Invalid(invalid) => report_error(2, "{invalid}")
       kitchen.Trouble(trouble) => report_error(3, messages.for_trouble(trouble))

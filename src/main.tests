@@ -1,6 +1,8 @@
 // These tests run the real main on a simulated machine.
+import extra/tui
 import server/scenarios {
-  CommandResult, check_all_or_nothing, check_concurrent, read_file, run_command, write_file,
+  CommandResult, HostProcess, becomes_true, start_command, check_all_or_nothing, check_concurrent,
+  read_file, run_command, write_file,
 }
 import ./samples { fish_text, rice_text, salad_text }
 
@@ -109,4 +111,111 @@ test "two commands at once act as if one ran after the other" (first: Sample, se
 
 test "whatever fails, a report is saved whole or not at all" with scenarios {
   while_fish_bakes(() => check_all_or_nothing(each("add salad", "more fish 2m", "drop rice")))
+}
+
+fn screen_of(cook: HostProcess) -> Text {
+  var pane = tui.Pane.new(80, 24, 0)
+  _ = pane.push(cook.terminal_output().bytes)
+  pane.frame(0).text()
+}
+
+fn shows(cook: HostProcess, text: Str) -> Bool {
+  becomes_true(1s, () => screen_of(cook).contains(text))
+}
+
+fn open_terminal(recipe_file: Str) -> HostProcess {
+  cook = start_command("cook {recipe_file}", has_terminal: true)
+  expect shows(cook, "quit")
+  cook
+}
+
+test "a delay in one terminal moves the steps in the others" with scenarios {
+  in_kitchen(() => {
+    fish = open_terminal("fish")
+    rice = open_terminal("rice")
+    salad = open_terminal("salad")
+    fish.type_text("\r")
+    expect shows(rice, "Fish: Bake has") and shows(rice, "Start Rinse in 7m59s")
+
+    fish.type_text("mmm")
+    expect shows(rice, "Start Rinse in 10m5") and shows(salad, "Start Toss in 27m5")
+
+    rice.type_text("llllll")
+    expect [fish, rice, salad].all(cook => shows(cook, "Fish can no longer meet Rice"))
+    fish.type_text("a")
+    expect shows(salad, "Start Toss in 33m5")
+    rice.type_text("o")
+    expect shows(salad, "Start Toss in 27m5")
+  })
+}
+
+type Closing = quit | control_c | hang_up | terminate | kill | power_loss
+
+fn close_terminal(cook: HostProcess, closing: Closing) {
+  match closing {
+    :quit => cook.type_text("q")
+    :control_c => cook.type_text("\x03")
+    :hang_up => cook.signal(:hup)
+    :terminate => cook.signal(:term)
+    :kill => cook.signal(:kill)
+    :power_loss => scenarios.power_loss()
+  }
+
+  _ = cook.wait_for_exit(1s)
+}
+
+test "however a terminal closes, its dish stays if it has begun, and leaves if not" with scenarios {
+  closing = each(Closing.all)
+  in_kitchen(() => {
+    fish = open_terminal("fish")
+    rice = open_terminal("rice")
+    fish.type_text("\r")
+    expect shows(fish, "Bake has")
+    close_terminal(fish, closing)
+    if closing is not :power_loss { close_terminal(rice, closing) }
+
+    scenarios.wait(10m)
+    board = dinner("show")
+    expect board.contains("Fish: Bake has 19m5") and not board.contains("Rice")
+    expect shows(open_terminal("salad"), "Fish (no terminal): Bake has 19m5")
+    expect shows(open_terminal("fish"), "Fish (yours): Bake has 19m5")
+  })
+}
+
+test "serving dinner closes every terminal" with scenarios {
+  in_kitchen(() => {
+    cooks = [open_terminal("fish"), open_terminal("salad")]
+    for cook in cooks { cook.type_text("\rd") }
+    expect shows(cooks[0], "Dinner is ready")
+    cooks[0].type_text("s")
+    for cook in cooks {
+      expect cook.wait_for_exit(1s) == 0 and cook.stdout().contains("has been served or dropped.")
+    }
+  })
+}
+
+test "cook needs a terminal, and a dish that no other terminal has" with scenarios {
+  in_kitchen(() => {
+    expect run_command("cook fish") == refusal(2, "cook needs a terminal, but add doesn't")
+    _ = open_terminal("fish")
+    second = start_command("cook fish", has_terminal: true)
+    expect second.wait_for_exit(1s) == 1 and shows(second, "Fish is open in another terminal")
+  })
+}
+
+test "a terminal says when a report wasn't saved, and hides times that it can't read"
+    with scenarios {
+  in_kitchen(() => {
+    fish = open_terminal("fish")
+    scenarios.set_disk_fault(:full)
+    fish.type_text("\r")
+    expect shows(fish, "That wasn't confirmed") and shows(fish, "Start Bake now")
+    scenarios.set_disk_fault(:ok)
+
+    saved = read_file(plan_file) else panic("it was saved")
+    write_file(plan_file, "[")
+    expect shows(fish, "No times can be shown") and not screen_of(fish).contains("Bake")
+    write_file(plan_file, saved)
+    expect shows(fish, "Start Bake now")
+  })
 }

@@ -1,0 +1,85 @@
+// A cook's screen, and its keys.
+import extra/term_ui as ui
+import extra/tui { Style }
+import ./board { Card, Line, Tone }
+import ./session { Session, Sight }
+
+// The plan is read again this often. Waiting for it to change wouldn't do, as the clock moves it
+// too.
+const tick = 250ms
+
+const minute = 60
+
+table style_of(tone: Tone) -> Style {
+  :plain   => Style {}
+  :heading => Style { bold: true }
+  :past    => Style { dim: true }
+  :due     => Style { bold: true, color: :green }
+  :trouble => Style { bold: true, color: :red }
+}
+
+pub fn show(edit session: Session) {
+  if ui.every("refresh", tick) { session.refresh() }
+  match copy session.state {
+    :cooking(sight) => {
+      show_board(sight)
+      handle_keys(edit session, sight)
+    }
+    :unreadable(reason) => {
+      ui.text("No times can be shown: {reason}", style: style_of(:trouble))
+      ui.spacer()
+    }
+    :gone => ui.quit()
+  }
+
+  if ui.is_pressed(:char('q'), help: "quit") { ui.quit() }
+  if not session.notice.is_empty() { ui.text(session.notice, style: style_of(:trouble)) }
+  ui.key_help()
+}
+
+// The cook's own advice stays at the top, however far the rest is scrolled.
+fn show_board(sight: Sight) {
+  own = sight.board.cards[sight.own]
+  ui.panel(own.name, padding: (1, 0), () => show_line(own.advice))
+  ui.scroll("board", () => ui.column(gap: 1, padding: (2, 0), () => {
+    ui.column(() => for line in sight.board.overview { show_line(line) })
+    show_card(own, "yours")
+    for i, card in sight.board.cards {
+      if i == sight.own { continue }
+      show_card(card, if sight.snapshot.attended.has(card.name) { "" } else { "no terminal" })
+    }
+  }))
+}
+
+fn show_card(card: Card, remark: Str) {
+  title = if remark.is_empty() { card.name } else { "{card.name} ({remark})" }
+  ui.column(() => {
+    ui.styled_text([
+      tui.Run { text: "{title}: ", style: style_of(:heading) },
+      tui.Run { text: card.advice.text, style: style_of(card.advice.tone) },
+    ])
+    ui.column(padding: (2, 0), () => for line in card.steps { show_line(line) })
+  })
+}
+
+fn show_line(line: Line) { ui.text(line.text, style: style_of(line.tone)) }
+
+// Only the keys that make sense now are offered.
+fn handle_keys(edit session: Session, sight: Sight) {
+  dish = sight.dish()
+  now = sight.snapshot.now
+  has_next = dish.next_step() is not none
+  is_delayed = dish.held_until is some(until) and until > now
+  has_limit = dish.has_begun() and dish.steps[dish.runs.size - 1].wait.longest is not none
+  is_all_ready = sight.snapshot.plan.dishes.all(other => other.is_ready(now))
+
+  if has_next and ui.is_pressed(:enter, help: "start") { session.report(:start) }
+  if dish.is_running(now) and is_typed('d', "done") { session.report(:done) }
+  if dish.has_begun() and is_typed('m', "more 1m") { session.report(:more(minute)) }
+  if has_next and is_typed('l', "late 1m") { session.report(:delay(minute)) }
+  if is_delayed and is_typed('o', "on time") { session.report(:delay(0)) }
+  if has_limit and is_typed('a', "allow 1m") { session.report(:allow(minute)) }
+  if is_all_ready and is_typed('s', "serve") { session.serve() }
+}
+
+fn is_typed(key: Char, help: Str) -> Bool { ui.is_pressed(:char(key), help: help) }
