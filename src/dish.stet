@@ -31,6 +31,7 @@ pub spec fn continues(before: Dish, after: Dish) -> Bool {
 
 pub table Refusal | message: Str {
   no_step_left    | "every step has already begun"
+  already_begun   | "that step has already begun"
   not_begun       | "no step has begun yet"
   not_running     | "no step is running"
   keeps           | "its wait has no limit to raise"

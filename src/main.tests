@@ -1,8 +1,8 @@
 // These tests run the real main on a simulated machine.
 import extra/tui
 import server/scenarios {
-  CommandResult, HostProcess, becomes_true, start_command, check_all_or_nothing, check_concurrent,
-  read_file, run_command, write_file,
+  CommandResult, HostProcess, becomes_true, consistently, start_command, check_all_or_nothing,
+  check_concurrent, read_file, run_command, write_file,
 }
 import ./samples { fish_text, rice_text, salad_text }
 
@@ -146,6 +146,23 @@ test "a delay in one terminal moves the steps in the others" with scenarios {
     expect shows(salad, "Start Toss in 33m5")
     rice.type_text("o")
     expect shows(salad, "Start Toss in 27m5")
+  })
+}
+
+test "a harmful start has to be confirmed, and can't start a later step" with scenarios {
+  in_kitchen(() => {
+    rice = open_terminal("rice")
+    rice.type_text("\r\r\r")
+    expect shows(rice, "Start Simmer anyway?") and shows(rice, "Rinse still has")
+    rice.type_text("n")
+    expect consistently(1s, () => dinner("show").count("began") == 1)
+
+    rice.type_text("\r")
+    expect shows(rice, "Start Simmer anyway?")
+    is_overtaken = each(false, true)
+    if is_overtaken { _ = dinner("start rice") }
+    rice.type_text("y")
+    expect shows(rice, if is_overtaken { "that step has already begun" } else { "Simmer has" })
   })
 }
 

@@ -19,7 +19,14 @@ pub type Change =
   | serve
 
 // What a cook can say about a dish.
-pub type Report = start | done | more(Span) | delay(Span) | allow(Span)
+pub type Report =
+  | start
+  // Starts the step at this position, so that two people who both report it don't start two.
+  | start_step(Size)
+  | done
+  | more(Span)
+  | delay(Span)
+  | allow(Span)
 
 pub type Problem = name_taken(Name) | unknown_dish(Text) | not_ready(Name) | refused(Name, Refusal)
 
@@ -85,6 +92,10 @@ fn Plan.record(edit self, index: Size, report: Report, now: Time) {
 
   match report {
     :start => @dishes[index].begin_next(now)
+    :start_step(step) => {
+      if step != @dishes[index].runs.size { fail Refusal.already_begun }
+      @dishes[index].begin_next(now)
+    }
     :done => @dishes[index].finish(now)
     :more(span) => @dishes[index].extend(span, now)
     :delay(0) => @dishes[index].hold(none)

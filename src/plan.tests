@@ -21,6 +21,13 @@ test "a dish is known by its name, in any case" {
   expect plan == fish_and_rice()
 }
 
+test "a step that two people report starts once" {
+  var plan = fish_and_rice()
+  plan.apply(:report("rice", :start_step(0)), 0)
+  expect plan.apply(:report("rice", :start_step(0)), 1) fails :refused("Rice", :already_begun)
+  expect plan.dishes[1].runs.size == 1
+}
+
 test "delays count from the suggested start, add up, and can be taken back" {
   var plan = fish_and_rice()
   plan.apply(:report("rice", :delay(300)), 0)

@@ -1,5 +1,5 @@
-// One cook's terminal: what it last read of the plan, and what its keys do. It keeps nothing that
-// isn't in the plan, so it may close at any time.
+// One cook's terminal: what it last read of the plan, and what its keys do. Each report is saved
+// at once, so it may close at any time.
 import io
 import zone { Zone }
 import ./board { Board }
@@ -8,6 +8,7 @@ import ./kitchen { Kitchen, Snapshot }
 import ./messages
 import ./plan { Change, Report }
 import ./wall_clock { WallClock }
+import ./warnings
 
 // `own` is the position of this terminal's dish.
 pub data Sight { snapshot: Snapshot, board: Board, own: Size }
@@ -19,11 +20,15 @@ pub type State =
   // The dish was served or dropped.
   | gone
 
+// Asks whether to start the step at this position in spite of a warning.
+pub data Question { step: Size, title: Text, warning: Text }
+
 pub type Session {
   kitchen: Kitchen,
   zone: Zone,
   pub readonly name: Text,
   pub readonly state: State = :gone,
+  pub readonly question: Question? = none,
   // Why the last key did nothing.
   pub readonly notice: Text = "",
 }
@@ -50,6 +55,19 @@ pub fn Session.refresh(edit self) {
 }
 
 pub fn Session.report(edit self, report: Report) { @apply(:report(@name, report)) }
+
+// Starts the next step that the cook can see, or asks first if that would do harm.
+pub fn Session.start(edit self, sight: Sight) {
+  step = sight.dish().runs.size
+  warning = warnings.before_start(sight.snapshot.plan.dishes, sight.own, sight.snapshot.now)
+    else return @report(:start_step(step))
+
+  @question = Question { step, title: sight.dish().steps[step].title, warning }
+}
+
+pub fn Session.answer(edit self, is_yes: Bool) {
+  if @question.take() is some(question) and is_yes { @report(:start_step(question.step)) }
+}
 
 pub fn Session.serve(edit self) { @apply(:serve) }
 

@@ -2,7 +2,7 @@
 import extra/term_ui as ui
 import extra/tui { Style }
 import ./board { Card, Line, Tone }
-import ./session { Session, Sight }
+import ./session { Question, Session, Sight }
 
 // The plan is read again this often. Waiting for it to change wouldn't do, as the clock moves it
 // too.
@@ -35,6 +35,17 @@ pub fn show(edit session: Session) {
   if ui.is_pressed(:char('q'), help: "quit") { ui.quit() }
   if not session.notice.is_empty() { ui.text(session.notice, style: style_of(:trouble)) }
   ui.key_help()
+  if copy session.question is some(question) { ask(edit session, question) }
+}
+
+// Enter doesn't answer, so that pressing it twice by accident starts nothing.
+fn ask(edit session: Session, question: Question) {
+  ui.dialog("start", "Start {question.title} anyway?", gap: 1, () => {
+    ui.text(question.warning)
+    ui.label("y: start it now    n: wait", style: style_of(:heading))
+    if is_typed('y', "start it now") { session.answer(true) }
+    if is_typed('n', "wait") or ui.is_pressed(:escape) { session.answer(false) }
+  })
 }
 
 // The cook's own advice stays at the top, however far the rest is scrolled.
@@ -73,7 +84,7 @@ fn handle_keys(edit session: Session, sight: Sight) {
   has_limit = dish.has_begun() and dish.steps[dish.runs.size - 1].wait.longest is not none
   is_all_ready = sight.snapshot.plan.dishes.all(other => other.is_ready(now))
 
-  if has_next and ui.is_pressed(:enter, help: "start") { session.report(:start) }
+  if has_next and ui.is_pressed(:enter, help: "start") { session.start(sight) }
   if dish.is_running(now) and is_typed('d', "done") { session.report(:done) }
   if dish.has_begun() and is_typed('m', "more 1m") { session.report(:more(minute)) }
   if has_next and is_typed('l', "late 1m") { session.report(:delay(minute)) }

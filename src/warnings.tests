@@ -1,0 +1,18 @@
+import ./samples { begun_at, dish_of, fish_text, rice_text }
+
+test "cutting a step or a wait short gets a warning" {
+  bread = begun_at("dish Bread\nstep 1m Knead\nwait at least 10m\nstep 30m Bake", [0])
+  expect before_start([bread], 0, 15) == "Knead still has 45s left."
+  expect before_start([bread], 0, 60) == "It should wait 10m more after Knead."
+  expect before_start([bread], 0, 660) is none
+}
+
+test "an early start gets a warning only if the dish couldn't wait for the others" {
+  dishes = [dish_of(fish_text), begun_at("dish Stew\nstep 40m Stew", [0])]
+  expect before_start(dishes, 0, 299) == "Fish would be ready too early to meet the other dishes."
+  expect before_start(dishes, 0, 300) is none
+}
+
+test "a cook who is late isn't held up by a question" {
+  expect before_start([begun_at(rice_text, [0]), begun_at(fish_text, [0])], 0, 3000) is none
+}
