@@ -166,6 +166,30 @@ test "a harmful start has to be confirmed, and can't start a later step" with sc
   })
 }
 
+fn bells(cook: HostProcess) -> Int { cook.terminal_output().count("\x07") }
+
+test "the bell rings once for a due step, a timer, a conflict and dinner" with scenarios {
+  in_kitchen(() => {
+    write_file("egg", "dish Egg\nstep 20s Boil\nwait 5s to 10s")
+    write_file("toast", "dish Toast\nstep 10s Toast\nwait at most 1m")
+    egg = open_terminal("egg")
+    egg.type_text("\r")
+    toast = open_terminal("toast")
+    scenarios.wait(12s)
+    expect (bells(egg), bells(toast)) == (0, 0)
+
+    scenarios.wait(5s)  // The toast is due at 15s.
+    expect (bells(egg), bells(toast)) == (0, 1)
+    toast.type_text("\r")
+    scenarios.wait(5s)  // The egg's timer ends at 20s.
+    expect (bells(egg), bells(toast)) == (1, 1)
+    scenarios.wait(7s)  // The toast's timer ends at 27s, and with it the dinner is ready.
+    expect (bells(egg), bells(toast)) == (2, 2)
+    scenarios.wait(20s)  // The egg has stood too long after 30s.
+    expect (bells(egg), bells(toast)) == (3, 3)
+  })
+}
+
 type Closing = quit | control_c | hang_up | terminate | kill | power_loss
 
 fn close_terminal(cook: HostProcess, closing: Closing) {

@@ -7,6 +7,7 @@ import ./dish { Dish }
 import ./kitchen { Kitchen, Snapshot }
 import ./messages
 import ./plan { Change, Report }
+import ./times { Time }
 import ./wall_clock { WallClock }
 import ./warnings
 
@@ -23,17 +24,34 @@ pub type State =
 // Asks whether to start the step at this position in spite of a warning.
 pub data Question { step: Size, title: Text, warning: Text }
 
+// A reason for the cook to look up from the stove.
+type Call = timer_rang(end: Time) | step_is_due(step: Size) | plan_is_impossible | dinner_is_ready
+
 pub type Session {
   kitchen: Kitchen,
   zone: Zone,
   pub readonly name: Text,
   pub readonly state: State = :gone,
   pub readonly question: Question? = none,
+  // The calls that held when the plan was last read. The cook already knows of these.
+  calls: List<Call> = [],
   // Why the last key did nothing.
   pub readonly notice: Text = "",
 }
 
 pub fn Sight.dish(self) -> read Dish { @snapshot.plan.dishes[@own] }
+
+fn Sight.calls(self) -> List<Call> {
+  var calls = List<Call>()
+  if @dish().runs.last() is some(run) and run.end <= @snapshot.now {
+    calls.push(:timer_rang(run.end))
+  }
+
+  if @board.cards[@own].advice.tone is :due { calls.push(:step_is_due(@dish().runs.size)) }
+  if @board.overview[0].tone is :trouble { calls.push(:plan_is_impossible) }
+  if @board.overview[0].tone is :due { calls.push(:dinner_is_ready) }
+  calls
+}
 
 pub fn Session.new(kitchen: Kitchen, zone: Zone, name: Str) -> Session {
   var session = Session { kitchen, zone, name }
@@ -41,7 +59,14 @@ pub fn Session.new(kitchen: Kitchen, zone: Zone, name: Str) -> Session {
   session
 }
 
-pub fn Session.refresh(edit self) {
+// Reads the plan again, and returns true if there's a new reason to call the cook.
+pub fn Session.check_for_news(edit self) -> Bool {
+  known = copy @calls
+  @refresh()
+  @calls.any(call => not known.has(call))
+}
+
+fn Session.refresh(edit self) {
   snapshot = @kitchen.look() catch e {
     @state = :unreadable(match e {
       kitchen.Trouble(trouble) => messages.for_trouble(trouble)
@@ -106,5 +131,7 @@ fn Session.see(edit self, snapshot: Snapshot) {
   }
 
   board = Board.new(snapshot.plan.dishes, WallClock { zone: @zone, now: snapshot.now })
-  @state = :cooking(Sight { snapshot, board, own })
+  sight = Sight { snapshot, board, own }
+  @calls = sight.calls()
+  @state = :cooking(sight)
 }

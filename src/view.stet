@@ -1,4 +1,5 @@
 // A cook's screen, and its keys.
+import screen_io { ScreenIo }
 import extra/term_ui as ui
 import extra/tui { Style }
 import ./board { Card, Line, Tone }
@@ -9,6 +10,7 @@ import ./session { Question, Session, Sight }
 const tick = 250ms
 
 const minute = 60
+const bell = "\x07"
 
 table style_of(tone: Tone) -> Style {
   :plain   => Style {}
@@ -19,7 +21,7 @@ table style_of(tone: Tone) -> Style {
 }
 
 pub fn show(edit session: Session) {
-  if ui.every("refresh", tick) { session.refresh() }
+  if ui.every("refresh", tick) and session.check_for_news() { _ = ScreenIo.draw(bell) }
   match copy session.state {
     :cooking(sight) => {
       show_board(sight)
