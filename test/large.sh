@@ -1,0 +1,26 @@
+#!/bin/sh
+# Runs the built program, $PROGRAM, on plans far larger than any dinner.
+set -eu
+
+# Two dishes of 20,000 steps each, whose conflict is a chain through all of them.
+recipe() {
+  echo "dish $1"
+  seq 20000 | sed "s/.*/step $2 Step &\nwait at most 1s/"
+}
+recipe Quick 1m > quick
+recipe Slow 365d > slow
+"$PROGRAM" -k long add quick > /dev/null
+"$PROGRAM" -k long add slow > out
+grep -q '^Dinner is at after the year 9999' out
+"$PROGRAM" -k long start quick > out
+[ "$(grep -c 'Step [0-9]* \(takes\|ends\)' out)" = 40000 ]
+
+# A thousand dishes, of which each finished one conflicts with each that hasn't begun.
+mkdir many
+seq 1000 | awk '{
+  runs = $1 % 2 ? "{\"start\":" now ",\"end\":" now "}" : ""
+  step = "{\"title\":\"Cook\",\"takes\":7200,\"wait\":{\"longest\":3600}}"
+  printf "%s{\"name\":\"Dish %d\",\"steps\":[%s],\"runs\":[%s]}", NR == 1 ? "{\"dishes\":[" : ",", $1, step, runs
+} END { print "]}" }' now="$(date +%s)" > many/plan.json
+"$PROGRAM" -k many delay 'dish 2' 1m > out
+[ "$(grep -c 'can no longer meet' out)" = 500 ]
