@@ -8,6 +8,13 @@ fn shared_kitchen() -> Kitchen { Kitchen { folder: "kitchen" } }
 
 fn Kitchen.names(self) -> Text { @look().plan.dishes.map(dish => dish.name).join(" ") }
 
+test "any plan reads back as it was saved" (saved: Plan) {
+  kitchen = shared_kitchen()
+  io.make_folders(kitchen.folder)
+  kitchen.save(saved)
+  expect kitchen.load() == saved
+}
+
 test "a dish that has begun outlasts its terminal, and one that hasn't leaves with it" {
   kitchen = shared_kitchen()
   fish = kitchen.join(recipe.parse(fish_text))

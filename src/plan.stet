@@ -41,7 +41,9 @@ pub fn Plan.new() -> Plan { Plan {} }
 
 // Finds a dish by its name, in any case.
 pub fn Plan.find(self, name: Str) -> Size? {
-  claim if result is some(index) { index < @dishes.size }
+  claim if result is some(index) {
+    index < @dishes.size and unicode.name_key(@dishes[index].name) == unicode.name_key(name)
+  }
 
   key = unicode.name_key(name)
   @dishes.find_where(dish => unicode.name_key(dish.name) == key)
@@ -61,6 +63,13 @@ pub fn Plan.withdraw_abandoned(edit self, attended: Set<Text>) {
 
 pub fn Plan.apply(edit self, change: Change, now: Time) {
   claim change is :drop(_) | :serve or keeps_cooking(old self, self)
+
+  // One cook can't touch another's dish, or take it off the stove.
+  claim if change is :report(name, _) | :drop(name) {
+    every dish in (old self).dishes {
+      unicode.name_key(dish.name) == unicode.name_key(name) or @dishes.has(dish)
+    }
+  }
 
   match change {
     :add(recipe) => {
