@@ -13,3 +13,18 @@ SPEC.md leaves these open. Each has the answer that the program gives today.
 3. We're told that dinner is impossible only when it is, and then we're shown a chain of steps that conflict.
 4. Closing a terminal, however it closes, never removes a dish that's already cooking.
 5. Nothing that a cook reports is lost or half saved, even if we all report at once or the power fails.
+
+## Other rules
+- Dinner is planned for as soon as every dish can be ready. While a step that's due hasn't begun, dinner slips with the clock.
+- A step is suggested as late as it can start without holding dinner up, but a minute before its own dish's deadline where there's room.
+- The allowed starts are those of any workable plan, so starting late within them can make dinner later.
+- A dish's steps run one at a time, in order. Dishes don't compete for an oven or a cook.
+- A step ends when its timer does, unless its cook reports `done` or `more`, or begins the next step. After the timer has rung, `more` counts from now.
+- `delay` counts from the suggested start, or while the plan is impossible, from the dish's own earliest start. Beginning the step ends the delay.
+- A start can't be taken back, except by dropping the dish and adding it again. The `start` command never asks first.
+- `serve` is refused until every dish's last step has ended. An unserved dinner stays in the plan, even overnight.
+- Dishes are known by name, in any case, and each has at most one terminal. A dish that's taken up again keeps its recorded steps, even if the recipe's file has changed.
+- The file holds the constraints and not the times. Each process works those out again when it reads or changes the plan, which an open terminal does four times a second.
+- A process waits up to 5 seconds for the plan's lock, and then says that it's held. A terminal shows no times while it can't read the plan. A damaged plan.json is never overwritten, so remove it to start afresh.
+- Times are whole seconds of the computer's clock, so setting that clock moves the timers. One step, wait or report is at most 365 days, which keeps the sums from overflowing.
+- The exit code is 1 if the plan refuses a change, 2 for a mistake in the command, the recipe or the settings, and 3 if the plan can't be read or saved.
