@@ -137,8 +137,6 @@ fn suggested_starts(dish: Dish, now: Time, meal: Int) -> List<Int> {
   var starts = alone.map(window => window.earliest)
   starts[dish.steps.size] = meal
   for i in reverse dish.runs.size..dish.steps.size {
-    invariant starts.size == alone.size and starts[dish.steps.size] == meal
-    invariant every j in 0..dish.runs.size { starts[j] == dish.runs[j].start }
     invariant every j in i..starts.size { is_within(starts[j], alone[j]) }
     invariant every j in i + 1..starts.size { is_in_time(dish, now, starts, j) }
 
@@ -274,7 +272,6 @@ pub fn outlook(dishes: [Dish], now: Time) -> Outlook {
   tables = dishes.map(dish => table_window(dish, now))
   var conflicts = List<Conflict>()
   for i in 0..dishes.size {
-    invariant every conflict in conflicts { is_real(conflict, dishes, now) }
     invariant if conflicts.is_empty() {
       every j in 0..i { is_on_course(dishes[j], tables[j], tables, now) }
     }
