@@ -213,6 +213,7 @@ fn conflict_of(i: Size, dishes: [Dish], tables: [Window], now: Time) -> Conflict
   claim if result is none { is_on_course(dishes[i], tables[i], tables, now) }
 
   if is_overdue(dishes[i], now) {
+    // Any workable times would be within these windows, and the next one is empty.
     spec alone = windows_alone(dishes[i], now)
     return :overdue(i)
   }
