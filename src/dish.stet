@@ -1,6 +1,9 @@
 // One dish: its recipe, and what its cook has reported so far.
 import json { Json }
 import ./recipe { Name, Recipe, Step, Steps, Wait }
+import ./reports {
+  continues, is_allowed_more, is_begun_at, is_ended_at, is_extended, is_held_until,
+}
 import ./times { Span, Time }
 
 // A step that has begun. It ends when its timer does, unless the cook reports otherwise.
@@ -16,18 +19,14 @@ pub type Dish {
   // A terminal added it, so it's only in the plan while that's open, until it begins.
   pub readonly is_from_terminal: Bool = false,
 } where runs.size <= steps.size
-  // Nothing that a cook reports moves the start of a step that has begun.
+  // Nothing that a cook reports moves the start of a step that has begun, or erases a wait.
   claim every method { continues(old self, self) }
+  // A delay lasts until its cook changes it, or begins the step.
+  claim every method except [hold] {
+    @held_until == old @held_until or @runs.size > old @runs.size
+  }
 
 pub Dish is Json
-
-// Says that `after` is the same dish, and that each step that had begun still has its start.
-pub spec fn continues(before: Dish, after: Dish) -> Bool {
-  after.name == before.name
-    and after.steps.size == before.steps.size
-    and after.runs.size >= before.runs.size
-    and every i in 0..before.runs.size { after.runs[i].start == before.runs[i].start }
-}
 
 pub table Refusal | message: Str {
   no_step_left    | "every step has already begun"
@@ -53,9 +52,7 @@ pub fn Dish.is_ready(self, now: Time) -> Bool { @runs.size == @steps.size and no
 // Begins the next step, even outside its wait, since the cook is saying what has happened. That
 // ends a step that's still running, and any delay.
 pub fn Dish.begin_next(edit self, now: Time) {
-  claim if succeeds {
-    @runs.size == old @runs.size + 1 and @runs[@runs.size - 1].start == now
-  }
+  claim if succeeds { is_begun_at(old self, self, now) } else { self == old self }
 
   step = @next_step() else fail Refusal.no_step_left
   end = Time.of(now + step.takes) else fail Refusal.too_long
@@ -66,6 +63,8 @@ pub fn Dish.begin_next(edit self, now: Time) {
 
 // Ends the running step before its timer does.
 pub fn Dish.finish(edit self, now: Time) {
+  claim if succeeds { is_ended_at(old self, self, now) } else { self == old self }
+
   if not @is_running(now) { fail Refusal.not_running }
   edit run = @runs[@runs.size - 1]
   run.end = max(run.start, now)  // The clock may have been set back since it began.
@@ -73,6 +72,8 @@ pub fn Dish.finish(edit self, now: Time) {
 
 // Gives the latest step more time. If its timer has already rung, that counts from now.
 pub fn Dish.extend(edit self, by: Span, now: Time) {
+  claim if succeeds { is_extended(old self, self, by, now) } else { self == old self }
+
   if not @has_begun() { fail Refusal.not_begun }
   edit run = @runs[@runs.size - 1]
   run.end = Time.of(max(run.end, now) + by) else fail Refusal.too_long
@@ -80,12 +81,16 @@ pub fn Dish.extend(edit self, by: Span, now: Time) {
 
 // Keeps the next step from being planned before `until`, or with none, lets it be planned freely.
 pub fn Dish.hold(edit self, until: Time?) {
+  claim if succeeds { is_held_until(old self, self, until) } else { self == old self }
+
   if @runs.size == @steps.size { fail Refusal.no_step_left }
   @held_until = until
 }
 
 // Lets the food stand longer after the latest step than its recipe says.
 pub fn Dish.allow(edit self, extra: Span) {
+  claim if succeeds { is_allowed_more(old self, self, extra) } else { self == old self }
+
   if not @has_begun() { fail Refusal.not_begun }
   edit wait = @steps[@runs.size - 1].wait
   longest = wait.longest else fail Refusal.keeps

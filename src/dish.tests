@@ -50,3 +50,24 @@ test "a report that makes no sense is refused" {
   expect salad.finish(300) fails :not_running
   expect salad == begun_at(salad_text, [0])
 }
+
+test "a report leaves the cook's delay and the shortest waits as they were" {
+  var rice = begun_at(rice_text, [0])
+  rice.hold(600)
+  rice.extend(60, 30)
+  rice.allow(60)
+  rice.finish(90)
+  expect rice.held_until == 600
+
+  rice.begin_next(600)
+  rice.allow(60)
+  expect rice.steps[1].wait == Wait { shortest: 300, longest: 1260 }
+}
+
+test "a report that reaches past the limits of time is refused" {
+  var rice = begun_at(rice_text, [0])
+  expect rice.extend(1, 253_402_300_799) fails :too_long
+  expect rice.allow(365 * 24 * 3600 - 599) fails :too_long
+  expect rice == begun_at(rice_text, [0])
+  expect rice.allow(365 * 24 * 3600 - 600) succeeds
+}

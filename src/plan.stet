@@ -1,7 +1,8 @@
 // The dishes of one dinner, and every way that they can change.
 import json { Json }
 import unicode
-import ./dish { Dish, Refusal, continues }
+import ./dish { Dish, Refusal }
+import ./reports { continues }
 import ./recipe { Name, Recipe }
 import ./schedule
 import ./times { Span, Time }

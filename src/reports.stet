@@ -1,0 +1,85 @@
+// What each report does to a dish, and what it has to leave alone. The claims in dish.stet and
+// plan.stet are stated in these terms, which share no code with them.
+import ./dish { Dish }
+import ./recipe { Step }
+import ./times { Time }
+
+// Says that `after` is the same dish with the same waits, though one may have been allowed longer,
+// and that each step that had begun still has its start.
+pub spec fn continues(before: Dish, after: Dish) -> Bool {
+  is_same_dish(before, after)
+    and after.steps.size == before.steps.size
+    and (every i, step in before.steps { is_no_stricter(step, after.steps[i]) })
+    and after.runs.size >= before.runs.size
+    and every i, run in before.runs { after.runs[i].start == run.start }
+}
+
+spec fn is_same_dish(before: Dish, after: Dish) -> Bool {
+  after.name == before.name and after.is_from_terminal == before.is_from_terminal
+}
+
+// Says that the step is as it was, except that a limit on its wait may be higher.
+spec fn is_no_stricter(before: Step, after: Step) -> Bool {
+  after.title == before.title
+    and after.takes == before.takes
+    and after.wait.shortest == before.wait.shortest
+    and if before.wait.longest is some(longest) {
+      after.wait.longest is some(raised) and raised >= longest
+    } else {
+      after.wait.longest is none
+    }
+}
+
+// Says that the next step began at this time with a full timer, which ended the step before it and
+// any delay.
+pub spec fn is_begun_at(before: Dish, after: Dish, now: Int) -> Bool {
+  next = before.runs.size
+  continues(before, after)
+    and after.steps == before.steps
+    and after.held_until is none
+    and after.runs.size == next + 1
+    and after.runs[next].start == now
+    and after.runs[next].end == now + before.steps[next].takes
+    and every i, run in before.runs {
+      after.runs[i].end == if i == next - 1 { max(run.start, min(run.end, now)) } else { run.end }
+    }
+}
+
+// Says that the latest step ends at this time, or at its start if that's later, and that nothing
+// else has changed.
+pub spec fn is_ended_at(before: Dish, after: Dish, end: Int) -> Bool {
+  continues(before, after)
+    and after.steps == before.steps
+    and after.held_until == before.held_until
+    and after.runs.size == before.runs.size
+    and before.runs.size > 0
+    and every i, run in before.runs {
+      after.runs[i].end == if i == before.runs.size - 1 { max(run.start, end) } else { run.end }
+    }
+}
+
+pub spec fn is_extended(before: Dish, after: Dish, by: Int, now: Int) -> Bool {
+  before.runs.last() is some(run) and is_ended_at(before, after, max(run.end, now) + by)
+}
+
+// Says that the dish has this delay, and that nothing else has changed.
+pub spec fn is_held_until(before: Dish, after: Dish, until: Time?) -> Bool {
+  is_same_dish(before, after)
+    and after.steps == before.steps
+    and after.runs == before.runs
+    and after.held_until == until
+}
+
+// Says that the wait after the latest step may be this much longer, and that nothing else has
+// changed.
+pub spec fn is_allowed_more(before: Dish, after: Dish, extra: Int) -> Bool {
+  latest = before.runs.size - 1
+  continues(before, after)
+    and after.runs == before.runs
+    and after.held_until == before.held_until
+    and latest >= 0
+    and before.steps[latest].wait.longest is some(longest)
+    and after.steps[latest].wait.longest is some(raised)
+    and raised == longest + extra
+    and every i, step in before.steps { i == latest or after.steps[i] == step }
+}
