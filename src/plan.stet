@@ -2,8 +2,8 @@
 import json { Json }
 import unicode
 import ./dish { Dish, Refusal }
-import ./reports { continues }
 import ./recipe { Name, Recipe }
+import ./reports { continues, is_acceptable, is_fresh, is_off_the_stove, is_recorded }
 import ./schedule
 import ./times { Span, Time }
 
@@ -38,12 +38,49 @@ pub spec fn keeps_cooking(before: Plan, after: Plan) -> Bool {
   }
 }
 
+// Says that `after` is `before` with this change, and no other.
+pub spec fn is_applied(change: Change, before: Plan, after: Plan, now: Int) -> Bool {
+  match change {
+    :add(recipe) => is_added(recipe, false, before, after)
+    :join(recipe) => if before.find(recipe.name) is none {
+      is_added(recipe, true, before, after)
+    } else {
+      after == before
+    }
+    :report(name, report) => before.find(name) is some(index)
+      and after.dishes.size == before.dishes.size
+      and is_recorded(report, before.dishes[index], after.dishes[index], now)
+      and after.dishes == before.dishes.with_item_at(index, after.dishes[index])
+    :drop(name) => before.find(name) is some(index) and after.dishes == before.dishes.without(index)
+    :serve => after.dishes.size == 0
+  }
+}
+
+spec fn is_added(recipe: Recipe, is_from_terminal: Bool, before: Plan, after: Plan) -> Bool {
+  after.dishes.size == before.dishes.size + 1
+    and before.dishes.is_prefix_of(after.dishes)
+    and is_fresh(after.dishes[before.dishes.size], recipe, is_from_terminal)
+}
+
+spec fn can_apply(change: Change, plan: Plan, now: Int) -> Bool {
+  match change {
+    :add(recipe) => plan.find(recipe.name) is none
+    :join(_) => true
+    :report(name, report) =>
+      plan.find(name) is some(index) and is_acceptable(report, plan.dishes[index], now)
+    :drop(name) => plan.find(name) is not none
+    :serve => every dish in plan.dishes { is_off_the_stove(dish, now) }
+  }
+}
+
 pub fn Plan.new() -> Plan { Plan {} }
 
 // Finds a dish by its name, in any case.
 pub fn Plan.find(self, name: Str) -> Size? {
   claim if result is some(index) {
     index < @dishes.size and unicode.name_key(@dishes[index].name) == unicode.name_key(name)
+  } else {
+    every dish in @dishes { unicode.name_key(dish.name) != unicode.name_key(name) }
   }
 
   key = unicode.name_key(name)
@@ -71,6 +108,12 @@ pub fn Plan.apply(edit self, change: Change, now: Time) {
       unicode.name_key(dish.name) == unicode.name_key(name) or @dishes.has(dish)
     }
   }
+
+  claim if succeeds { is_applied(change, old self, self, now) } else { self == old self }
+
+  // Only what makes no sense is refused, and a delay that runs past the year 9999.
+  claim succeeds == can_apply(change, old self, now)
+    or (change is :report(_, :delay(_)) and fails :refused(_, :too_long))
 
   match change {
     :add(recipe) => {

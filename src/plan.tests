@@ -49,6 +49,13 @@ test "a delay that breaks the plan is recorded, and a longer wait mends it" {
   expect meal_minute(plan, 0) == 37
 }
 
+test "a delay that runs past the year 9999 is refused" {
+  var plan = fish_and_rice()
+  now: Time = 253_402_300_799 - 60
+  expect plan.apply(:report("fish", :delay(61)), now) fails :refused("Fish", :too_long)
+  expect plan.apply(:report("fish", :delay(60)), now) succeeds
+}
+
 test "dinner is served only when every dish is ready" {
   var plan = fish_and_rice()
   plan.apply(:report("fish", :start), 0)

@@ -1,8 +1,17 @@
 // What each report does to a dish, and what it has to leave alone. The claims in dish.stet and
 // plan.stet are stated in these terms, which share no code with them.
 import ./dish { Dish }
-import ./recipe { Step }
-import ./times { Time }
+import ./plan { Report }
+import ./recipe { Recipe, Step }
+import ./times { Span, Time }
+
+pub spec fn is_fresh(dish: Dish, recipe: Recipe, is_from_terminal: Bool) -> Bool {
+  dish.name == recipe.name
+    and dish.steps == recipe.steps
+    and dish.runs.size == 0
+    and dish.held_until is none
+    and dish.is_from_terminal == is_from_terminal
+}
 
 // Says that `after` is the same dish with the same waits, though one may have been allowed longer,
 // and that each step that had begun still has its start.
@@ -82,4 +91,44 @@ pub spec fn is_allowed_more(before: Dish, after: Dish, extra: Int) -> Bool {
     and after.steps[latest].wait.longest is some(raised)
     and raised == longest + extra
     and every i, step in before.steps { i == latest or after.steps[i] == step }
+}
+
+// Says that `after` is `before` with this report, and no other change.
+pub spec fn is_recorded(report: Report, before: Dish, after: Dish, now: Int) -> Bool {
+  match report {
+    :start => is_begun_at(before, after, now)
+    :start_step(step) => step == before.runs.size and is_begun_at(before, after, now)
+    :done => is_on_timer(before, now) and is_ended_at(before, after, now)
+    :more(span) => is_extended(before, after, span, now)
+    :delay(0) => is_held_until(before, after, none)
+    :delay(span) => after.held_until is some(until)
+      and until >= max(now, before.held_until else now) + span
+      and is_held_until(before, after, until)
+    :allow(span) => is_allowed_more(before, after, span)
+  }
+}
+
+// Says that the report makes sense for the dish as it stands, and keeps within the limits of time.
+pub spec fn is_acceptable(report: Report, dish: Dish, now: Int) -> Bool {
+  begun = dish.runs.size
+  can_begin = begun < dish.steps.size and Time.of(now + dish.steps[begun].takes) is not none
+  match report {
+    :start => can_begin
+    :start_step(step) => can_begin and step == begun
+    :done => is_on_timer(dish, now)
+    :more(span) => dish.runs.last() is some(run) and Time.of(max(run.end, now) + span) is not none
+    :delay(_) => begun < dish.steps.size
+    :allow(span) => begun > 0
+      and dish.steps[begun - 1].wait.longest is some(longest)
+      and Span.of(longest + span) is not none
+  }
+}
+
+spec fn is_on_timer(dish: Dish, now: Int) -> Bool {
+  dish.runs.last() is some(run) and now < run.end
+}
+
+// Says that every step has begun, and that the last one has ended.
+pub spec fn is_off_the_stove(dish: Dish, now: Int) -> Bool {
+  dish.runs.size == dish.steps.size and not is_on_timer(dish, now)
 }
