@@ -61,7 +61,8 @@ fn Kitchen.lock_to_change(self) -> io.Lock {
 fn Kitchen.commit(self, change: Change) -> Snapshot {
   claim before Kitchen.save(_, saved) {
     last Kitchen.load returned loaded
-      and (change is :drop(_) | :serve or keeps_cooking(loaded, saved))
+      and last read_clock returned now
+      and keeps_cooking(change, loaded, saved, now)
   }
 
   var snapshot = @current()

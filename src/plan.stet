@@ -31,10 +31,21 @@ pub type Report =
 
 pub type Problem = name_taken(Name) | unknown_dish(Text) | not_ready(Name) | refused(Name, Refusal)
 
-// Says that every dish that was cooking is still there, and that its begun steps have their starts.
-pub spec fn keeps_cooking(before: Plan, after: Plan) -> Bool {
+// Says that every dish that was cooking is still there, with its waits and its begun steps' starts,
+// unless this change may clear it away.
+pub spec fn keeps_cooking(change: Change, before: Plan, after: Plan, now: Int) -> Bool {
   every dish in before.dishes {
-    dish.runs.size == 0 or any later in after.dishes { continues(dish, later) }
+    dish.runs.size == 0
+      or may_clear(change, dish, now)
+      or any later in after.dishes { continues(dish, later) }
+  }
+}
+
+spec fn may_clear(change: Change, dish: Dish, now: Int) -> Bool {
+  match change {
+    :drop(name) => unicode.name_key(dish.name) == unicode.name_key(name)
+    :serve => is_off_the_stove(dish, now)
+    :add(_) | :join(_) | :report(_, _) => false
   }
 }
 
@@ -100,7 +111,7 @@ pub fn Plan.withdraw_abandoned(edit self, attended: Set<Text>) {
 }
 
 pub fn Plan.apply(edit self, change: Change, now: Time) {
-  claim change is :drop(_) | :serve or keeps_cooking(old self, self)
+  claim keeps_cooking(change, old self, self, now)
 
   // One cook can't touch another's dish, or take it off the stove.
   claim if change is :report(name, _) | :drop(name) {

@@ -67,6 +67,15 @@ test "dinner is served only when every dish is ready" {
   expect plan == Plan.new()
 }
 
+test "a dish whose last step is given more time is back on the stove" {
+  var plan = Plan.new()
+  plan.apply(:add(recipe.parse(fish_text)), 0)
+  plan.apply(:report("fish", :start), 0)
+  plan.apply(:report("fish", :more(60)), 1900)
+  expect plan.apply(:serve, 1959) fails :not_ready("Fish")
+  expect plan.apply(:serve, 1960) succeeds
+}
+
 test "cooks who start each step when it's suggested eat on time" (late_minutes: u8) {
   var plan = fish_and_rice()
   plan.apply(:report("fish", :delay(Int(late_minutes) * 60)), 0)
