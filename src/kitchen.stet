@@ -5,7 +5,7 @@ import io
 import json
 import sha256
 import unicode
-import ./plan { Change, Plan, keeps_cooking }
+import ./plan { Change, Plan, is_applied, is_tidied, keeps_cooking }
 import ./recipe { Recipe }
 import ./times { Time }
 
@@ -65,6 +65,16 @@ fn Kitchen.commit(self, change: Change) -> Snapshot {
       and keeps_cooking(change, loaded, saved, now)
   }
 
+  // What's saved is the plan that was just read, with this change and no other.
+  claim before Kitchen.save(_, saved) {
+    last Kitchen.current returned seen and is_applied(change, seen.plan, saved, seen.now)
+  }
+
+  // A cook is never shown a change that wasn't saved.
+  claim if succeeds {
+    last Kitchen.save(_, saved) returned _ and saved == result.plan
+  }
+
   var snapshot = @current()
   snapshot.plan.apply(change, snapshot.now)
   @save(snapshot.plan)
@@ -72,6 +82,10 @@ fn Kitchen.commit(self, change: Change) -> Snapshot {
 }
 
 fn Kitchen.current(self) -> Snapshot {
+  claim if succeeds {
+    last Kitchen.load returned loaded and is_tidied(loaded, result.plan, result.attended)
+  }
+
   var plan = @load(), attended = Set<Text>()
   for dish in plan.dishes {
     if @is_seat_taken(dish.name) { attended.add(dish.name) }
@@ -104,7 +118,11 @@ fn Kitchen.load(self) -> Plan {
   json.decode_saved<Plan>(saved) catch e { fail Trouble.damaged_plan("{e}") }
 }
 
-fn Kitchen.save(self, plan: Plan) { io.save("{@folder}/plan.json", json.encode(plan) + "\n") }
+fn Kitchen.save(self, plan: Plan) {
+  claim if succeeds { io.save(durable: true) returned _ }
+
+  io.save("{@folder}/plan.json", json.encode(plan) + "\n")
+}
 
 fn read_clock() -> Time {
   Time.of(Clock.now().seconds()) else fail Trouble.clock_out_of_range

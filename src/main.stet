@@ -37,6 +37,10 @@ type Command =
 
 Options is cli.Cli { kitchen as "-k --kitchen FOLDER", command as "COMMAND" }
 
+// The claims on `Kitchen.commit` cover every save, since nothing else can write or remove the plan.
+claim never uses Kitchen.save except [Kitchen.commit]
+claim never uses files except [files.read, io.lock, io.make_folders, Kitchen.save]
+
 // How long the screen has to close after a signal.
 const time_to_stop = 5s
 
@@ -61,6 +65,9 @@ fn read_span(text: Str) -> Span {
 }
 
 fn cook(kitchen: Kitchen, local: Zone, recipe: Recipe) {
+  // However the screen closes, it gives up no dish.
+  claim before Kitchen.commit(_, change) { change is not :drop(_) }
+
   if not Terminal.is_terminal(:input) or not Terminal.is_terminal(:output) {
     fail BadInput { message: "cook needs a terminal, but add doesn't" }
   }

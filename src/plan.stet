@@ -84,6 +84,13 @@ spec fn can_apply(change: Change, plan: Plan, now: Int) -> Bool {
   }
 }
 
+// Says that `after` has just the dishes of `before` that somebody may still cook, unchanged.
+pub spec fn is_tidied(before: Plan, after: Plan, attended: Set<Text>) -> Bool {
+  after.dishes == before.dishes.filter(dish => {
+    not (dish.is_from_terminal and dish.runs.size == 0 and not attended.has(dish.name))
+  })
+}
+
 pub fn Plan.new() -> Plan { Plan {} }
 
 // Finds a dish by its name, in any case.
@@ -106,6 +113,8 @@ pub fn Plan.withdraw_abandoned(edit self, attended: Set<Text>) {
   claim every dish in (old self).dishes {
     if dish.runs.size > 0 { @dishes.has(dish) }
   }
+
+  claim is_tidied(old self, self, attended)
 
   @dishes.retain(dish => dish.has_begun() or not dish.is_from_terminal or attended.has(dish.name))
 }
