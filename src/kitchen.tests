@@ -1,4 +1,5 @@
 import system { FakeDisk }
+import tasks
 import ./recipe
 import ./samples { fish_text, rice_text }
 
@@ -51,4 +52,58 @@ test "a new terminal takes up a cooking dish as it stands, and replaces an aband
   _ = take fried
   _seat = kitchen.join(recipe.parse(fish_text))
   expect kitchen.look().plan == cooking
+}
+
+type Visit = look | report | join
+
+fn Kitchen.visit(self, visit: Visit) {
+  match visit {
+    :look => {
+      names = @names()
+      expect names == "Fish"
+    }
+    :report => _ = @apply(:report("fish", :start))
+    :join => _ = @join(recipe.parse(rice_text))
+  }
+}
+
+fn Kitchen.hold_lock(self, time: Duration) {
+  _lock = @lock_to_change()
+  _ = tasks.sleep(time)
+}
+
+fn kitchen_with_fish() -> Kitchen {
+  kitchen = shared_kitchen()
+  _ = kitchen.apply(:add(recipe.parse(fish_text)))
+  kitchen
+}
+
+test "a cook waits for a lock that's released within 5 seconds" {
+  kitchen = kitchen_with_fish()
+  visit = each(Visit.all)
+  began = Clock.monotonic()
+  _ = tasks.all(
+    () => kitchen.hold_lock(4.9s),
+    () => {
+      _ = tasks.sleep(100ms)  // The other cook has the lock by now.
+      kitchen.visit(visit)
+      expect 4.9s <= Clock.monotonic() - began <= 5s
+    },
+  )
+}
+
+test "a cook gives up on the lock after 5 seconds, and changes nothing" {
+  kitchen = kitchen_with_fish()
+  before = kitchen.load()
+  _lock = kitchen.lock_to_change()
+  began = Clock.monotonic()
+  expect kitchen.visit(each(Visit.all)) fails io.Error { reason: :busy, .. }
+  expect 5s <= Clock.monotonic() - began <= 5.1s
+  expect kitchen.load() == before
+}
+
+test "one reader doesn't keep another waiting" {
+  kitchen = kitchen_with_fish()
+  _reader = io.lock("{kitchen.folder}/", shared: true)
+  expect kitchen.names() == "Fish"
 }

@@ -260,3 +260,18 @@ test "a terminal says when a report wasn't saved, and hides times that it can't 
     expect shows(fish, "Start Bake now")
   })
 }
+
+test "a terminal hides its times while the lock is held for too long, and carries on"
+    with scenarios {
+  while_fish_bakes(() => {
+    rice = open_terminal("rice")
+    scenarios.set_disk_fault(:slow(10s))  // The command has the lock for the two syncs of its save.
+    slow = start_command("more fish 1m")
+    hidden = "No times can be shown: another terminal is holding the plan"
+    expect becomes_true(2m, () => screen_of(rice).contains(hidden))
+    expect run_command("show") == refusal(3, "another terminal is holding the plan, so try again")
+
+    expect slow.wait_for_exit(1m) == 0
+    expect shows(rice, "Bake  31m  began")
+  })
+}

@@ -20,6 +20,13 @@ wait
 "$PROGRAM" show > out
 grep -q 'Cook  1h20m  began' out || fail "a report was lost"
 
+# A reader waits for a process that holds the lock for a moment.
+flock state/dinner sh -c 'touch locked; sleep 1; touch releasing' &
+while [ ! -e locked ]; do sleep 0.05; done
+"$PROGRAM" show > out 2>&1 || fail "show didn't wait for the lock"
+[ -e releasing ] || fail "show ignored the lock"
+wait
+
 # A change gives up while another process holds the lock, and says so.
 code=0
 flock state/dinner "$PROGRAM" drop 'dish 1' > out 2>&1 || code=$?
