@@ -5,10 +5,12 @@
 // backward carries the answer to every step.
 //
 // A list of a dish's times has one item for the start of each step, and then one for the table.
+part proofs/schedule
+
 import ./dish { Dish }
 import ./recipe { Step, Wait }
 import ./times { Time }
-import ./waits { is_dinner_at, is_in_time, is_served_at, is_workable }
+import ./waits { Dinner, is_dinner_at, is_in_time, is_served_at, is_usable, is_workable }
 
 // Nobody starts on the second, so a suggestion stays this far before a deadline where it can.
 const margin = 60
@@ -155,16 +157,26 @@ fn suggested_starts(dish: Dish, now: Time, meal: Int) -> List<Int> {
 
 // Returns the starts that still let the dish be served in the meal's window.
 fn allowed_starts(dish: Dish, now: Time, meal: Window) -> List<Window> {
+  proved require not is_overdue(dish, now) and is_part_of(meal, table_window(dish, now))
   claim result.size == dish.steps.size + 1
+  claim is_tight(result, dish, now) and result[dish.steps.size] == meal
   claim every times: [Int] {
     if is_workable(dish, now, times) and is_within(times[dish.steps.size], meal) {
       are_within(times, result)
     }
   }
 
+  spec alone = windows_alone(dish, now)
   var windows = windows_alone(dish, now)
   windows[dish.steps.size] = meal
   for i in reverse dish.runs.size..dish.steps.size {
+    invariant windows.size == alone.size and windows[dish.steps.size] == meal
+    invariant every j in 0..i { windows[j] == alone[j] }
+    invariant every j in i..windows.size { is_part_of(windows[j], alone[j]) }
+    invariant every j in i..dish.steps.size {
+      are_linked(windows[j], dish.steps[j], windows[j + 1])
+    }
+
     windows[i] = windows[i].overlap(windows[i + 1].before(dish.steps[i].takes, dish.steps[i].wait))
   }
 
@@ -237,6 +249,7 @@ fn shared_window(tables: [Window], now: Time) -> Window {
   }
 
   claim every own in tables { own.earliest <= result.earliest }
+  claim result.latest is not none or every own in tables { own.latest is none }
   claim result.earliest == now or any own in tables { own.earliest == result.earliest }
 
   var shared = Window { earliest: now }
@@ -265,6 +278,17 @@ pub fn outlook(dishes: [Dish], now: Time) -> Outlook {
     }
   }
 
+  // Every allowed start can be used, up to the last second that a cook is shown.
+  claim if result is :possible(timetable) {
+    every d, times in timetable.dishes {
+      times.allowed.size == dishes[d].steps.size + 1 and every i, window in times.allowed {
+        every time: Int {
+          if is_within(time, window) { is_usable(time, dishes, now, d, i) }
+        }
+      }
+    }
+  }
+
   // Nobody is told that dinner is impossible when it isn't, or without being told why.
   claim if result is :impossible(conflicts) {
     conflicts.size > 0 and every conflict in conflicts { is_real(conflict, dishes, now) }
@@ -283,11 +307,15 @@ pub fn outlook(dishes: [Dish], now: Time) -> Outlook {
   if not conflicts.is_empty() { return :impossible(conflicts) }
 
   meal = shared_window(tables, now)
-  :possible(Timetable {
-    meal: meal.earliest,
-    dishes: dishes.map(dish => DishTimes {
-      suggested: suggested_starts(dish, now, meal.earliest),
-      allowed: allowed_starts(dish, now, meal),
-    }),
+  prove is_within(meal.earliest, meal)
+  prove if meal.latest is some(latest) { is_within(latest, meal) }
+  prove every own in tables { is_part_of(meal, own) }
+  prove every dish in dishes { is_part_of(meal, table_window(dish, now)) }
+  planned = dishes.map(dish => DishTimes {
+    suggested: suggested_starts(dish, now, meal.earliest),
+    allowed: allowed_starts(dish, now, meal),
   })
+
+  proof every_start_is_usable(dishes, now, planned, meal)
+  :possible(Timetable { meal: meal.earliest, dishes: planned })
 }

@@ -18,6 +18,16 @@ pub spec fn is_dinner_at(dishes: [Dish], now: Int, plan: [List<Int>], meal: Int)
     and every i, dish in dishes { is_served_at(dish, now, plan[i], meal) }
 }
 
+// One way to cook every dish. Its numbers have no limit, so a dinner may be as late as it likes.
+pub spec data Dinner { meal: Int, plan: List<List<Int>> }
+
+// Says that some workable dinner has this time for this step of this dish.
+pub spec fn is_usable(time: Int, dishes: [Dish], now: Int, dish: Int, step: Int) -> Bool {
+  0 <= dish < dishes.size and 0 <= step <= dishes[dish].steps.size and any dinner: Dinner {
+    is_dinner_at(dishes, now, dinner.plan, dinner.meal) and dinner.plan[dish][step] == time
+  }
+}
+
 // A step that has begun keeps its start. Anything else comes no sooner than now or the end of the
 // cook's delay, and within the wait after the step before it.
 pub spec fn is_in_time(dish: Dish, now: Int, times: [Int], i: Int) -> Bool {
