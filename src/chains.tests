@@ -1,6 +1,7 @@
 import time
 import zone { Zone }
-import ./samples { begun_at, dish_of, fish_text, rice_text }
+import ./times { Time }
+import ./samples { SmallDinner, begun_at, dish_of, fish_text, rice_text }
 
 fn explained_at(minute: u8, dishes: [Dish]) -> Text {
   clock = WallClock { zone: Zone.new_utc(), now: Int(minute) * 60 }
@@ -57,10 +58,12 @@ test "a finished dish can stand for too long" {
     """
 }
 
+const punctuation = ascii_set(",.:")
+
 // Adds up a chain as a cook would, from the time of day and the lengths in its words.
 fn total_of(chain: [Text]) -> Int {
   chain.join(" ").words().list().sum(word => {
-    bare = word.trim_chars(",")
+    bare = word.trim_chars(punctuation)
     if time.TimeOfDay.parse(bare) is some(at) { return at.ms_since_midnight() / 1000 }
     times.parse_span(bare) else 0
   })
@@ -74,5 +77,48 @@ test "each chain adds up to the time that it explains" (starts: [u8?; 2], held: 
   expect total_of(shortest_chain(rice, clock)) == window.earliest
   if rice.has_begun() {
     expect total_of(longest_chain(rice, 2, clock)) == window.latest
+  }
+}
+
+// Returns the line that has these words, and then the chain that's indented below it.
+fn passage(lines: [Text], words: Str) -> List<Text> {
+  at = lines.find_where(line => line.contains(words)) else panic("no line says {words}")
+  below = lines[at + 1..]
+  [lines[at]] + below[..below.find_where(line => not line.starts_with("    ")) else below.size]
+}
+
+fn is_like(conflict: Conflict, other: Conflict) -> Bool {
+  match conflict {
+    :overdue(_) => other == conflict
+    :apart(dish, _) => other is :apart(same, _) and same == dish
+  }
+}
+
+fn conflicts_of(dishes: [Dish], now: Time) -> List<Conflict> {
+  if schedule.outlook(dishes, now) is :impossible(conflicts) { conflicts } else { [] }
+}
+
+test "a conflict's words add up, and name the least allowance that ends it" (small: SmallDinner) {
+  dishes = small.dishes()
+  clock = WallClock { zone: Zone.new_utc(), now: small.now() }
+  for conflict in conflicts_of(dishes, clock.now) {
+    lines = explain(conflict, dishes, clock)
+    limit = passage(lines, " has to ")
+    need = passage(lines, "But ")
+    expect total_of(limit[..1]) == total_of(limit[1..])
+    if conflict is :apart(_, _) { expect total_of(need[..1]) == total_of(need[1..]) }
+
+    [name, "would", "have", "to", "be", "allowed", amount, "more", "after", title] =
+      lines[lines.size - 1].words().list() else panic("the last line is the remedy")
+    shortfall = times.parse_span(amount) else panic("it's a length")
+    expect shortfall == total_of(need[..1]) - total_of(limit[..1])
+
+    var eased = copy dishes
+    index = dishes.find_where(dish => dish.name == name) else panic("it names a dish")
+    expect title == "{dishes[index].steps[dishes[index].runs.size - 1].title}."
+    eased[index].allow(shortfall - 1)
+    expect conflicts_of(eased, clock.now).any(other => is_like(conflict, other))
+    eased[index].allow(1)
+    expect not conflicts_of(eased, clock.now).any(other => is_like(conflict, other))
   }
 }

@@ -1,6 +1,7 @@
 // Dishes for the tests of several modules.
 import ./dish { Dish }
-import ./recipe
+import ./recipe { Recipe, Step, Wait }
+import ./times { Span, Time }
 
 pub const rice_text =
   "dish Rice\nstep 2m Rinse\nwait at most 10m\nstep 15m Simmer\nwait 5m to 20m\n"
@@ -16,3 +17,37 @@ pub fn begun_at(text: Str, minutes: [u8]) -> Dish {
   for minute in minutes { begun.begin_next(Int(minute) * 60) }
   begun
 }
+
+// Generated dinners, whose numbers are so small that their times often tie or just miss.
+pub type Small = Int where 0 <= it <= 4
+pub data SmallStep { takes: Small, shortest: Small, slack: Small? }
+pub data SmallDish { first: SmallStep, more: [SmallStep?; 2], starts: [Small?; 3], held: Small? }
+pub data SmallDinner { small: [SmallDish?; 3], ticks: Small }
+
+// Units of 40 seconds put some waits on each side of the margin.
+const unit = 40
+
+fn SmallStep.step(self, title: Str) -> Step {
+  longest = @slack.map(slack => Span((@shortest + slack) * unit))
+  Step { title, takes: @takes * unit, wait: Wait { shortest: @shortest * unit, longest } }
+}
+
+fn SmallDish.dish(self, name: Str) -> Dish {
+  small = [@first] + @more.filter_map(step => step)
+  steps = List.filled_by(small.size, i => small[i].step("{name}/{i}"))
+
+  var dish = Dish.new(Recipe { name, steps })
+  for start in @starts.filter_map(start => start).first_items(steps.size) {
+    dish.begin_next(start * unit)
+  }
+
+  if @held is some(until) and dish.runs.size < steps.size { dish.hold(until * 2 * unit) }
+  dish
+}
+
+pub fn SmallDinner.dishes(self) -> List<Dish> {
+  present = @small.filter_map(dish => dish)
+  List.filled_by(present.size, i => present[i].dish("Dish{i}"))
+}
+
+pub fn SmallDinner.now(self) -> Time { @ticks * 2 * unit }

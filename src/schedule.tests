@@ -1,5 +1,4 @@
-import ./recipe { Recipe, Step }
-import ./samples { begun_at, dish_of, fish_text, rice_text, salad_text }
+import ./samples { SmallDinner, begun_at, dish_of, fish_text, rice_text, salad_text }
 
 fn timetable_at(minute: u8, dishes: [Dish]) -> Timetable {
   :possible(timetable) = outlook(dishes, Int(minute) * 60) else panic("it's impossible")
@@ -46,33 +45,8 @@ test "a wait that was broken in the past doesn't spoil the rest of the plan" {
 // The rest compares the schedule with a general solver for difference constraints, which knows
 // nothing of chains. Its points are the clock's zero, the meal, and the start of each step.
 
-type Small = Int where 0 <= it <= 4
-data SmallStep { takes: Small, shortest: Small, slack: Small? }
-data SmallDish { first: SmallStep, more: [SmallStep?; 2], starts: [Small?; 3], held: Small? }
-
-// Units of 40 seconds put some waits on each side of the margin.
-const unit = 40
 const zero_point = 0
 const meal_point = 1
-
-fn SmallDish.dish(self) -> Dish {
-  steps = ([@first] + @more.filter_map(step => step)).map(step => Step {
-    title: "Step",
-    takes: step.takes * unit,
-    wait: Wait {
-      shortest: step.shortest * unit,
-      longest: step.slack.map(slack => (step.shortest + slack) * unit),
-    },
-  })
-
-  var dish = Dish.new(Recipe { name: "Dish", steps })
-  for start in @starts.filter_map(start => start).first_items(steps.size) {
-    dish.begin_next(start * unit)
-  }
-
-  if @held is some(until) and dish.runs.size < steps.size { dish.hold(until * 2 * unit) }
-  dish
-}
 
 // Point `to` is at most `most` seconds after point `from`.
 data Limit { from: Int, to: Int, most: Int }
@@ -137,9 +111,9 @@ fn solve(limits: [Limit]) -> List<List<Int?>>? {
 
 fn can_meet(dishes: [Dish], now: Int) -> Bool { solve(limits_of(dishes, now).0) is not none }
 
-test "the schedule agrees with a general solver" (small: [SmallDish?; 3], ticks: Small) {
-  dishes = small.filter_map(dish => dish).map(dish => dish.dish())
-  now = ticks * 2 * unit
+test "the schedule agrees with a general solver" (small: SmallDinner) {
+  dishes = small.dishes()
+  now = small.now()
   (limits, points) = limits_of(dishes, now)
   match outlook(dishes, now) {
     :possible(timetable) => {
