@@ -1,7 +1,7 @@
 // What the cooks read: when dinner is or why it can't be, and what to do next for each dish.
 import unicode
-import ./chains
 import ./dish { Dish }
+import ./explanations
 import ./schedule { DishTimes, Outlook, Window }
 import ./times { span_text }
 import ./wall_clock { WallClock }
@@ -46,7 +46,7 @@ fn overview(dishes: [Dish], outlook: Outlook, clock: WallClock) -> List<Line> {
   match outlook {
     :possible(timetable) => [meal_line(timetable.meal, dishes, clock)]
     :impossible(conflicts) => conflicts.flat_map(conflict => {
-      chains.explain(conflict, dishes, clock)
+      explanations.explain(conflict, dishes, clock)
         .map(text => Line { text, tone: if text.starts_with(" ") { :plain } else { :trouble } })
     })
   }

@@ -1,93 +1,83 @@
-// Puts a conflict into words, as the chain of steps and waits that a cook can add up to check it.
+// Traces a conflict to two chains of steps and waits, which a cook can add up to check it.
 import ./dish { Dish }
+import ./recipe { Name }
 import ./schedule { Conflict }
-import ./times { span_text }
-import ./wall_clock { WallClock }
+import ./times { Span, Time }
 
-// The first line names the dishes, and the rest are indented below it.
-pub fn explain(conflict: Conflict, dishes: [Dish], clock: WallClock) -> List<Text> {
-  match conflict {
-    :overdue(index) => explain_overdue(dishes[index], clock)
-    :apart(index, slower) => explain_apart(dishes[index], slower.map(i => dishes[i]), clock)
+// What fixes the time that a chain counts from.
+pub type Anchor =
+  | clock(now: Time)
+  | delay(until: Time)
+  // The latest step to begin, and the wait after it.
+  | run(title: Name, end: Time, wait: Span)
+
+// A step that hasn't begun, and the wait after it.
+pub data Link { title: Name, takes: Span, wait: Span }
+
+pub data Chain { anchor: Anchor, links: List<Link> }
+
+// Two chains that have to end together, though the one by the longest waits ends before the one by
+// the shortest. They lead to the table, or for an overdue dish, to whatever it has to do next.
+pub data Clash { longest: Chain, shortest: Chain, slowest: Size }
+
+pub fn Chain.end(self) -> Int {
+  start = match @anchor {
+    :clock(time) | :delay(time) => Int(time)
+    :run(_, end, wait) => end + wait
   }
+
+  start + @links.sum(link => link.takes + link.wait)
 }
 
-fn explain_overdue(dish: Dish, clock: WallClock) -> List<Text> {
-  window = schedule.next_window(dish, clock.now)
-  deadline = window.latest else panic("an overdue dish has a deadline")
-  goal = if dish.next_step() is some(step) { "start {step.title}" } else { "be served" }
-  var lines: List<Text> = ["{dish.name} can no longer {goal} in time."]
-  lines.push("  It has to {goal} by {clock.text(deadline)}:")
-  lines += indented(longest_chain(dish, dish.runs.size, clock))
-  lines.push("  But {not_before(dish, clock)}.")
-  lines.push(remedy(dish, window.earliest - deadline))
-  lines
-}
+pub fn Clash.shortfall(self) -> Int { @shortest.end() - @longest.end() }
 
-// Only the slowest dish's chain is spelled out, since a wait that's long enough for it suits them
-// all.
-fn explain_apart(dish: Dish, slower: [Dish], clock: WallClock) -> List<Text> {
-  deadline = schedule.table_window(dish, clock.now).latest else panic("it has a deadline")
-  slowest = slower.max_by(other => ready_at(other, clock)) else panic("a dish is slower")
-  ready = ready_at(slowest, clock)
-  names = slower.map(other => other.name).join(" or ")
-  var lines: List<Text> = ["{dish.name} can no longer meet {names} at the table."]
-  lines.push("  {dish.name} has to be served by {clock.text(deadline)}:")
-  lines += indented(longest_chain(dish, dish.steps.size, clock))
-  lines.push("  But {slowest.name} can't be served before {clock.text(ready)}:")
-  lines += indented(shortest_chain(slowest, clock))
-  lines.push(remedy(dish, ready - deadline))
-  lines
-}
-
-fn ready_at(dish: Dish, clock: WallClock) -> Int { schedule.table_window(dish, clock.now).earliest }
-
-fn indented(links: [Text]) -> List<Text> { links.map(link => "    {link}") }
-
-fn remedy(dish: Dish, shortfall: Int) -> Text {
-  title = dish.steps[dish.runs.size - 1].title
-  "  {dish.name} would have to be allowed {span_text(shortfall)} more after {title}."
+// Only the slowest dish's chain is traced, since a wait that's long enough for it suits them all.
+pub fn clash_of(conflict: Conflict, dishes: [Dish], now: Time) -> Clash {
+  match conflict {
+    :overdue(i) => Clash {
+      longest: longest_chain(dishes[i], dishes[i].runs.size),
+      shortest: shortest_chain(dishes[i], dishes[i].runs.size, now),
+      slowest: i,
+    }
+    :apart(i, slower) => {
+      slowest = slower.max_by(j => schedule.table_window(dishes[j], now).earliest) else never
+      Clash {
+        longest: longest_chain(dishes[i], dishes[i].steps.size),
+        shortest: shortest_chain(dishes[slowest], dishes[slowest].steps.size, now),
+        slowest,
+      }
+    }
+  }
 }
 
 // Goes from the latest step to begin through the first `step_count` steps, by the longest waits.
-fn longest_chain(dish: Dish, step_count: Size, clock: WallClock) -> List<Text> {
-  var links = List<Text>()
-  for i in dish.runs.size - 1..step_count {
-    longest = dish.steps[i].wait.longest else panic("a deadline has a limit at each link")
-    links.push("{step_link(dish, i, clock)}, then it waits at most {span_text(longest)}")
+pub fn longest_chain(dish: Dish, step_count: Size) -> Chain {
+  latest = dish.runs.size - 1
+  step = dish.steps[latest]
+  Chain {
+    anchor: :run(step.title, dish.runs[latest].end, step.wait.longest else never),
+    links: dish.steps[dish.runs.size..step_count].map(next => {
+      Link { title: next.title, takes: next.takes, wait: next.wait.longest else never }
+    }),
   }
-
-  links
 }
 
-// Goes from whatever holds up the next step to the table, by the shortest waits.
-fn shortest_chain(dish: Dish, clock: WallClock) -> List<Text> {
-  var links = List<Text>(), first: Int = dish.runs.size
-  if schedule.next_window(dish, clock.now).earliest > max(clock.now, dish.held_until else 0) {
-    first -= 1
-  } else {
-    links.push(not_before(dish, clock))
+// Goes from whatever holds up the next step through the first `step_count`, by the shortest waits.
+pub fn shortest_chain(dish: Dish, step_count: Size, now: Time) -> Chain {
+  Chain {
+    anchor: holdup(dish, now),
+    links: dish.steps[dish.runs.size..step_count].map(next => {
+      Link { title: next.title, takes: next.takes, wait: next.wait.shortest }
+    }),
   }
-
-  for i in first..dish.steps.size {
-    shortest = dish.steps[i].wait.shortest
-    wait = if shortest > 0 { ", then it waits at least {span_text(shortest)}" } else { "" }
-    links.push("{step_link(dish, i, clock)}{wait}")
-  }
-
-  links
 }
 
-fn step_link(dish: Dish, index: Int, clock: WallClock) -> Text {
-  step = dish.steps[index]
-  run = dish.runs.get(index) else return "{step.title} takes {span_text(step.takes)}"
-  "{step.title} {if run.end > clock.now { "ends" } else { "ended" }} at {clock.text(run.end)}"
-}
-
-fn not_before(dish: Dish, clock: WallClock) -> Text {
-  if dish.held_until is some(until) and until > clock.now {
-    return "its cook is delayed until {clock.text(until)}"
+fn holdup(dish: Dish, now: Time) -> Anchor {
+  free = max(now, dish.held_until else now)
+  if dish.runs.last() is some(run) {
+    step = dish.steps[dish.runs.size - 1]
+    if run.end + step.wait.shortest > free { return :run(step.title, run.end, step.wait.shortest) }
   }
 
-  "it's already {clock.text(clock.now)}"
+  if free > now { :delay(free) } else { :clock(now) }
 }

@@ -31,6 +31,13 @@ pub type Conflict =
 
 pub type Outlook = possible(Timetable) | impossible(List<Conflict>)
 
+// Returns the dish whose wait is too short.
+pub fn Conflict.dish(self) -> Size {
+  match self {
+    :overdue(dish) | :apart(dish, _) => dish
+  }
+}
+
 pub fn Window.closes_before(self, time: Int) -> Bool { @latest is some(latest) and latest < time }
 
 pub spec fn is_within(time: Int, window: Window) -> Bool {

@@ -73,10 +73,11 @@ test "each chain adds up to the time that it explains" (starts: [u8?; 2], held: 
   var rice = begun_at(rice_text, starts.filter_map(start => start))
   if held is some(until) and rice.runs.size < 2 { rice.hold(Int(until) * 60) }
   clock = WallClock { zone: Zone.new_utc(), now: Int(minute) * 60 }
+  shortest = chains.shortest_chain(rice, 2, clock.now)
   window = schedule.table_window(rice, clock.now)
-  expect total_of(shortest_chain(rice, clock)) == window.earliest
+  expect total_of(chain_lines(shortest, :at_least, clock)) == window.earliest
   if rice.has_begun() {
-    expect total_of(longest_chain(rice, 2, clock)) == window.latest
+    expect total_of(chain_lines(chains.longest_chain(rice, 2), :at_most, clock)) == window.latest
   }
 }
 

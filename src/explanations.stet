@@ -1,0 +1,66 @@
+// Puts a conflict and its chains into words.
+import ./chains { Anchor, Chain }
+import ./dish { Dish }
+import ./schedule { Conflict }
+import ./times { Span, span_text }
+import ./wall_clock { WallClock }
+
+type Bound = at_most | at_least
+
+// The first line names the dishes, and the rest are indented below it.
+pub fn explain(conflict: Conflict, dishes: [Dish], clock: WallClock) -> List<Text> {
+  dish = dishes[conflict.dish()]
+  clash = chains.clash_of(conflict, dishes, clock.now)
+  deadline = clock.text(clash.longest.end())
+  var lines = List<Text>()
+  match conflict {
+    :overdue(_) => {
+      goal = if dish.next_step() is some(step) { "start {step.title}" } else { "be served" }
+      lines.push("{dish.name} can no longer {goal} in time.")
+      lines.push("  It has to {goal} by {deadline}:")
+      lines += chain_lines(clash.longest, :at_most, clock)
+      lines.push("  But {anchor_text(clash.shortest.anchor, :at_least, clock)}.")
+    }
+    :apart(_, slower) => {
+      names = slower.map(other => dishes[other].name).join(" or ")
+      ready = clock.text(clash.shortest.end())
+      lines.push("{dish.name} can no longer meet {names} at the table.")
+      lines.push("  {dish.name} has to be served by {deadline}:")
+      lines += chain_lines(clash.longest, :at_most, clock)
+      lines.push("  But {dishes[clash.slowest].name} can't be served before {ready}:")
+      lines += chain_lines(clash.shortest, :at_least, clock)
+    }
+  }
+
+  extra = span_text(clash.shortfall())
+  title = dish.steps[dish.runs.size - 1].title
+  lines.push("  {dish.name} would have to be allowed {extra} more after {title}.")
+  lines
+}
+
+fn chain_lines(chain: Chain, bound: Bound, clock: WallClock) -> List<Text> {
+  var lines: List<Text> = ["    {anchor_text(chain.anchor, bound, clock)}"]
+  for link in chain.links {
+    lines.push("    {link.title} takes {span_text(link.takes)}{wait_text(link.wait, bound)}")
+  }
+
+  lines
+}
+
+fn anchor_text(anchor: Anchor, bound: Bound, clock: WallClock) -> Text {
+  match anchor {
+    :clock(now) => "it's already {clock.text(now)}"
+    :delay(until) => "its cook is delayed until {clock.text(until)}"
+    :run(title, end, wait) => {
+      verb = if end > clock.now { "ends" } else { "ended" }
+      "{title} {verb} at {clock.text(end)}{wait_text(wait, bound)}"
+    }
+  }
+}
+
+fn wait_text(wait: Span, bound: Bound) -> Text {
+  match bound {
+    :at_most => ", then it waits at most {span_text(wait)}"
+    :at_least => if wait > 0 { ", then it waits at least {span_text(wait)}" } else { "" }
+  }
+}
