@@ -42,6 +42,10 @@ pub fn Board.text(self) -> Text {
 }
 
 fn overview(dishes: [Dish], outlook: Outlook, clock: WallClock) -> List<Line> {
+  proved require if outlook is :impossible(conflicts) {
+    every conflict in conflicts { schedule.is_shown_by_sums(conflict, dishes, clock.now) }
+  }
+
   if dishes.is_empty() { return [Line { text: "Nothing is planned." }] }
   match outlook {
     :possible(timetable) => [meal_line(timetable.meal, dishes, clock)]

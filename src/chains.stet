@@ -1,8 +1,9 @@
 // Traces a conflict to two chains of steps and waits, which a cook can add up to check it.
 import ./dish { Dish }
 import ./recipe { Name }
-import ./schedule { Conflict }
+import ./schedule { Conflict, is_shown_by_sums }
 import ./times { Span, Time }
+import ./waits { deadline, has_deadline, soonest }
 
 // What fixes the time that a chain counts from.
 pub type Anchor =
@@ -20,7 +21,55 @@ pub data Chain { anchor: Anchor, links: List<Link> }
 // the shortest. They lead to the table, or for an overdue dish, to whatever it has to do next.
 pub data Clash { longest: Chain, shortest: Chain, slowest: Size }
 
+// Says that the chain has the dish's latest step to begin, then each step before `goal` in order,
+// and after each, the longest wait that's recorded.
+pub spec fn is_longest_chain(chain: Chain, dish: Dish, goal: Int) -> Bool {
+  chain.anchor is :run(title, end, wait)
+    and is_latest_run(title, end, dish)
+    and dish.steps[dish.runs.size - 1].wait.longest == wait
+    and has_steps(chain, dish, goal)
+    and every i, link in chain.links { dish.steps[dish.runs.size + i].wait.longest == link.wait }
+}
+
+// Says the same with the shortest waits, except that it may begin with the clock or the cook's
+// delay.
+pub spec fn is_shortest_chain(chain: Chain, dish: Dish, goal: Int, now: Int) -> Bool {
+  is_anchored = match chain.anchor {
+    :clock(time) => time == now
+    :delay(until) => dish.held_until == until
+    :run(title, end, wait) =>
+      is_latest_run(title, end, dish) and dish.steps[dish.runs.size - 1].wait.shortest == wait
+  }
+
+  is_anchored
+    and has_steps(chain, dish, goal)
+    and every i, link in chain.links { dish.steps[dish.runs.size + i].wait.shortest == link.wait }
+}
+
+spec fn is_latest_run(title: Name, end: Int, dish: Dish) -> Bool {
+  dish.runs.last() is some(run) and run.end == end and dish.steps[dish.runs.size - 1].title == title
+}
+
+spec fn has_steps(chain: Chain, dish: Dish, goal: Int) -> Bool {
+  goal <= dish.steps.size
+    and chain.links.size == goal - dish.runs.size
+    and every i, link in chain.links {
+      link.title == dish.steps[dish.runs.size + i].title
+        and link.takes == dish.steps[dish.runs.size + i].takes
+    }
+}
+
+pub spec fn total(chain: Chain) -> Int {
+  chain.links.sum(link => link.takes + link.wait) + match chain.anchor {
+    :clock(now) => now
+    :delay(until) => until
+    :run(_, end, wait) => end + wait
+  }
+}
+
 pub fn Chain.end(self) -> Int {
+  claim result == total(self)
+
   start = match @anchor {
     :clock(time) | :delay(time) => Int(time)
     :run(_, end, wait) => end + wait
@@ -33,6 +82,27 @@ pub fn Clash.shortfall(self) -> Int { @shortest.end() - @longest.end() }
 
 // Only the slowest dish's chain is traced, since a wait that's long enough for it suits them all.
 pub fn clash_of(conflict: Conflict, dishes: [Dish], now: Time) -> Clash {
+  proved require is_shown_by_sums(conflict, dishes, now)
+
+  // Every link is a recorded step or wait of a dish that the conflict names, and none is left out.
+  claim match conflict {
+    :overdue(i) => result.slowest == i
+      and is_longest_chain(result.longest, dishes[i], dishes[i].runs.size)
+      and is_shortest_chain(result.shortest, dishes[i], dishes[i].runs.size, now)
+      and result.shortest.anchor is :clock(_) | :delay(_)
+    :apart(i, slower) => slower.has(result.slowest)
+      and is_longest_chain(result.longest, dishes[i], dishes[i].steps.size)
+      and is_shortest_chain(
+        result.shortest,
+        dishes[result.slowest],
+        dishes[result.slowest].steps.size,
+        now,
+      )
+  }
+
+  // Added up, the two chains contradict each other.
+  claim total(result.longest) < total(result.shortest)
+
   match conflict {
     :overdue(i) => Clash {
       longest: longest_chain(dishes[i], dishes[i].runs.size),
@@ -52,6 +122,10 @@ pub fn clash_of(conflict: Conflict, dishes: [Dish], now: Time) -> Clash {
 
 // Goes from the latest step to begin through the first `step_count` steps, by the longest waits.
 pub fn longest_chain(dish: Dish, step_count: Size) -> Chain {
+  proved require has_deadline(dish, step_count)
+  claim is_longest_chain(result, dish, step_count)
+  claim total(result) == deadline(dish, step_count)
+
   latest = dish.runs.size - 1
   step = dish.steps[latest]
   Chain {
@@ -64,6 +138,10 @@ pub fn longest_chain(dish: Dish, step_count: Size) -> Chain {
 
 // Goes from whatever holds up the next step through the first `step_count`, by the shortest waits.
 pub fn shortest_chain(dish: Dish, step_count: Size, now: Time) -> Chain {
+  proved require dish.runs.size <= step_count <= dish.steps.size
+  claim is_shortest_chain(result, dish, step_count, now)
+  claim total(result) == soonest(dish, now, step_count)
+
   Chain {
     anchor: holdup(dish, now),
     links: dish.steps[dish.runs.size..step_count].map(next => {

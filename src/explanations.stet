@@ -1,7 +1,7 @@
 // Puts a conflict and its chains into words.
 import ./chains { Anchor, Chain }
 import ./dish { Dish }
-import ./schedule { Conflict }
+import ./schedule { Conflict, is_shown_by_sums }
 import ./times { Span, span_text }
 import ./wall_clock { WallClock }
 
@@ -9,6 +9,8 @@ type Bound = at_most | at_least
 
 // The first line names the dishes, and the rest are indented below it.
 pub fn explain(conflict: Conflict, dishes: [Dish], clock: WallClock) -> List<Text> {
+  proved require is_shown_by_sums(conflict, dishes, clock.now)
+
   dish = dishes[conflict.dish()]
   clash = chains.clash_of(conflict, dishes, clock.now)
   deadline = clock.text(clash.longest.end())

@@ -10,7 +10,10 @@ part proofs/schedule
 import ./dish { Dish }
 import ./recipe { Step, Wait }
 import ./times { Time }
-import ./waits { Dinner, is_dinner_at, is_in_time, is_served_at, is_usable, is_workable }
+import ./waits {
+  Dinner, deadline, has_deadline, is_dinner_at, is_in_time, is_served_at, is_too_slow, is_usable,
+  is_workable, runs_out, soonest,
+}
 
 // Nobody starts on the second, so a suggestion stays this far before a deadline where it can.
 const margin = 60
@@ -90,6 +93,16 @@ spec fn follows(window: Window, step: Step, next: Window) -> Bool {
     }
 }
 
+// Says that the window is what the dish's steps and waits add up to, as far as this step.
+pub spec fn adds_up(window: Window, dish: Dish, now: Int, step: Int) -> Bool {
+  window.earliest == soonest(dish, now, step)
+    and if window.latest is some(latest) {
+      has_deadline(dish, step) and latest == deadline(dish, step)
+    } else {
+      not has_deadline(dish, step)
+    }
+}
+
 // Returns the dish's windows as they'd be if it were cooked alone.
 pub fn windows_alone(dish: Dish, now: Time) -> List<Window> {
   claim result.size == dish.steps.size + 1
@@ -110,9 +123,13 @@ pub fn windows_alone(dish: Dish, now: Time) -> List<Window> {
     }
   }
 
+  claim adds_up(result[dish.steps.size], dish, now, dish.steps.size)
+
   var windows = dish.runs.map(run => exactly(run.start))
   windows.push(next_window(dish, now))
   for i in dish.runs.size..dish.steps.size {
+    invariant windows.size == i + 1 and adds_up(windows[i], dish, now, i)
+
     windows.push(windows[i].after(dish.steps[i].takes, dish.steps[i].wait))
   }
 
@@ -127,11 +144,14 @@ spec fn is_served_within(dish: Dish, now: Int, window: Window) -> Bool {
 
 pub fn table_window(dish: Dish, now: Time) -> Window {
   claim is_served_within(dish, now, result)
+  claim adds_up(result, dish, now, dish.steps.size)
 
   windows_alone(dish, now)[dish.steps.size]
 }
 
 fn is_overdue(dish: Dish, now: Time) -> Bool {
+  claim result == runs_out(dish, now)
+
   next = next_window(dish, now)
   next.closes_before(next.earliest)
 }
@@ -151,7 +171,7 @@ fn suggested_starts(dish: Dish, now: Time, meal: Int) -> List<Int> {
 
     step = dish.steps[i]
     var start = starts[i + 1] - step.takes - step.wait.shortest
-    if alone[i].latest is some(deadline) { start = min(start, deadline - margin) }
+    if alone[i].latest is some(latest) { start = min(start, latest - margin) }
     if step.wait.longest is some(longest) {
       start = max(start, starts[i + 1] - step.takes - longest)
     }
@@ -210,6 +230,24 @@ pub spec fn never_meet(first: Dish, second: Dish, now: Int) -> Bool {
   }
 }
 
+// Says that the sums bear the conflict out, and that it names every dish that's too slow.
+pub spec fn is_shown_by_sums(conflict: Conflict, dishes: [Dish], now: Int) -> Bool {
+  match conflict {
+    :overdue(i) => i < dishes.size and runs_out(dishes[i], now)
+    :apart(i, slower) => i < dishes.size
+      and not runs_out(dishes[i], now)
+      and slower.size > 0
+      and (every j in slower { j < dishes.size and is_too_slow(dishes[j], dishes[i], now) })
+      and every j, other in dishes {
+        if is_too_slow(other, dishes[i], now) { slower.has(j) }
+      }
+  }
+}
+
+pub spec fn is_stuck(dish: Dish, dishes: [Dish], now: Int) -> Bool {
+  runs_out(dish, now) or any other in dishes { is_too_slow(other, dish, now) }
+}
+
 // Returns the dishes that can't be ready before this window closes.
 fn too_slow_for(window: Window, tables: [Window]) -> List<Size> {
   claim every j in result { j < tables.size and window.closes_before(tables[j].earliest) }
@@ -229,6 +267,12 @@ fn too_slow_for(window: Window, tables: [Window]) -> List<Size> {
 fn conflict_of(i: Size, dishes: [Dish], tables: [Window], now: Time) -> Conflict? {
   proved require i < dishes.size, are_table_windows(tables, dishes, now)
   claim if result is some(conflict) { is_real(conflict, dishes, now) }
+  claim if result is some(conflict) {
+    conflict.dish() == i and is_shown_by_sums(conflict, dishes, now)
+  } else {
+    not is_stuck(dishes[i], dishes, now)
+  }
+
   claim if result is none { is_on_course(dishes[i], tables[i], tables, now) }
 
   if is_overdue(dishes[i], now) {
@@ -242,7 +286,9 @@ fn conflict_of(i: Size, dishes: [Dish], tables: [Window], now: Time) -> Conflict
 }
 
 spec fn are_table_windows(tables: [Window], dishes: [Dish], now: Int) -> Bool {
-  tables.size == dishes.size and every i, dish in dishes { is_served_within(dish, now, tables[i]) }
+  tables.size == dishes.size and every i, dish in dishes {
+    is_served_within(dish, now, tables[i]) and adds_up(tables[i], dish, now, dish.steps.size)
+  }
 }
 
 spec fn is_on_course(dish: Dish, own: Window, tables: [Window], now: Time) -> Bool {
@@ -301,11 +347,29 @@ pub fn outlook(dishes: [Dish], now: Time) -> Outlook {
     conflicts.size > 0 and every conflict in conflicts { is_real(conflict, dishes, now) }
   }
 
+  // Each conflict has chains to show for it, and every dish that's stuck gets one.
+  claim if result is :impossible(conflicts) {
+    every conflict in conflicts { is_shown_by_sums(conflict, dishes, now) }
+  }
+
+  claim every i, dish in dishes {
+    if is_stuck(dish, dishes, now) {
+      result is :impossible(conflicts) and any conflict in conflicts { conflict.dish() == i }
+    }
+  }
+
   tables = dishes.map(dish => table_window(dish, now))
   var conflicts = List<Conflict>()
   for i in 0..dishes.size {
     invariant if conflicts.is_empty() {
       every j in 0..i { is_on_course(dishes[j], tables[j], tables, now) }
+    }
+
+    invariant every conflict in conflicts { is_shown_by_sums(conflict, dishes, now) }
+    invariant every j in 0..i {
+      if is_stuck(dishes[j], dishes, now) {
+        any conflict in conflicts { conflict.dish() == j }
+      }
     }
 
     if conflict_of(i, dishes, tables, now) is some(conflict) { conflicts.push(conflict) }

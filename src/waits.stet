@@ -1,6 +1,7 @@
 // What it means to respect the recorded waits. The claims in schedule.stet are stated in these
 // terms, which share no code with it.
 import ./dish { Dish }
+import ./recipe { Step }
 
 // `times` has the start of each of the dish's steps, and then the time that it's served.
 pub spec fn is_workable(dish: Dish, now: Int, times: [Int]) -> Bool {
@@ -41,4 +42,49 @@ pub spec fn is_in_time(dish: Dish, now: Int, times: [Int], i: Int) -> Bool {
   end = if i == dish.runs.size { Int(dish.runs[i - 1].end) } else { times[i - 1] + step.takes }
   waited = times[i] - end
   waited >= step.wait.shortest and if step.wait.longest is some(longest) { waited <= longest }
+}
+
+// The rest adds up a dish's remaining steps and waits, as a cook would by hand.
+
+// Returns the soonest that the dish could start this step, or after the last, be served.
+pub spec fn soonest(dish: Dish, now: Int, step: Int) -> Int {
+  free = max(now, dish.held_until else now)
+  begun = dish.runs.size
+  rested = if begun == 0 {
+    free
+  } else {
+    dish.runs[begun - 1].end + dish.steps[begun - 1].wait.shortest
+  }
+
+  max(free, rested) + steps_until(dish, step).sum(next => next.takes + next.wait.shortest)
+}
+
+// Says that the dish has begun, and that every wait from there to this step has a limit.
+pub spec fn has_deadline(dish: Dish, step: Int) -> Bool {
+  0 < dish.runs.size <= step <= dish.steps.size
+    and every i in dish.runs.size - 1..step { dish.steps[i].wait.longest is not none }
+}
+
+// Returns the latest that the dish could start this step, if it has a deadline.
+pub spec fn deadline(dish: Dish, step: Int) -> Int {
+  run = dish.runs.last() else return 0
+  run.end
+    + (dish.steps[dish.runs.size - 1].wait.longest else 0)
+    + steps_until(dish, step).sum(next => next.takes + (next.wait.longest else 0))
+}
+
+pub spec fn steps_until(dish: Dish, step: Int) -> [Step] {
+  if dish.runs.size <= step <= dish.steps.size { dish.steps[dish.runs.size..step] } else { [] }
+}
+
+// Says that the dish's current wait runs out before its cook can move on.
+pub spec fn runs_out(dish: Dish, now: Int) -> Bool {
+  has_deadline(dish, dish.runs.size)
+    and deadline(dish, dish.runs.size) < soonest(dish, now, dish.runs.size)
+}
+
+// Says that the dish has to be served before the other can be ready.
+pub spec fn is_too_slow(other: Dish, dish: Dish, now: Int) -> Bool {
+  has_deadline(dish, dish.steps.size)
+    and deadline(dish, dish.steps.size) < soonest(other, now, other.steps.size)
 }
