@@ -1,9 +1,12 @@
 // Traces a conflict to two chains of steps and waits, which a cook can add up to check it.
+part proofs/chains
+
 import ./dish { Dish }
 import ./recipe { Name }
-import ./schedule { Conflict, is_shown_by_sums }
+import ./reports { is_allowed_more }
+import ./schedule { Conflict, Outlook, is_shown_by_sums }
 import ./times { Span, Time }
-import ./waits { deadline, has_deadline, soonest }
+import ./waits { deadline, has_deadline, is_too_slow, runs_out, soonest, steps_until }
 
 // What fixes the time that a chain counts from.
 pub type Anchor =
@@ -103,6 +106,18 @@ pub fn clash_of(conflict: Conflict, dishes: [Dish], now: Time) -> Clash {
   // Added up, the two chains contradict each other.
   claim total(result.longest) < total(result.shortest)
 
+  // Neither chain overstates the trouble, and no dish that's named is slower than the one traced.
+  claim match conflict {
+    :overdue(i) => total(result.longest) == deadline(dishes[i], dishes[i].runs.size)
+      and total(result.shortest) == soonest(dishes[i], now, dishes[i].runs.size)
+    :apart(i, slower) => total(result.longest) == deadline(dishes[i], dishes[i].steps.size)
+      and total(result.shortest)
+        == soonest(dishes[result.slowest], now, dishes[result.slowest].steps.size)
+      and every j in slower {
+        soonest(dishes[j], now, dishes[j].steps.size) <= total(result.shortest)
+      }
+  }
+
   match conflict {
     :overdue(i) => Clash {
       longest: longest_chain(dishes[i], dishes[i].runs.size),
@@ -118,6 +133,41 @@ pub fn clash_of(conflict: Conflict, dishes: [Dish], now: Time) -> Clash {
       }
     }
   }
+}
+
+// Says that they're the same kind of conflict for the same dish, whichever dishes are too slow.
+pub spec fn is_like(first: Conflict, second: Conflict) -> Bool {
+  first.dish() == second.dish() and (first is :overdue(_)) == (second is :overdue(_))
+}
+
+pub spec fn still_has(outlook: Outlook, conflict: Conflict) -> Bool {
+  outlook is :impossible(others) and any other in others { is_like(other, conflict) }
+}
+
+// Allowing the time that a conflict names ends that conflict, and allowing any less doesn't.
+pub proof fn shortfall_is_exact(
+  dishes: [Dish],
+  now: Time,
+  conflict: Conflict,
+  extra: Span,
+  eased: [Dish],
+) {
+  require schedule.outlook(dishes, now) is :impossible(conflicts) and conflicts.has(conflict)
+  require eased.size == dishes.size and every i, dish in dishes {
+    if i == conflict.dish() { is_allowed_more(dish, eased[i], extra) } else { eased[i] == dish }
+  }
+
+  claim still_has(schedule.outlook(eased, now), conflict)
+    == (extra < clash_of(conflict, dishes, now).shortfall())
+
+  stuck = conflict.dish()
+  allowing_moves_the_deadline(dishes[stuck], eased[stuck], now, extra, dishes[stuck].runs.size)
+  allowing_moves_the_deadline(dishes[stuck], eased[stuck], now, extra, dishes[stuck].steps.size)
+  prove every i, dish in dishes {
+    soonest(eased[i], now, eased[i].steps.size) == soonest(dish, now, dish.steps.size)
+  }
+
+  if extra >= clash_of(conflict, dishes, now).shortfall() { is_not_reported(conflict, eased, now) }
 }
 
 // Goes from the latest step to begin through the first `step_count` steps, by the longest waits.

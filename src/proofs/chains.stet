@@ -1,0 +1,25 @@
+// Why allowing the shortfall ends a conflict. It moves that dish's deadlines, and nothing else.
+part of chains
+
+proof fn allowing_moves_the_deadline(before: Dish, after: Dish, now: Int, extra: Int, step: Int) {
+  require is_allowed_more(before, after, extra)
+  claim soonest(after, now, step) == soonest(before, now, step)
+  claim has_deadline(after, step) == has_deadline(before, step)
+  claim deadline(after, step) == deadline(before, step) + extra
+
+  prove steps_until(after, step) == steps_until(before, step)
+}
+
+proof fn is_not_reported(conflict: Conflict, dishes: [Dish], now: Time) {
+  require conflict.dish() < dishes.size, not runs_out(dishes[conflict.dish()], now)
+  require conflict is :overdue(_)
+    or every other in dishes { not is_too_slow(other, dishes[conflict.dish()], now) }
+
+  claim every other: Conflict {
+    if is_shown_by_sums(other, dishes, now) { not is_like(other, conflict) }
+  } by {
+    if other is :apart(_, slower) {
+      prove is_too_slow(dishes[slower[0]], dishes[other.dish()], now)
+    }
+  }
+}
