@@ -107,3 +107,36 @@ test "one reader doesn't keep another waiting" {
   _reader = io.lock("{kitchen.folder}/", shared: true)
   expect kitchen.names() == "Fish"
 }
+
+test "another reader's test of a seat isn't taken for a terminal" {
+  kitchen = shared_kitchen()
+  _ = kitchen.join(recipe.parse(rice_text))
+  _probe = io.lock(kitchen.seat_path("Rice"), shared: true)
+  expect kitchen.names() == ""
+}
+
+test "a seat that can't be tested isn't taken for a closed terminal" {
+  kitchen = kitchen_with_fish()
+  _ = kitchen.join(recipe.parse(rice_text))
+  before = kitchen.load()
+  io.remove_tree("kitchen/seats")
+  io.save("kitchen/seats", "not a folder")
+  expect kitchen.apply(:report("fish", :start)) fails io.Error { reason: :not_folder, .. }
+  expect kitchen.load() == before
+}
+
+test "cooks who join and report at once lose nothing" {
+  kitchen = kitchen_with_fish()
+  _ = kitchen.apply(:report("fish", :start))
+  simulate(only: [], () => {
+    _ = tasks.map(["Rice", "Peas", "Kale"], name => {
+      _seat = kitchen.join(recipe.parse("dish {name}\nstep 1m Boil"))
+      _ = kitchen.apply(:report("fish", :more(60)))
+      _ = kitchen.apply(:report(name, :start))
+    })
+  })
+
+  dishes = kitchen.look().plan.dishes
+  expect dishes.count(dish => dish.has_begun()) == 4
+  expect dishes[0].runs[0].end - dishes[0].runs[0].start == 33 * 60
+}

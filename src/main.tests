@@ -275,3 +275,14 @@ test "a terminal hides its times while the lock is held for too long, and carrie
     expect shows(rice, "Bake  31m  began")
   })
 }
+
+test "nobody can change the plan while another cook is still reading it" with scenarios {
+  while_fish_bakes(() => {
+    scenarios.set_disk_fault(:stalled(plan_file))
+    _ = start_command(each("show", "cook salad", "start rice"), has_terminal: true)
+    scenarios.wait(1s)
+    late = start_command("drop fish")
+    expect late.wait_for_exit(6s) == 3 and late.stderr().contains("holding the plan")
+    scenarios.set_disk_fault(:ok)
+  })
+}
