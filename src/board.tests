@@ -1,5 +1,6 @@
 import zone { Zone }
-import ./samples { begun_at, dish_of, fish_text, rice_text, salad_text }
+import ./times { Time }
+import ./samples { SmallDinner, begun_at, dish_of, fish_text, rice_text, salad_text }
 
 fn board_at(minute: u8, dishes: [Dish]) -> Text {
   Board.new(dishes, WallClock { zone: Zone.new_utc(), now: Int(minute) * 60 }).text()
@@ -54,4 +55,52 @@ test "dinner is ready once the last shortest wait is over" {
   expect board_at(21, [begun_at(rice_text, [0, 2])]).starts_with("Dinner is at 00:22:00, in 1m.")
   expect board_at(22, [begun_at(rice_text, [0, 2])]).starts_with("Dinner is ready. Serve it now.")
   expect board_at(0, []) == "Nothing is planned.\n"
+}
+
+test "a step is due at its suggested second, and not before" {
+  dishes = [begun_at(fish_text, [0]), dish_of(salad_text)]
+  (now, expected) = each((1499, "Start Toss in 1s."), (1500, "Start Toss now, and by 00:30:00."))
+  board = Board.new(dishes, WallClock { zone: Zone.new_utc(), now: Time(now) })
+  expect board.cards[1].advice.text == expected
+}
+
+test "dinner isn't ready while a step that takes no time is left" {
+  expect board_at(0, [dish_of("dish Bread\nstep 0 Slice")]).starts_with("Dinner is at 00:00:00")
+}
+
+test "a broken wait is measured to the second, from the end that the cook reported" {
+  var bread = begun_at("dish Bread\nstep 5m Knead\nwait 10m to 20m\nstep 30m Bake", [0])
+  bread.finish(60)
+  (start, mark) = each((659, "(began 1s too soon)"), (1261, "(began 1s too late)"))
+  bread.begin_next(Time(start))
+  expect board_at(30, [bread]).contains(mark)
+}
+
+test "the board has the schedule's times, or else every conflict" (small: SmallDinner) {
+  dishes = small.dishes()
+  clock = WallClock { zone: Zone.new_utc(), now: small.now() }
+  board = Board.new(dishes, clock)
+  match schedule.outlook(dishes, clock.now) {
+    :possible(timetable) => for d, dish in dishes {
+      times = timetable.dishes[d]
+      for i in dish.runs.size..dish.steps.size {
+        window = times.allowed[i]
+        shown = board.cards[d].steps[i].text.words().filter(word => word.has(':')).join(" ")
+        expected = [some(times.suggested[i]), window.earliest, window.latest]
+        expect shown == expected.filter_map(time => time).map(time => clock.text(time)).join(" ")
+      }
+
+      if board.cards[d].advice.tone is :due {
+        (_, by) = board.cards[d].advice.text.cut_text(", and by ")
+        expect times.suggested[dish.runs.size] == clock.now
+        expect (by else "")
+          == (times.allowed[dish.runs.size].latest.map(time => "{clock.text(time)}.") else "")
+      }
+    }
+    :impossible(conflicts) => {
+      expect board.overview.map(line => line.text)
+        == conflicts.flat_map(conflict => explanations.explain(conflict, dishes, clock))
+      expect not board.text().contains("Start ") and not board.text().contains("  start ")
+    }
+  }
 }

@@ -107,7 +107,12 @@ test "a conflict's words add up, and name the least allowance that ends it" (sma
     limit = passage(lines, " has to ")
     need = passage(lines, "But ")
     expect total_of(limit[..1]) == total_of(limit[1..])
-    if conflict is :apart(_, _) { expect total_of(need[..1]) == total_of(need[1..]) }
+    if conflict is :apart(_, _) {
+      expect total_of(need[..1]) == total_of(need[1..])
+
+      // A generated step's title begins with its dish's name.
+      expect need[need.size - 1].trim().cut('/').0 == (need[0].words().get(1) else "")
+    }
 
     [name, "would", "have", "to", "be", "allowed", amount, "more", "after", title] =
       lines[lines.size - 1].words().list() else panic("the last line is the remedy")

@@ -149,12 +149,29 @@ test "a delay in one terminal moves the steps in the others" with scenarios {
   })
 }
 
+test "a screen shows every step, and a conflict's chain down to the allowance that ends it"
+    with scenarios {
+  while_fish_bakes(() => {
+    fish = open_terminal("fish")
+    expect shows(fish, "Simmer  15m  start 09:10:00  allowed 09:02:0")
+    _ = dinner("delay rice 8m")
+    expect shows(fish, "Bake ends at 09:30:00, then it waits at most 5m")
+    expect shows(fish, "Fish would have to be allowed 3m more after Bake.")
+
+    fish.type_text("a")
+    expect shows(fish, "allowed 2m more")
+    expect dinner("allow fish 119s").contains("allowed 1s more")
+    expect dinner("allow fish 1s").starts_with("Dinner is at 09:38:00")
+  })
+}
+
 test "a harmful start has to be confirmed, and can't start a later step" with scenarios {
   in_kitchen(() => {
     rice = open_terminal("rice")
     rice.type_text("\r\r\r")
     expect shows(rice, "Start Simmer anyway?") and shows(rice, "Rinse still has")
-    rice.type_text("n")
+    rice.type_text(each("n", "\x1b"))
+    expect becomes_true(1s, () => not screen_of(rice).contains("anyway?"))
     expect consistently(1s, () => dinner("show").count("began") == 1)
 
     rice.type_text("\r")

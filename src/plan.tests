@@ -49,6 +49,15 @@ test "a delay that breaks the plan is recorded, and a longer wait mends it" {
   expect meal_minute(plan, 0) == 37
 }
 
+test "while the plan is impossible, a delay counts from the dish's own earliest start" {
+  var plan = fish_and_rice()
+  plan.apply(:report("rice", :start), 0)
+  plan.apply(:report("fish", :delay(3600)), 0)
+  expect meal_minute(plan, 0) is none
+  plan.apply(:report("rice", :delay(60)), 0)
+  expect plan.dishes[1].held_until == 180
+}
+
 test "a delay that runs past the year 9999 is refused" {
   var plan = fish_and_rice()
   now: Time = 253_402_300_799 - 60

@@ -16,3 +16,13 @@ test "an early start gets a warning only if the dish couldn't wait for the other
 test "a cook who is late isn't held up by a question" {
   expect before_start([begun_at(rice_text, [0]), begun_at(fish_text, [0])], 0, 3000) is none
 }
+
+test "a start isn't blamed for a conflict that's already there" {
+  stew = dish_of("dish Stew\nstep 2h Stew")
+  expect before_start([begun_at(rice_text, [0]), stew], 0, 120) is none
+}
+
+test "another dish's conflict doesn't hide the harm of an early start" {
+  dishes = [dish_of(fish_text), begun_at(rice_text, [0]), dish_of("dish Stew\nstep 2h Stew")]
+  expect before_start(dishes, 0, 0) == "Fish would be ready too early to meet the other dishes."
+}
