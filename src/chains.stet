@@ -6,7 +6,7 @@ import ./recipe { Name }
 import ./reports { is_allowed_more }
 import ./schedule { Conflict, Outlook, is_shown_by_sums }
 import ./times { Span, Time }
-import ./waits { deadline, has_deadline, is_too_slow, runs_out, soonest, steps_until }
+import ./waits { deadline, has_deadline, is_too_slow, runs_out, soonest }
 
 // What fixes the time that a chain counts from.
 pub type Anchor =

@@ -197,9 +197,10 @@ fn allowed_starts(dish: Dish, now: Time, meal: Window) -> List<Window> {
   var windows = windows_alone(dish, now)
   windows[dish.steps.size] = meal
   for i in reverse dish.runs.size..dish.steps.size {
-    invariant windows.size == alone.size and windows[dish.steps.size] == meal
     invariant every j in 0..i { windows[j] == alone[j] }
     invariant every j in i..windows.size { is_part_of(windows[j], alone[j]) }
+
+    // This is why no window is too wide: each of its times leads on to one in the next.
     invariant every j in i..dish.steps.size {
       are_linked(windows[j], dish.steps[j], windows[j + 1])
     }

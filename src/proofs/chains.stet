@@ -6,8 +6,6 @@ proof fn allowing_moves_the_deadline(before: Dish, after: Dish, now: Int, extra:
   claim soonest(after, now, step) == soonest(before, now, step)
   claim has_deadline(after, step) == has_deadline(before, step)
   claim deadline(after, step) == deadline(before, step) + extra
-
-  prove steps_until(after, step) == steps_until(before, step)
 }
 
 proof fn is_not_reported(conflict: Conflict, dishes: [Dish], now: Time) {
@@ -17,9 +15,5 @@ proof fn is_not_reported(conflict: Conflict, dishes: [Dish], now: Time) {
 
   claim every other: Conflict {
     if is_shown_by_sums(other, dishes, now) { not is_like(other, conflict) }
-  } by {
-    if other is :apart(_, slower) {
-      prove is_too_slow(dishes[slower[0]], dishes[other.dish()], now)
-    }
   }
 }

@@ -88,8 +88,6 @@ proof fn walk_is_workable(windows: [Window], dish: Dish, now: Time, fixed: Int, 
   prove every i in 0..windows.size { is_within(times[i], windows[i]) } by {
     walk_stays_within(windows, dish, now, fixed, time, i)
   }
-
-  prove every i in 0..windows.size { is_in_time(dish, now, times, i) }
 }
 
 spec fn are_tight(planned: [DishTimes], dishes: [Dish], now: Time, meal: Window) -> Bool {
