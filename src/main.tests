@@ -240,6 +240,16 @@ test "however a terminal closes, its dish stays if it has begun, and leaves if n
   })
 }
 
+test "however a terminal closes, a finished dish stays until it's served" with scenarios {
+  in_kitchen(() => {
+    salad = open_terminal("salad")
+    salad.type_text("\rd")
+    expect shows(salad, "Dinner is ready")
+    close_terminal(salad, each(Closing.all))
+    expect dinner("show").contains("Salad: Done.")
+  })
+}
+
 test "serving dinner closes every terminal" with scenarios {
   in_kitchen(() => {
     cooks = [open_terminal("fish"), open_terminal("salad")]
