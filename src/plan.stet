@@ -131,7 +131,7 @@ pub fn Plan.apply(edit self, change: Change, now: Time) {
 
   claim if succeeds { is_applied(change, old self, self, now) } else { self == old self }
 
-  // Only what makes no sense is refused, and a delay that runs past the year 9999.
+  // Only what makes no sense is refused. It's left to the tests to say when a delay is too long.
   claim succeeds == can_apply(change, old self, now)
     or (change is :report(_, :delay(_)) and fails :refused(_, :too_long))
 
