@@ -1,4 +1,5 @@
 // These tests run the real main on a simulated machine.
+import sim
 import extra/tui
 import server/scenarios {
   CommandResult, HostProcess, becomes_true, consistently, start_command, check_all_or_nothing,
@@ -311,5 +312,35 @@ test "nobody can change the plan while another cook is still reading it" with sc
     late = start_command("drop fish")
     expect late.wait_for_exit(6s) == 3 and late.stderr().contains("holding the plan")
     scenarios.set_disk_fault(:ok)
+  })
+}
+
+// Has a command hold the lock for 20 seconds, and types once the cook's screen has stopped counting
+// down to wait for it.
+fn type_while_held_up(cook: HostProcess, keys: Str) {
+  // On a real terminal the key is read at once. If that took any time, the key would stay behind
+  // the screen's overdue timer until the lock was free, and be saved then.
+  sim.set_max_delay(0ms)
+  scenarios.set_disk_fault(:slow(10s))
+  slow = start_command("more fish 1m")
+  expect becomes_true(2m, () => {
+    seen = screen_of(cook)
+    consistently(1.5s, () => screen_of(cook) == seen)
+  })
+
+  expect screen_of(cook).contains("(yours)")
+  cook.type_text(keys)
+  expect slow.wait_for_exit(1m) == 0
+  scenarios.set_disk_fault(:ok)
+  scenarios.wait(30s)  // A report that was on its way would be saved by now.
+}
+
+test "a start that's pressed while the lock is held for too long isn't lost in silence"
+    with scenarios {
+  while_fish_bakes(() => {
+    rice = open_terminal("rice")
+    type_while_held_up(rice, "\r")
+    expect shows(rice, "Bake  31m  began") and shows(rice, "Rice (yours): Start Rinse in")
+    expect shows(rice, "wasn't recorded")
   })
 }
