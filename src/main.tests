@@ -344,3 +344,45 @@ test "a start that's pressed while the lock is held for too long isn't lost in s
     expect shows(rice, "wasn't recorded")
   })
 }
+
+// Returns the keys that the screen offers, other than the one that quits.
+fn offered_keys(cook: HostProcess) -> List<Text> {
+  help = screen_of(cook).lines().last_where(line => line.contains("q quit")) else ""
+  names = help.trim().split_text("  ").map(entry => Text(entry.cut(' ').0))
+  names.filter(name => name != "q").map(name => if name == "enter" { "\r" } else { name })
+}
+
+// Between them, these two offer every key.
+table Stage | typed: Str | key_count: Int {
+  rinsing   | "\rl"      | 6
+  ready     | "\rd\rd"   | 3
+}
+
+test "whichever key is pressed while the plan can't be read, the cook is told that it was lost"
+    with scenarios {
+  stage = each(Stage.all)
+  key_index = each(0..stage.key_count)
+  is_locked = each(false, true)
+  while_fish_bakes(() => {
+    _ = dinner("done fish")
+    rice = open_terminal("rice")
+    rice.type_text(stage.typed)
+    scenarios.wait(1s)
+    keys = offered_keys(rice)
+    expect keys.size == stage.key_count
+
+    if is_locked {
+      type_while_held_up(rice, keys[key_index])
+    } else {
+      saved = read_file(plan_file) else panic("it was saved")
+      write_file(plan_file, "[")
+      expect shows(rice, "No times can be shown")
+      rice.type_text(keys[key_index])
+      scenarios.wait(1s)
+      write_file(plan_file, saved)
+    }
+
+    expect shows(rice, "Rice (yours)")
+    expect consistently(2s, () => screen_of(rice).contains("wasn't recorded"))
+  })
+}
