@@ -26,6 +26,6 @@ SPEC.md leaves these open. Each has the answer that the program gives today.
 - `serve` is refused until every dish's last step has ended. An unserved dinner stays in the plan, even overnight.
 - Dishes are known by name, in any case, and each has at most one terminal. A dish that's taken up again keeps its recorded steps, even if the recipe's file has changed.
 - The file holds the constraints and not the times. Each process works those out again when it reads or changes the plan, which an open terminal does four times a second.
-- A process waits up to 5 seconds for the plan's lock, and then says that it's held. A terminal shows no times while it can't read the plan. A damaged plan.json is never overwritten, so remove it to start afresh.
+- A process waits up to 5 seconds for the plan's lock, and then says that it's held. A terminal shows no times while it can't read the plan. A key that's pressed then isn't recorded, and the screen says so until the next report. A damaged plan.json is never overwritten, so remove it to start afresh.
 - Times are whole seconds of the computer's clock, so setting that clock moves the timers. One step, wait or report is at most 365 days, which keeps the sums from overflowing.
 - The exit code is 1 if the plan refuses a change, 2 for a mistake in the command, the recipe or the settings, and 3 if the plan can't be read or saved.

@@ -386,3 +386,13 @@ test "whichever key is pressed while the plan can't be read, the cook is told th
     expect consistently(2s, () => screen_of(rice).contains("wasn't recorded"))
   })
 }
+
+test "a terminal can be closed while the plan can't be read" with scenarios {
+  while_fish_bakes(() => {
+    fish = open_terminal("fish")
+    write_file(plan_file, "[")
+    expect shows(fish, "No times can be shown")
+    close_terminal(fish, each(:quit, :control_c))
+    expect fish.stdout().contains("If Fish has begun, it stays in the plan.")
+  })
+}

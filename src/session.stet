@@ -96,6 +96,11 @@ pub fn Session.answer(edit self, is_yes: Bool) {
 
 pub fn Session.serve(edit self) { @apply(:serve) }
 
+// The notice outlasts the trouble, so it's still there for a cook who had turned away.
+pub fn Session.refuse_key(edit self) {
+  @notice = "Your last key wasn't recorded, because the plan couldn't be read."
+}
+
 // Says what becomes of the dish now that this terminal is closing.
 pub fn Session.farewell(edit self) -> Text {
   @refresh()

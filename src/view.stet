@@ -30,6 +30,7 @@ pub fn show(edit session: Session) {
     :unreadable(reason) => {
       ui.text("No times can be shown: {reason}", style: style_of(:trouble))
       ui.spacer()
+      refuse_keys(edit session)
     }
     :gone => ui.quit()
   }
@@ -93,6 +94,16 @@ fn handle_keys(edit session: Session, sight: Sight) {
   if is_delayed and is_typed('o', "on time") { session.report(:delay(0)) }
   if has_limit and is_typed('a', "allow 1m") { session.report(:allow(minute)) }
   if is_all_ready and is_typed('s', "serve") { session.serve() }
+}
+
+// A key can be pressed at a screen that offers it, and arrive after the wait for the lock has
+// failed.
+fn refuse_keys(edit session: Session) {
+  ui.on_event(event => {
+    is_refused = event is :key(:enter | :char(_), :plain) and event is not :key(:char('q'), _)
+    if is_refused { session.refuse_key() }
+    is_refused
+  })
 }
 
 fn is_typed(key: Char, help: Str) -> Bool { ui.is_pressed(:char(key), help: help) }
