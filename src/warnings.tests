@@ -26,3 +26,18 @@ test "another dish's conflict doesn't hide the harm of an early start" {
   dishes = [dish_of(fish_text), begun_at(rice_text, [0]), dish_of("dish Stew\nstep 2h Stew")]
   expect before_start(dishes, 0, 0) == "Fish would be ready too early to meet the other dishes."
 }
+
+const beans_text = "dish Beans\nstep 3m Blanch\nwait 1m to 20m\nstep 4m Fry\nwait at most 5m"
+
+test "a start that makes a conflict worse gets a warning" {
+  // The beans can be served until minute 32, or if they're fried now, until minute 13.
+  dishes = [begun_at(beans_text, [0]), begun_at("dish Stew\nstep 40m Stew", [0])]
+  expect before_start(dishes, 0, 240) == "Beans would be ready too early to meet the other dishes."
+}
+
+test "a step that's still running doesn't hide the other harms of a start" {
+  dishes = [begun_at(beans_text, [0]), begun_at(fish_text, [0])]
+  expect before_start(dishes, 0, 170)
+    == "Blanch still has 10s left. It should wait 1m more after Blanch. "
+      + "Beans would be ready too early to meet the other dishes."
+}
