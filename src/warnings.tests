@@ -1,4 +1,7 @@
-import ./samples { begun_at, dish_of, fish_text, rice_text }
+import zone { Zone }
+import ./board { Board }
+import ./wall_clock { WallClock }
+import ./samples { SmallDinner, begun_at, dish_of, fish_text, rice_text }
 
 test "cutting a step or a wait short gets a warning" {
   bread = begun_at("dish Bread\nstep 1m Knead\nwait at least 10m\nstep 30m Bake", [0])
@@ -40,4 +43,26 @@ test "a step that's still running doesn't hide the other harms of a start" {
   expect before_start(dishes, 0, 170)
     == "Blanch still has 10s left. It should wait 1m more after Blanch. "
       + "Beans would be ready too early to meet the other dishes."
+}
+
+test "the question names just the harms that the board would show afterwards" (small: SmallDinner) {
+  dishes = small.dishes()
+  clock = WallClock { zone: Zone.new_utc(), now: small.now() }
+  for index, dish in dishes {
+    if dish.next_step() is none { continue }
+    var started = copy dishes
+    started[index].begin_next(clock.now)
+    board = Board.new(started, clock)
+    is_cut_short = Board.new(dishes, clock).cards[index].advice.text.contains(" left.")
+    is_too_soon = board.cards[index].steps[dish.runs.size].text.contains("too soon")
+    is_apart = board.text().contains("{dish.name} can no longer meet")
+
+    warning = before_start(dishes, index, clock.now)
+    expect (warning is not none) == (is_cut_short or is_too_soon or is_apart)
+    if warning is some(text) {
+      expect text.contains("still has") == is_cut_short
+      expect text.contains("should wait") == is_too_soon
+      expect text.contains("too early") == is_apart
+    }
+  }
 }
