@@ -22,7 +22,7 @@ SPEC.md leaves these open. Each has the answer that the program gives today.
 - A dish's steps run one at a time, in order. Dishes don't compete for an oven or a cook.
 - A step ends when its timer does, unless its cook reports `done` or `more`, or begins the next step. After the timer has rung, `more` counts from now.
 - `delay` counts from the suggested start, or while the plan is impossible, from the dish's own earliest start. Beginning the step ends the delay.
-- A start can't be taken back, except by dropping the dish and adding it again. The `start` command never asks first.
+- A start can't be taken back, except by dropping the dish and adding it again. So Enter asks first, and names every reason: a step is still running, its shortest wait isn't over, or the dish would be too early for another, even if it already is. The `start` command never asks.
 - `serve` is refused until every dish's last step has ended. An unserved dinner stays in the plan, even overnight.
 - Dishes are known by name, in any case, and each has at most one terminal. A dish that's taken up again keeps its recorded steps, even if the recipe's file has changed.
 - The file holds the constraints and not the times. Each process works those out again when it reads or changes the plan, which an open terminal does four times a second.

@@ -3,30 +3,35 @@ import ./dish { Dish }
 import ./schedule
 import ./times { Time, span_text }
 
-// Returns the harm that starting this dish's next step now would do.
+// Returns every harm that starting this dish's next step now would do, since a cook who accepts one
+// may not accept the others.
 pub fn before_start(dishes: [Dish], index: Size, now: Time) -> Text? {
   require index < dishes.size
 
   dish = dishes[index]
-  if dish.runs.last() is some(run) {
-    step = dish.steps[dish.runs.size - 1]
-    if now < run.end {
-      return "{step.title} still has {span_text(run.end - now)} left."
-    }
-
-    rested = run.end + step.wait.shortest
-    if now < rested {
-      return "It should wait {span_text(rested - now)} more after {step.title}."
-    }
-  }
-
   var trial = copy dishes
   trial[index].begin_next(now) catch _ { return none }  // The real start will say why it's refused.
-  if is_too_early(trial, index, now) and not is_too_early(dishes, index, now) {
-    return "{dish.name} would be ready too early to meet the other dishes."
+
+  var harms = List<Text>()
+  if dish.runs.last() is some(run) {
+    latest = dish.runs.size - 1
+    step = dish.steps[latest]
+    if now < run.end {
+      harms.push("{step.title} still has {span_text(run.end - now)} left.")
+    }
+
+    // The start ends a step that's running, so its wait counts from then.
+    rested = trial[index].runs[latest].end + step.wait.shortest
+    if now < rested {
+      harms.push("It should wait {span_text(rested - now)} more after {step.title}.")
+    }
   }
 
-  none
+  if is_too_early(trial, index, now) {
+    harms.push("{dish.name} would be ready too early to meet the other dishes.")
+  }
+
+  if harms.is_empty() { none } else { harms.join(" ") }
 }
 
 fn is_too_early(dishes: [Dish], index: Size, now: Time) -> Bool {

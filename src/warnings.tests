@@ -5,7 +5,8 @@ import ./samples { SmallDinner, begun_at, dish_of, fish_text, rice_text }
 
 test "cutting a step or a wait short gets a warning" {
   bread = begun_at("dish Bread\nstep 1m Knead\nwait at least 10m\nstep 30m Bake", [0])
-  expect before_start([bread], 0, 15) == "Knead still has 45s left."
+  expect before_start([bread], 0, 15)
+    == "Knead still has 45s left. It should wait 10m more after Knead."
   expect before_start([bread], 0, 60) == "It should wait 10m more after Knead."
   expect before_start([bread], 0, 660) is none
 }
@@ -20,9 +21,10 @@ test "a cook who is late isn't held up by a question" {
   expect before_start([begun_at(rice_text, [0]), begun_at(fish_text, [0])], 0, 3000) is none
 }
 
-test "a start isn't blamed for a conflict that's already there" {
-  stew = dish_of("dish Stew\nstep 2h Stew")
-  expect before_start([begun_at(rice_text, [0]), stew], 0, 120) is none
+test "in a conflict, the dish that's too early gets a warning, and the slow one doesn't" {
+  dishes = [begun_at(rice_text, [0]), dish_of("dish Stew\nstep 2h Stew")]
+  expect before_start(dishes, 0, 120) == "Rice would be ready too early to meet the other dishes."
+  expect before_start(dishes, 1, 120) is none
 }
 
 test "another dish's conflict doesn't hide the harm of an early start" {
