@@ -51,3 +51,8 @@ test "a damaged recipe is read or refused, and never panics" (position: u8, inse
   at = Int(position) % text.size
   _ = mistake_in(text[..at] + inserted + text[at + 1..])
 }
+
+test "the rest of a step's length isn't taken for its title" {
+  line = each("step 1h 30m Roast", "step 1h 30 minutes Roast", "step 20m to 25m Bake")
+  expect mistake_in("dish Lamb\n{line}") is some((2, _))
+}
