@@ -56,3 +56,35 @@ test "the rest of a step's length isn't taken for its title" {
   line = each("step 1h 30m Roast", "step 1h 30 minutes Roast", "step 20m to 25m Bake")
   expect mistake_in("dish Lamb\n{line}") is some((2, _))
 }
+
+type Count = Int where 1 <= it <= 59
+data Part { count: Count, is_spaced: Bool, is_spelled: Bool }
+
+fn Part.text(self, short: Str, long: Str) -> Text {
+  "{@count}{if @is_spaced { " " } else { "" }}{if @is_spelled { long } else { short }}"
+}
+
+test "however a length is written, a step has all of it or is refused" (
+  hours: Part?,
+  minutes: Part,
+  seconds: Part?,
+) {
+  parts = [
+    hours.map(part => part.text("h", "hours")),
+    some(minutes.text("m", "minutes")),
+    seconds.map(part => part.text("s", "seconds")),
+  ]
+  length = parts.filter_map(part => part).join(each("", " "))
+  recipe = parse("dish Lamb\nstep {length} Roast") catch e {
+    expect e.line_number == 2 and length.has(' ')
+    return
+  }
+
+  takes = (hours?.count else 0) * 3600 + minutes.count * 60 + (seconds?.count else 0)
+  expect recipe.steps == [Step { title: "Roast", takes }]
+}
+
+test "a title may begin with a number or with 'to'" {
+  title = each("2 eggs, beaten", "2nd rise", "3 day old bread", "15 minute sauce", "to the boil")
+  expect parse("dish Pie\nstep 10m {title}").steps == [Step { title, takes: 600 }]
+}
