@@ -32,6 +32,7 @@ pub table Mistake | message: Str {
   no_steps        | "a recipe needs a step, as in: step 15m Simmer"
   bad_name        | "a name can't be blank or have control characters"
   bad_span        | "expected {times.span_help}"
+  split_span      | "a step has one length, with no spaces in it, as in: step 1h30m Roast"
   bad_wait        | "a wait is 'wait 5m to 20m', 'wait at least 5m' or 'wait at most 20m'"
   backward_wait   | "the shortest wait is longer than the longest"
   misplaced_wait  | "a wait comes after a step, and each step has at most one"
@@ -70,6 +71,7 @@ fn Draft.add_line(edit self, line: Str) {
     ["step", takes, ..] => {
       if @name is none { fail Mistake.no_dish }
       @steps.push(Step { takes: parse_span(takes), title: parse_name(words[2..]) })
+      if goes_on(takes, words[2..]) { fail Mistake.split_span }
       @can_wait = true
     }
     ["step"] => fail Mistake.bad_span
@@ -85,6 +87,14 @@ fn Draft.add_line(edit self, line: Str) {
 fn parse_name(words: [Str]) -> Name { Name.of(words.join(" ")) else fail Mistake.bad_name }
 
 fn parse_span(word: Str) -> Span { times.parse_span(word) else fail Mistake.bad_span }
+
+// Says that the title begins with more of the length, as in 1h 30m, 1h 30 minutes or 20m to 25m.
+fn goes_on(takes: Str, title: [Str]) -> Bool {
+  (before, rest) = if title is ["to", ..] { ("", title[1..]) } else { ("{takes} ", title) }
+  [1, 2].any(count => {
+    times.parse_span(before + rest.first_items(count).join(" ").lower_ascii()) is not none
+  })
+}
 
 fn parse_wait(words: [Str]) -> Wait {
   match words {

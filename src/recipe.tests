@@ -53,8 +53,8 @@ test "a damaged recipe is read or refused, and never panics" (position: u8, inse
 }
 
 test "the rest of a step's length isn't taken for its title" {
-  line = each("step 1h 30m Roast", "step 1h 30 minutes Roast", "step 20m to 25m Bake")
-  expect mistake_in("dish Lamb\n{line}") is some((2, _))
+  line = each("step 1h 30m Roast", "step 1h 30 Minutes Roast", "step 20m to 25m Bake")
+  expect mistake_in("dish Lamb\n{line}") == (2, :split_span)
 }
 
 type Count = Int where 1 <= it <= 59
