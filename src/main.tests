@@ -56,6 +56,15 @@ test "each kitchen has its own plan" with scenarios {
   })
 }
 
+test "the plan is kept under XDG_STATE_HOME, if that's set" with scenarios {
+  settings: List<Text> = ["HOME=home", "XDG_STATE_HOME=state"]
+  files = [("fish", fish_text.bytes)]
+  scenarios.run(main, autostart: false, settings: settings, files: files, () => {
+    _ = dinner("add fish")
+    expect read_file("state/dinner/plan.json") is not none and read_file(plan_file) is none
+  })
+}
+
 test "a mistake is explained, and changes nothing" with scenarios {
   in_kitchen(() => {
     _ = dinner("add fish")

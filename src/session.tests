@@ -65,3 +65,15 @@ test "a closing terminal says what becomes of its dish" {
   io.save("kitchen/plan.json", "[")
   expect rice.farewell() == "If Rice has begun, it stays in the plan."
 }
+
+test "the bell rings for each step that's due, even if no timer is new" {
+  kitchen = shared_kitchen()
+  _ = kitchen.apply(:add(recipe.parse("dish Bread\nstep 0 Slice\nstep 0 Butter\nstep 1m Toast")))
+  var session = session_for("Bread")
+  session.report(:start)
+  expect not session.check_for_news()
+
+  // Butter ends in the same second as Slice did, so all that's new is that Toast is due.
+  _ = kitchen.apply(:report("bread", :start))
+  expect session.check_for_news()
+}
