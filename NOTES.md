@@ -6,7 +6,10 @@ SPEC.md leaves these open. Each has the answer that the program gives today.
 - **What if a cook really begins a step outside its wait?** It's recorded, since it happened. A wait between two steps that have both begun is history: it's shown as broken, and no longer makes the plan impossible. Otherwise one late start would leave everyone without times for the rest of the evening.
 - **Does closing a terminal remove a dish that hasn't begun?** Yes, if that terminal added it. Nobody is going to cook it, and it would hold dinner up for ever.
 - **Are there suggestions while the plan is impossible?** No, not for any dish, since none could respect all the waits.
-- **Should the allowance that a conflict names leave time to spare?** It doesn't. It's the least that ends that conflict at that second, so where the clock is what holds a dish up, it has grown by the time that it's typed. An overdue dish that's allowed it may then be too early for a slower one.
+- **Should the allowance that a conflict names leave time to spare?** It doesn't. It's the least that ends that conflict at that second, so where the clock is what holds a dish up, it has grown by the time that it's typed. A cook who keeps typing the time that's named never catches up until the slower dish's step begins. An overdue dish that's allowed it may then be too early for a slower one. The message could name a minute more, or say whose step has to begin.
+- **What does a delay count from while the plan is impossible?** The dish's own earliest start, since nothing is suggested. So it can have no effect: rice that was due in 23m and is delayed 10m during another dish's conflict is due in 23m again once that's mended. It could count from the start that the slowest dish implies.
+- **Should yesterday's dinner clear itself?** It doesn't, since only `serve` or `drop` removes a dish that has begun. If nobody served it, cooking the same recipe today takes up the finished dish, and can say that dinner is ready. `cook` could ask first.
+- **Should a timer ring while the plan can't be read?** It doesn't, since another terminal may have changed it. It rings once the plan is back, and nothing rings for the trouble itself. It could ring from the last plan that was read.
 
 ## Rules that must always hold
 1. A step that I've begun is never rescheduled.
@@ -21,9 +24,9 @@ SPEC.md leaves these open. Each has the answer that the program gives today.
 - The allowed starts are those of any workable plan, so starting late within them can make dinner later.
 - A dish's steps run one at a time, in order. Dishes don't compete for an oven or a cook.
 - A step ends when its timer does, unless its cook reports `done` or `more`, or begins the next step. After the timer has rung, `more` counts from now.
-- `delay` counts from the suggested start, or while the plan is impossible, from the dish's own earliest start. Beginning the step ends the delay.
+- `delay` counts from the suggested start, if there is one. Beginning the step ends the delay.
 - A start can't be taken back, except by dropping the dish and adding it again. So Enter asks first, and names every reason: a step is still running, its shortest wait isn't over, or the dish would be too early for another, even if it already is. The `start` command never asks.
-- `serve` is refused until every dish's last step has ended. An unserved dinner stays in the plan, even overnight.
+- `serve` is refused until every dish's last step has ended.
 - Dishes are known by name, in any case, and each has at most one terminal. A dish that's taken up again keeps its recorded steps, even if the recipe's file has changed.
 - The file holds the constraints and not the times. Each process works those out again when it reads or changes the plan, which an open terminal does four times a second.
 - A process waits up to 5 seconds for the plan's lock, and then says that it's held. A terminal shows no times while it can't read the plan. A key that's pressed then isn't recorded, and the screen says so until the next report. A damaged plan.json is never overwritten, so remove it to start afresh.
