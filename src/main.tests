@@ -1,5 +1,6 @@
 // These tests run the real main on a simulated machine.
 import sim
+import time
 import extra/tui
 import server/scenarios {
   CommandResult, HostProcess, becomes_true, consistently, start_command, check_all_or_nothing,
@@ -403,5 +404,60 @@ test "a terminal can be closed while the plan can't be read" with scenarios {
     expect shows(fish, "No times can be shown")
     close_terminal(fish, each(:quit, :control_c))
     expect fish.stdout().contains("If Fish has begun, it stays in the plan.")
+  })
+}
+
+// Runs the scene with the sample recipes, on a clock that stands at 18:00:00.
+fn in_the_evening(scene: fn()) {
+  in_kitchen(() => {
+    for (name, text) in sample_recipes { write_file(name.trim_suffix(".txt"), text) }
+    sim.set_max_delay(0ms)  // These scenes are timed to the second.
+    set_clock("18:00:00")
+    scene()
+  })
+}
+
+const sample_recipes = embed "../recipes/"
+
+// Moves the clock on to the next time that it shows this.
+fn set_clock(time_of_day: Str) {
+  wanted = time.TimeOfDay.parse(time_of_day) else panic("it's a time of day")
+  now = scenarios.main_host().run_function(() => Clock.now())
+  scenarios.move_clock(
+    Duration.from_ms((wanted.ms_since_midnight() - now.ms()).floor_mod(24h.ms()))
+  )
+}
+
+// Returns the words in the screen's dialog, however they're wrapped, or none if there's no dialog.
+fn question_of(cook: HostProcess) -> Text? {
+  rows = screen_of(cook).lines()
+  top = try rows.find_where(row => row.contains(" anyway?"))
+  keys = try rows.find_where(row => row.contains("y: start it now"))
+  rows[top + 1..keys].map(row => Text(row.split_text("│").last_items(2)[0].trim())).join(" ").trim()
+}
+
+fn asks(cook: HostProcess, question: Str?) -> Bool {
+  becomes_true(1s, () => question_of(cook) == question)
+}
+
+test "an open question follows the plan and the clock, and closes once no harm is left"
+    with scenarios {
+  in_the_evening(() => {
+    for command in ["add chicken", "start chicken", "start chicken"] { _ = dinner(command) }
+    rice = open_terminal("rice")
+    set_clock("18:10:00")
+    rice.type_text("\r\r")
+    expect asks(rice, "Rinse still has 2m left.")
+
+    too_early = "Rice would be ready too early to meet the other dishes."
+    set_clock("18:10:30")
+    _ = dinner("more chicken 20m")
+    expect asks(rice, "Rinse still has 1m30s left. {too_early}")
+    set_clock("18:12:00")
+    expect asks(rice, too_early)
+    set_clock("18:24:59")
+    expect consistently(500ms, () => question_of(rice) == too_early)
+    set_clock("18:25:00")
+    expect asks(rice, none) and shows(rice, "Rice (yours): Start Simmer now")
   })
 }
