@@ -77,3 +77,79 @@ test "the bell rings for each step that's due, even if no timer is new" {
   _ = kitchen.apply(:report("bread", :start))
   expect session.check_for_news()
 }
+
+// What can happen behind the back of the rice's cook.
+type Happening = nothing | a_minute | a_long_time | fish_needs_more | fish_is_done | rice_is_started
+
+fn Kitchen.go_through(self, happening: Happening) {
+  _ = match happening {
+    :nothing => return
+    :a_minute | :a_long_time => {
+      _ = tasks.sleep(if happening is :a_minute { 1m } else { 20m })
+      return
+    }
+    :fish_needs_more => @apply(:report("fish", :more(1200)))
+    :fish_is_done => @apply(:report("fish", :done))
+    :rice_is_started => @apply(:report("rice", :start))
+  } catch plan.Problem(_) {
+    return
+  }
+}
+
+// Opens the rice's screen at each of several stages, while the fish bakes.
+fn rice_beside_fish() -> Session {
+  kitchen = shared_kitchen()
+  rice = "dish Rice\nstep 2m Rinse\nwait 1m to 10m\nstep 15m Simmer\nwait at most 5m"
+  for text in [fish_text, rice] { _ = kitchen.apply(:add(recipe.parse(text))) }
+  _ = kitchen.apply(:report("fish", :start))
+  kitchen.go_through(each(:nothing, :a_long_time))
+  kitchen.go_through(each(:nothing, :rice_is_started))
+  _ = tasks.sleep(each(0s, 2m, 3m))
+  session_for("Rice")
+}
+
+// Returns how many of the rice's steps have begun, and the warning that the next would get now.
+fn Kitchen.rice_now(self) -> (Int, Text) {
+  Snapshot { plan, now, .. } = @look()
+  (plan.dishes[1].runs.size, warnings.before_start(plan.dishes, 1, now) else "")
+}
+
+fn Session.shown_warning(self) -> Text { @question?.warning else "" }
+
+test "whatever happens, an open question names just the harms that the start would do now" {
+  var session = rice_beside_fish()
+  session.start(session.sight())
+  asked_step = session.question?.step else return
+  session.kitchen.go_through(each(Happening.all))
+  (begun, warning) = session.kitchen.rice_now()
+
+  _ = session.check_for_news()
+  expect session.shown_warning() == if begun == asked_step { warning } else { "" }
+  expect (session.question is none) == session.shown_warning().is_empty()
+  expect session.kitchen.rice_now().0 == begun
+}
+
+test "however old the screen is, a key starts its step just if the cook was told of every harm" {
+  var session = rice_beside_fish()
+  (meant_step, shown) = session.kitchen.rice_now()
+  if not shown.is_empty() { session.start(session.sight()) }
+  session.kitchen.go_through(each(Happening.all))
+  (begun, warning) = session.kitchen.rice_now()
+
+  if shown.is_empty() { session.start(session.sight()) } else { session.answer(true) }
+  was_told = ["still has", "should wait", "too early"].all(harm => {
+    shown.contains(harm) or not warning.contains(harm)
+  })
+
+  is_next = begun == meant_step
+  expect session.kitchen.rice_now().0 == if is_next and was_told { begun + 1 } else { begun }
+  expect session.shown_warning() == if is_next and not was_told { warning } else { "" }
+}
+
+test "a question closes when the plan can't be read, since it can't be kept true" {
+  var session = rice_beside_fish()
+  session.start(session.sight())
+  io.save("kitchen/plan.json", "[")
+  _ = session.check_for_news()
+  expect session.question is none
+}
