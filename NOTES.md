@@ -17,6 +17,7 @@ SPEC.md leaves these open. Each has the answer that the program gives today.
 3. We're told that dinner is impossible only when it is, and then we're shown a chain of steps that conflict, and an allowance that ends that conflict.
 4. Closing a terminal, however it closes, never removes a dish that's already cooking. Nor does `serve` clear one that's still on the stove.
 5. Nothing that a cook reports is lost or half saved, even if we all report at once or the power fails. No report erases a wait, and only `delay` or a start changes my delay.
+6. An open question names just the harms that my start would do now.
 
 ## Other rules
 - Dinner is planned for as soon as every dish can be ready. While a step that's due hasn't begun, dinner slips with the clock.
@@ -26,6 +27,7 @@ SPEC.md leaves these open. Each has the answer that the program gives today.
 - A step ends when its timer does, unless its cook reports `done` or `more`, or begins the next step. After the timer has rung, `more` counts from now.
 - `delay` counts from the suggested start, if there is one. Beginning the step ends the delay.
 - A start can't be taken back, except by dropping the dish and adding it again. So Enter asks first, and names every reason: a step is still running, its shortest wait isn't over, or the dish would be too early for another, even if it already is. The `start` command never asks.
+- The question follows the plan and the clock. It closes, and starts nothing, once no harm is left, the step has been begun from elsewhere or the plan can't be read. If a new harm arises just before Enter or y, the key asks about it and doesn't start the step.
 - `serve` is refused until every dish's last step has ended.
 - Dishes are known by name, in any case, and each has at most one terminal. A dish that's taken up again keeps its recorded steps, even if the recipe's file has changed.
 - The file holds the constraints and not the times. Each process works those out again when it reads or changes the plan, which an open terminal does four times a second.

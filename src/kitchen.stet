@@ -39,6 +39,13 @@ pub fn Kitchen.apply(self, change: Change) -> Snapshot {
   @commit(change)
 }
 
+// Makes the change unless `check` fails. Nobody else can change the plan in between.
+pub fn Kitchen.apply_checked<E>(self, change: Change, check: fn(Snapshot) fails E) -> Snapshot {
+  _lock = @lock_to_change()
+  check(@current())
+  @commit(change)
+}
+
 // Puts the dish in the plan if it isn't there, and takes its seat.
 pub fn Kitchen.join(self, recipe: Recipe) -> Seat {
   _lock = @lock_to_change()

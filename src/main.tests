@@ -188,9 +188,13 @@ test "a harmful start has to be confirmed, and can't start a later step" with sc
     rice.type_text("\r")
     expect shows(rice, "Start Simmer anyway?")
     is_overtaken = each(false, true)
-    if is_overtaken { _ = dinner("start rice") }
+    if is_overtaken {
+      _ = dinner("start rice")
+      expect asks(rice, none)
+    }
+
     rice.type_text("y")
-    expect shows(rice, if is_overtaken { "that step has already begun" } else { "Simmer has" })
+    expect shows(rice, "Simmer has") and asks(rice, none)
   })
 }
 
@@ -458,6 +462,6 @@ test "an open question follows the plan and the clock, and closes once no harm i
     set_clock("18:24:59")
     expect consistently(500ms, () => question_of(rice) == too_early)
     set_clock("18:25:00")
-    expect asks(rice, none) and shows(rice, "Rice (yours): Start Simmer now")
+    expect asks(rice, none) and shows(rice, "Simmer, covered  15m  start 18:40:00")
   })
 }

@@ -9,7 +9,7 @@ import ./messages
 import ./plan { Change, Report }
 import ./times { Time }
 import ./wall_clock { WallClock }
-import ./warnings
+import ./warnings { Harm, Warning }
 
 // `own` is the position of this terminal's dish.
 pub data Sight { snapshot: Snapshot, board: Board, own: Size }
@@ -22,7 +22,23 @@ pub type State =
   | gone
 
 // Asks whether to start the step at this position in spite of a warning.
-pub data Question { step: Size, title: Text, warning: Text }
+pub data Question { step: Size, title: Text, warning: Warning }
+
+// Returns none if the step has begun, or if starting it would do no harm.
+fn question_about(name: Str, step: Size, snapshot: Snapshot) -> Question? {
+  own = try snapshot.plan.find(name)
+  dish = snapshot.plan.dishes[own]
+  if dish.runs.size != step { return none }
+  warning = try warnings.before_start(snapshot.plan.dishes, own, snapshot.now)
+  Question { step, title: dish.steps[step].title, warning }
+}
+
+// Fails with the question to ask, if the change is a start with a harm that wasn't accepted.
+fn check_harms(change: Change, accepted: [Harm], snapshot: Snapshot) {
+  :report(name, :start_step(step)) = change else return
+  question = question_about(name, step, snapshot) else return
+  if question.warning.harms.any(harm => not accepted.has(harm)) { fail question }
+}
 
 // A reason for the cook to look up from the stove.
 type Call = timer_rang(end: Time) | step_is_due(step: Size) | plan_is_impossible | dinner_is_ready
@@ -73,6 +89,7 @@ fn Session.refresh(edit self) {
       io.Error(error) => messages.for_file(error)
     })
 
+    @question = none
     return
   }
 
@@ -84,14 +101,14 @@ pub fn Session.report(edit self, report: Report) { @apply(:report(@name, report)
 // Starts the next step that the cook can see, or asks first if that would do harm.
 pub fn Session.start(edit self, sight: Sight) {
   step = sight.dish().runs.size
-  warning = warnings.before_start(sight.snapshot.plan.dishes, sight.own, sight.snapshot.now)
-    else return @report(:start_step(step))
-
-  @question = Question { step, title: sight.dish().steps[step].title, warning }
+  @question = question_about(@name, step, sight.snapshot)
+  if @question is none { @report(:start_step(step)) }
 }
 
 pub fn Session.answer(edit self, is_yes: Bool) {
-  if @question.take() is some(question) and is_yes { @report(:start_step(question.step)) }
+  if @question.take() is some(question) and is_yes {
+    @apply(:report(@name, :start_step(question.step)), accepted: question.warning.harms)
+  }
 }
 
 pub fn Session.serve(edit self) { @apply(:serve) }
@@ -113,9 +130,17 @@ pub fn Session.farewell(edit self) -> Text {
   }
 }
 
-fn Session.apply(edit self, change: Change) {
-  snapshot = @kitchen.apply(change) catch e {
+// The screen may be out of date by now, so a start's harms are worked out again under the lock.
+fn Session.apply(edit self, change: Change, accepted: [Harm] = []) {
+  snapshot = @kitchen.apply_checked(
+    change,
+    latest => check_harms(change, accepted, latest),
+  ) catch e {
     @notice = match e {
+      Question(question) => {
+        @question = question
+        return
+      }
       plan.Problem(problem) => messages.for_problem(problem)
       kitchen.Trouble(trouble) => messages.for_trouble(trouble)
       // A save can fail after it has taken effect, so the board is what tells.
@@ -130,6 +155,7 @@ fn Session.apply(edit self, change: Change) {
 }
 
 fn Session.see(edit self, snapshot: Snapshot) {
+  if @question is some(open) { @question = question_about(@name, open.step, snapshot) }
   own = snapshot.plan.find(@name) else {
     @state = :gone
     return

@@ -111,10 +111,10 @@ fn rice_beside_fish() -> Session {
 // Returns how many of the rice's steps have begun, and the warning that the next would get now.
 fn Kitchen.rice_now(self) -> (Int, Text) {
   Snapshot { plan, now, .. } = @look()
-  (plan.dishes[1].runs.size, warnings.before_start(plan.dishes, 1, now) else "")
+  (plan.dishes[1].runs.size, warnings.before_start(plan.dishes, 1, now)?.text else "")
 }
 
-fn Session.shown_warning(self) -> Text { @question?.warning else "" }
+fn Session.shown_warning(self) -> Text { @question?.warning.text else "" }
 
 test "whatever happens, an open question names just the harms that the start would do now" {
   var session = rice_beside_fish()
@@ -144,6 +144,7 @@ test "however old the screen is, a key starts its step just if the cook was told
   is_next = begun == meant_step
   expect session.kitchen.rice_now().0 == if is_next and was_told { begun + 1 } else { begun }
   expect session.shown_warning() == if is_next and not was_told { warning } else { "" }
+  expect session.notice == if is_next { "" } else { "Rice: that step has already begun" }
 }
 
 test "a question closes when the plan can't be read, since it can't be kept true" {

@@ -44,7 +44,7 @@ pub fn show(edit session: Session) {
 // Enter doesn't answer, so that pressing it twice by accident starts nothing.
 fn ask(edit session: Session, question: Question) {
   ui.dialog("start", "Start {question.title} anyway?", gap: 1, () => {
-    ui.text(question.warning)
+    ui.text(question.warning.text)
     ui.label("y: start it now    n: wait", style: style_of(:heading))
     if is_typed('y', "start it now") { session.answer(true) }
     if is_typed('n', "wait") or ui.is_pressed(:escape) { session.answer(false) }

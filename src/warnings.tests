@@ -5,15 +5,16 @@ import ./samples { SmallDinner, begun_at, dish_of, fish_text, rice_text }
 
 test "cutting a step or a wait short gets a warning" {
   bread = begun_at("dish Bread\nstep 1m Knead\nwait at least 10m\nstep 30m Bake", [0])
-  expect before_start([bread], 0, 15)
+  expect before_start([bread], 0, 15)?.text
     == "Knead still has 45s left. It should wait 10m more after Knead."
-  expect before_start([bread], 0, 60) == "It should wait 10m more after Knead."
+  expect before_start([bread], 0, 60)?.text == "It should wait 10m more after Knead."
   expect before_start([bread], 0, 660) is none
 }
 
 test "an early start gets a warning only if the dish couldn't wait for the others" {
   dishes = [dish_of(fish_text), begun_at("dish Stew\nstep 40m Stew", [0])]
-  expect before_start(dishes, 0, 299) == "Fish would be ready too early to meet the other dishes."
+  expect before_start(dishes, 0, 299)?.text
+    == "Fish would be ready too early to meet the other dishes."
   expect before_start(dishes, 0, 300) is none
 }
 
@@ -23,13 +24,15 @@ test "a cook who is late isn't held up by a question" {
 
 test "in a conflict, the dish that's too early gets a warning, and the slow one doesn't" {
   dishes = [begun_at(rice_text, [0]), dish_of("dish Stew\nstep 2h Stew")]
-  expect before_start(dishes, 0, 120) == "Rice would be ready too early to meet the other dishes."
+  expect before_start(dishes, 0, 120)?.text
+    == "Rice would be ready too early to meet the other dishes."
   expect before_start(dishes, 1, 120) is none
 }
 
 test "another dish's conflict doesn't hide the harm of an early start" {
   dishes = [dish_of(fish_text), begun_at(rice_text, [0]), dish_of("dish Stew\nstep 2h Stew")]
-  expect before_start(dishes, 0, 0) == "Fish would be ready too early to meet the other dishes."
+  expect before_start(dishes, 0, 0)?.text
+    == "Fish would be ready too early to meet the other dishes."
 }
 
 const beans_text = "dish Beans\nstep 3m Blanch\nwait 1m to 20m\nstep 4m Fry\nwait at most 5m"
@@ -37,12 +40,13 @@ const beans_text = "dish Beans\nstep 3m Blanch\nwait 1m to 20m\nstep 4m Fry\nwai
 test "a start that makes a conflict worse gets a warning" {
   // The beans can be served until minute 32, or if they're fried now, until minute 13.
   dishes = [begun_at(beans_text, [0]), begun_at("dish Stew\nstep 40m Stew", [0])]
-  expect before_start(dishes, 0, 240) == "Beans would be ready too early to meet the other dishes."
+  expect before_start(dishes, 0, 240)?.text
+    == "Beans would be ready too early to meet the other dishes."
 }
 
 test "a step that's still running doesn't hide the other harms of a start" {
   dishes = [begun_at(beans_text, [0]), begun_at(fish_text, [0])]
-  expect before_start(dishes, 0, 170)
+  expect before_start(dishes, 0, 170)?.text
     == "Blanch still has 10s left. It should wait 1m more after Blanch. "
       + "Beans would be ready too early to meet the other dishes."
 }
@@ -61,7 +65,7 @@ test "the question names just the harms that the board would show afterwards" (s
 
     warning = before_start(dishes, index, clock.now)
     expect (warning is not none) == (is_cut_short or is_too_soon or is_apart)
-    if warning is some(text) {
+    if warning?.text is some(text) {
       expect text.contains("still has") == is_cut_short
       expect text.contains("should wait") == is_too_soon
       expect text.contains("too early") == is_apart
