@@ -465,3 +465,59 @@ test "an open question follows the plan and the clock, and closes once no harm i
     expect asks(rice, none) and shows(rice, "Simmer, covered  15m  start 18:40:00")
   })
 }
+
+// Returns the lines of the first conflict that follow its chains.
+fn remedy_of(board: Str) -> List<Text> {
+  lines = board.cut_text("\n\n").0.lines().map(line => Text(line.trim()))
+  lines[lines.find_where(line => line.contains("would have to")) else lines.size..]
+}
+
+test "the advised allowance catches up with a dish that hasn't begun" with scenarios {
+  in_the_evening(() => {
+    for command in ["add chicken", "add beans", "start beans"] { _ = dinner(command) }
+    grows = "This grows until Chicken begins Season the thighs."
+    expect remedy_of(dinner("start beans")) == [
+      "Beans would have to be allowed 13m more after Blanch.",
+      "Allow 14m, to leave time to spare.",
+      grows,
+    ]
+
+    set_clock("18:00:03")
+    expect remedy_of(dinner("show")) == [
+      "Beans would have to be allowed 13m3s more after Blanch.",
+      "Allow 15m, to leave time to spare.",
+      grows,
+    ]
+
+    set_clock("18:01:00")
+    expect dinner("allow beans 14m").starts_with("Dinner is at 18:46:00")
+  })
+}
+
+test "the advised allowance doesn't grow once the slower dish has begun" with scenarios {
+  in_the_evening(() => {
+    for command in ["add chicken", "add beans", "start chicken", "start beans", "start beans"] {
+      _ = dinner(command)
+    }
+
+    set_clock("18:00:03")
+    expect remedy_of(dinner("show")) == [
+      "Beans would have to be allowed 13m more after Blanch.",
+      "Allow 14m, to leave time to spare.",
+    ]
+  })
+}
+
+test "an overdue dish is advised enough to meet the others too" with scenarios {
+  in_the_evening(() => {
+    for command in ["add chicken", "add rice", "start rice"] { _ = dinner(command) }
+    set_clock("18:40:00")
+    expect remedy_of(dinner("show")) == [
+      "Rice would have to be allowed 8m more after Rinse.",
+      "Allow 19m, to leave time to spare.",
+    ]
+
+    set_clock("18:40:30")
+    expect dinner("allow rice 19m").starts_with("Dinner is at 19:25:30")
+  })
+}
