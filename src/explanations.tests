@@ -128,3 +128,30 @@ test "a conflict's words add up, and name the least allowance that ends it" (sma
     expect not conflicts_of(eased, clock.now).any(other => is_like(conflict, other))
   }
 }
+
+// Returns the last length that the words tell the cook to allow.
+fn advice_in(lines: [Text]) -> Span {
+  line = lines.last_where(line => line.lower_ascii().contains("allow")) else panic("there's one")
+  total_of([line])
+}
+
+fn is_stuck_after(extra: Span, index: Size, dishes: [Dish], now: Time) -> Bool {
+  var eased = copy dishes
+  eased[index].allow(extra) catch _ { panic("the allowance is refused") }
+  conflicts_of(eased, now).any(conflict => conflict.dish() == index)
+}
+
+test "the advice, typed within a minute, leaves the dish in no conflict" (small: SmallDinner) {
+  dishes = small.dishes()
+  clock = WallClock { zone: Zone.new_utc(), now: small.now() }
+  for conflict in conflicts_of(dishes, clock.now) {
+    advice = advice_in(explain(conflict, dishes, clock))
+    for late in [0, 1, 59, 60] {
+      expect not is_stuck_after(advice, conflict.dish(), dishes, clock.now + late)
+    }
+
+    // It's in whole minutes, and has less than two to spare.
+    expect advice % 60 == 0 and not is_stuck_after(advice - 60, conflict.dish(), dishes, clock.now)
+    expect is_stuck_after(advice - 120, conflict.dish(), dishes, clock.now)
+  }
+}
