@@ -6,7 +6,7 @@ SPEC.md leaves these open. Each has the answer that the program gives today.
 - **What if a cook really begins a step outside its wait?** It's recorded, since it happened. A wait between two steps that have both begun is history: it's shown as broken, and no longer makes the plan impossible. Otherwise one late start would leave everyone without times for the rest of the evening.
 - **Does closing a terminal remove a dish that hasn't begun?** Yes, if that terminal added it. Nobody is going to cook it, and it would hold dinner up for ever.
 - **Are there suggestions while the plan is impossible?** No, not for any dish, since none could respect all the waits.
-- **Should the allowance that a conflict names leave time to spare?** It doesn't. It's the least that ends that conflict at that second, so where the clock is what holds a dish up, it has grown by the time that it's typed. A cook who keeps typing the time that's named never catches up until the slower dish's step begins. An overdue dish that's allowed it may then be too early for a slower one. The message could name a minute more, or say whose step has to begin.
+- **What's advised if the allowance would raise a wait past 365 days?** Nothing, since `allow` would refuse it. The conflict keeps its other lines.
 - **What does a delay count from while the plan is impossible?** The dish's own earliest start, since nothing is suggested. So it can have no effect: rice that was due in 23m and is delayed 10m during another dish's conflict is due in 23m again once that's mended. It could count from the start that the slowest dish implies.
 - **Should yesterday's dinner clear itself?** It doesn't, since only `serve` or `drop` removes a dish that has begun. If nobody served it, cooking the same recipe today takes up the finished dish, and can say that dinner is ready. `cook` could ask first.
 - **Should a timer ring while the plan can't be read?** It doesn't, since another terminal may have changed it. It rings once the plan is back, and nothing rings for the trouble itself. It could ring from the last plan that was read.
@@ -18,6 +18,7 @@ SPEC.md leaves these open. Each has the answer that the program gives today.
 4. Closing a terminal, however it closes, never removes a dish that's already cooking. Nor does `serve` clear one that's still on the stove.
 5. Nothing that a cook reports is lost or half saved, even if we all report at once or the power fails. No report erases a wait, and only `delay` or a start changes my delay.
 6. An open question names just the harms that my start would do now.
+7. An advised allowance, typed within a minute with nothing else reported, leaves my dish in no conflict.
 
 ## Other rules
 - Dinner is planned for as soon as every dish can be ready. While a step that's due hasn't begun, dinner slips with the clock.
@@ -26,6 +27,7 @@ SPEC.md leaves these open. Each has the answer that the program gives today.
 - A dish's steps run one at a time, in order. Dishes don't compete for an oven or a cook.
 - A step ends when its timer does, unless its cook reports `done` or `more`, or begins the next step. After the timer has rung, `more` counts from now.
 - `delay` counts from the suggested start, if there is one. Beginning the step ends the delay.
+- The advised allowance is the least that leaves the dish neither out of time nor too early, rounded up to whole minutes, plus one. The dish may still be the slower one in another's conflict.
 - A start can't be taken back, except by dropping the dish and adding it again. So Enter asks first, and names every reason: a step is still running, its shortest wait isn't over, or the dish would be too early for another, even if it already is. The `start` command never asks.
 - The question follows the plan and the clock. It closes, and starts nothing, once no harm is left, the step has been begun from elsewhere or the plan can't be read. If a new harm arises just before Enter or y, the key asks about it and doesn't start the step.
 - `serve` is refused until every dish's last step has ended.

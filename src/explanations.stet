@@ -1,4 +1,5 @@
 // Puts a conflict and its chains into words.
+import ./allowances
 import ./chains { Anchor, Chain }
 import ./dish { Dish }
 import ./schedule { Conflict, is_shown_by_sums }
@@ -37,7 +38,27 @@ pub fn explain(conflict: Conflict, dishes: [Dish], clock: WallClock) -> List<Tex
   extra = span_text(clash.shortfall())
   title = dish.steps[dish.runs.size - 1].title
   lines.push("  {dish.name} would have to be allowed {extra} more after {title}.")
+
+  advice = allowances.advised(dishes, conflict.dish(), clock.now)
+  if can_be_allowed(dish, advice) {
+    lines.push("  Allow {span_text(advice)}, to leave time to spare.")
+  }
+
+  slowest = dishes[clash.slowest]
+  if conflict is :apart(_, _)
+      and clash.shortest.anchor is :clock(_)
+      and slowest.next_step() is some(step) {
+    lines.push("  This grows until {slowest.name} begins {step.title}.")
+  }
+
   lines
+}
+
+// A wait can't be raised past a year, and advice that would be refused is no help.
+fn can_be_allowed(dish: Dish, extra: Int) -> Bool {
+  var trial = copy dish
+  trial.allow(Span.of(extra) else return false) catch _ { return false }
+  true
 }
 
 fn chain_lines(chain: Chain, bound: Bound, clock: WallClock) -> List<Text> {

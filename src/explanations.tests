@@ -22,6 +22,8 @@ test "a dish that began too early is set against the slowest" {
         Brown takes 10m
         Braise takes 50m, then it waits at least 5m
       Rice would have to be allowed 19m more after Rinse.
+      Allow 20m, to leave time to spare.
+      This grows until Stew begins Brown.
     """
 }
 
@@ -33,6 +35,7 @@ test "a chain starts at the running step, if that's what holds the dish up" {
       But Rice can't be served before 00:40:00:
         Simmer ends at 00:35:00, then it waits at least 5m
       Fish would have to be allowed 5m more after Bake.
+      Allow 6m, to leave time to spare.
     """
 }
 
@@ -45,6 +48,7 @@ test "a cook's delay can conflict with the dish's own wait" {
         Rinse ended at 00:02:00, then it waits at most 10m
       But its cook is delayed until 00:15:00.
       Rice would have to be allowed 3m more after Rinse.
+      Allow 4m, to leave time to spare.
     """
 }
 
@@ -55,7 +59,18 @@ test "a finished dish can stand for too long" {
         Bake ended at 00:30:00, then it waits at most 5m
       But it's already 00:36:00.
       Fish would have to be allowed 1m more after Bake.
+      Allow 2m, to leave time to spare.
     """
+}
+
+test "no allowance is advised that would be refused as too long" {
+  fish = begun_at(fish_text, [0])
+
+  // With 29m, the advice raises the fish's wait to just a year.
+  ham = "dish Ham\nstep 365d Cure\nwait at least"
+  expect explained_at(0, [fish, dish_of("{ham} 29m")]).contains("Allow 8759h55m,")
+  too_long = explained_at(0, [fish, dish_of("{ham} {each("29m1s", "365d")}")])
+  expect too_long.contains("would have to be allowed") and not too_long.contains("Allow")
 }
 
 const punctuation = ascii_set(",.:")
@@ -115,9 +130,12 @@ test "a conflict's words add up, and name the least allowance that ends it" (sma
     }
 
     [name, "would", "have", "to", "be", "allowed", amount, "more", "after", title] =
-      lines[lines.size - 1].words().list() else panic("the last line is the remedy")
+      passage(lines, "would have to")[0].words().list() else panic("it's the remedy")
     shortfall = times.parse_span(amount) else panic("it's a length")
     expect shortfall == total_of(need[..1]) - total_of(limit[..1])
+
+    is_growing = conflict is :apart(_, _) and need[1].contains("it's already")
+    expect lines[lines.size - 1].contains("This grows") == is_growing
 
     var eased = copy dishes
     index = dishes.find_where(dish => dish.name == name) else panic("it names a dish")

@@ -311,6 +311,14 @@ fn shared_window(tables: [Window], now: Time) -> Window {
   shared
 }
 
+// Returns when the slowest dish can be ready, whether or not the others can wait for it.
+pub fn soonest_meal(dishes: [Dish], now: Time) -> Int {
+  claim every dish in dishes { soonest(dish, now, dish.steps.size) <= result }
+  claim result == now or any dish in dishes { soonest(dish, now, dish.steps.size) == result }
+
+  shared_window(dishes.map(dish => table_window(dish, now)), now).earliest
+}
+
 // Plans the meal for as soon as every dish can be ready.
 pub fn outlook(dishes: [Dish], now: Time) -> Outlook {
   // The suggestions keep every step that has begun, respect every wait, and meet at the table.
