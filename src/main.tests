@@ -521,3 +521,29 @@ test "an overdue dish is advised enough to meet the others too" with scenarios {
     expect dinner("allow rice 19m").starts_with("Dinner is at 19:25:30")
   })
 }
+
+fn while_beans_are_too_early(scene: fn()) {
+  in_the_evening(() => {
+    for dish in ["chicken", "rice", "beans"] { _ = dinner("add {dish}") }
+    for dish in ["chicken", "beans", "beans"] { _ = dinner("start {dish}") }
+    scene()
+  })
+}
+
+test "a delay counts the same before and after another dish's conflict is mended" with scenarios {
+  commands = ["delay rice 10m", "allow beans 30m"]
+  first = each(0, 1)
+  while_beans_are_too_early(() => {
+    _ = dinner(commands[first])
+    board = dinner(commands[1 - first])
+    expect board.starts_with("Dinner is at 18:55:00") and board.contains("2m  start 18:33:00")
+  })
+}
+
+test "a dish that's itself too early is delayed from its own earliest start" with scenarios {
+  while_beans_are_too_early(() => {
+    board = dinner("delay beans 25m")
+    expect board.starts_with("Beans can no longer start Fry with garlic in time.")
+    expect board.contains("its cook is delayed until 18:29:00")
+  })
+}
