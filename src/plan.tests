@@ -1,5 +1,5 @@
 import ./recipe
-import ./samples { fish_text, rice_text }
+import ./samples { SmallDinner, fish_text, rice_text }
 
 fn fish_and_rice() -> Plan {
   var plan = Plan.new()
@@ -100,4 +100,36 @@ test "cooks who start each step when it's suggested eat on time" (late_minutes: 
   }
 
   plan.apply(:serve, meal * 60)
+}
+
+fn Plan.stuck_dishes(self, now: Time) -> List<Size> {
+  :impossible(conflicts) = schedule.outlook(@dishes, now) else return []
+  conflicts.map(conflict => conflict.dish())
+}
+
+test "a delay counts from the start that's suggested once the others' conflicts are mended" (
+  small: SmallDinner,
+) {
+  plan = Plan { dishes: small.dishes() }
+  now = small.now()
+  stuck = plan.stuck_dishes(now)
+  var mended = copy plan
+  for i in stuck {
+    mended.apply(:report(plan.dishes[i].name, :allow(3600)), now)
+  }
+
+  :possible(timetable) = schedule.outlook(mended.dishes, now) else panic("an hour mends any")
+
+  for i, dish in plan.dishes {
+    if dish.next_step() is none { continue }
+    var delayed = copy plan
+    delayed.apply(:report(dish.name, :delay(7)), now)
+    from = if stuck.has(i) {
+      schedule.next_window(dish, now).earliest
+    } else {
+      timetable.dishes[i].suggested[dish.runs.size]
+    }
+
+    expect delayed.dishes[i].held_until == from + 7
+  }
 }
