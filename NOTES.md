@@ -7,7 +7,6 @@ SPEC.md leaves these open. Each has the answer that the program gives today.
 - **Does closing a terminal remove a dish that hasn't begun?** Yes, if that terminal added it. Nobody is going to cook it, and it would hold dinner up for ever.
 - **Are there suggestions while the plan is impossible?** No, not for any dish, since none could respect all the waits.
 - **What's advised if the allowance would raise a wait past 365 days?** Nothing, since `allow` would refuse it. The conflict keeps its other lines.
-- **What does a delay count from while the plan is impossible?** The dish's own earliest start, since nothing is suggested. So it can have no effect: rice that was due in 23m and is delayed 10m during another dish's conflict is due in 23m again once that's mended. It could count from the start that the slowest dish implies.
 - **Should yesterday's dinner clear itself?** It doesn't, since only `serve` or `drop` removes a dish that has begun. If nobody served it, cooking the same recipe today takes up the finished dish, and can say that dinner is ready. `cook` could ask first.
 - **Should a timer ring while the plan can't be read?** It doesn't, since another terminal may have changed it. It rings once the plan is back, and nothing rings for the trouble itself. It could ring from the last plan that was read.
 
@@ -26,7 +25,7 @@ SPEC.md leaves these open. Each has the answer that the program gives today.
 - The allowed starts are those of any workable plan, so starting late within them can make dinner later.
 - A dish's steps run one at a time, in order. Dishes don't compete for an oven or a cook.
 - A step ends when its timer does, unless its cook reports `done` or `more`, or begins the next step. After the timer has rung, `more` counts from now.
-- `delay` counts from the suggested start, if there is one. Beginning the step ends the delay.
+- `delay` counts from the suggested start. While dinner is impossible, it counts from the start that would be suggested for a dinner as soon as the slowest dish can be ready, or if the dish is itself too early or out of time, from its own earliest start. Beginning the step ends the delay.
 - The advised allowance is the least that leaves the dish neither out of time nor too early, rounded up to whole minutes, plus one. The dish may still be the slower one in another's conflict.
 - A start can't be taken back, except by dropping the dish and adding it again. So Enter asks first, and names every reason: a step is still running, its shortest wait isn't over, or the dish would be too early for another, even if it already is. The `start` command never asks.
 - The question follows the plan and the clock. It closes, and starts nothing, once no harm is left, the step has been begun from elsewhere or the plan can't be read. If a new harm arises just before Enter or y, the key asks about it and doesn't start the step.

@@ -173,18 +173,10 @@ fn Plan.record(edit self, index: Size, report: Report, now: Time) {
     :more(span) => @dishes[index].extend(span, now)
     :delay(0) => @dishes[index].hold(none)
     :delay(span) => {
-      until = Time.of(@expected_start(index, now) + span) else fail Refusal.too_long
+      expected = schedule.expected_start(@dishes, index, now)
+      until = Time.of(expected + span) else fail Refusal.too_long
       @dishes[index].hold(until)
     }
     :allow(span) => @dishes[index].allow(span)
-  }
-}
-
-// Returns when the cook was expected to move on, which is what a delay counts from.
-fn Plan.expected_start(self, index: Size, now: Time) -> Int {
-  dish = @dishes[index]
-  match schedule.outlook(@dishes, now) {
-    :possible(timetable) => timetable.dishes[index].suggested[dish.runs.size]
-    :impossible(_) => schedule.next_window(dish, now).earliest
   }
 }

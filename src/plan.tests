@@ -49,7 +49,7 @@ test "a delay that breaks the plan is recorded, and a longer wait mends it" {
   expect meal_minute(plan, 0) == 37
 }
 
-test "while the plan is impossible, a delay counts from the dish's own earliest start" {
+test "a dish that's too early is delayed from its own earliest start" {
   var plan = fish_and_rice()
   plan.apply(:report("rice", :start), 0)
   plan.apply(:report("fish", :delay(3600)), 0)

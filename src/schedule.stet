@@ -319,6 +319,21 @@ pub fn soonest_meal(dishes: [Dish], now: Time) -> Int {
   shared_window(dishes.map(dish => table_window(dish, now)), now).earliest
 }
 
+// Returns when this dish's cook is expected to move on, which is what a delay counts from. That's
+// the start that suits the soonest meal, even while another dish can't wait for it.
+pub fn expected_start(dishes: [Dish], index: Size, now: Time) -> Int {
+  require index < dishes.size
+  claim result >= soonest(dishes[index], now, dishes[index].runs.size)
+
+  dish = dishes[index]
+  meal = soonest_meal(dishes, now)
+  if is_overdue(dish, now) or table_window(dish, now).closes_before(meal) {
+    return next_window(dish, now).earliest
+  }
+
+  suggested_starts(dish, now, meal)[dish.runs.size]
+}
+
 // Plans the meal for as soon as every dish can be ready.
 pub fn outlook(dishes: [Dish], now: Time) -> Outlook {
   // The suggestions keep every step that has begun, respect every wait, and meet at the table.
