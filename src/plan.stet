@@ -3,7 +3,7 @@ import json { Json }
 import unicode
 import ./dish { Dish, Refusal }
 import ./recipe { Name, Recipe }
-import ./reports { continues, is_acceptable, is_fresh, is_off_the_stove, is_recorded }
+import ./reports { continues, is_acceptable, is_fresh, is_long_past, is_off_the_stove, is_recorded }
 import ./schedule
 import ./times { Span, Time }
 
@@ -45,16 +45,29 @@ spec fn may_clear(change: Change, dish: Dish, now: Int) -> Bool {
   match change {
     :drop(name) => unicode.name_key(dish.name) == unicode.name_key(name)
     :serve => is_off_the_stove(dish, now)
-    :add(_) | :join(_) | :report(_, _) => false
+    :add(_) | :join(_) => is_off_the_stove(dish, now) and has_had_its_wait(dish, now)
+    :report(_, _) => false
   }
+}
+
+// Says that neither end of the wait after the latest step is still to come.
+spec fn has_had_its_wait(dish: Dish, now: Int) -> Bool {
+  run = dish.runs.last() else return false
+  wait = dish.steps[dish.runs.size - 1].wait
+  run.end + wait.shortest < now and if wait.longest is some(longest) { run.end + longest < now }
+}
+
+// Says that the plan has nothing but a dinner that's over.
+spec fn is_spent(plan: Plan, now: Int) -> Bool {
+  every dish in plan.dishes { is_long_past(dish, now) }
 }
 
 // Says that `after` is `before` with this change, and no other.
 pub spec fn is_applied(change: Change, before: Plan, after: Plan, now: Int) -> Bool {
   match change {
-    :add(recipe) => is_added(recipe, false, before, after)
-    :join(recipe) => if before.find(recipe.name) is none {
-      is_added(recipe, true, before, after)
+    :add(recipe) => is_added(recipe, false, before, after, now)
+    :join(recipe) => if is_spent(before, now) or before.find(recipe.name) is none {
+      is_added(recipe, true, before, after, now)
     } else {
       after == before
     }
@@ -67,15 +80,22 @@ pub spec fn is_applied(change: Change, before: Plan, after: Plan, now: Int) -> B
   }
 }
 
-spec fn is_added(recipe: Recipe, is_from_terminal: Bool, before: Plan, after: Plan) -> Bool {
-  after.dishes.size == before.dishes.size + 1
-    and before.dishes.is_prefix_of(after.dishes)
-    and is_fresh(after.dishes[before.dishes.size], recipe, is_from_terminal)
+spec fn is_added(
+  recipe: Recipe,
+  is_from_terminal: Bool,
+  before: Plan,
+  after: Plan,
+  now: Int,
+) -> Bool {
+  kept = if is_spent(before, now) { 0 } else { before.dishes.size }
+  after.dishes.size == kept + 1
+    and (kept == 0 or before.dishes.is_prefix_of(after.dishes))
+    and is_fresh(after.dishes[kept], recipe, is_from_terminal)
 }
 
 spec fn can_apply(change: Change, plan: Plan, now: Int) -> Bool {
   match change {
-    :add(recipe) => plan.find(recipe.name) is none
+    :add(recipe) => is_spent(plan, now) or plan.find(recipe.name) is none
     :join(_) => true
     :report(name, report) =>
       plan.find(name) is some(index) and is_acceptable(report, plan.dishes[index], now)

@@ -132,3 +132,11 @@ spec fn is_on_timer(dish: Dish, now: Int) -> Bool {
 pub spec fn is_off_the_stove(dish: Dish, now: Int) -> Bool {
   dish.runs.size == dish.steps.size and not is_on_timer(dish, now)
 }
+
+// Says that the last step has ended, and that the wait after it ran out at least three hours ago.
+pub spec fn is_long_past(dish: Dish, now: Int) -> Bool {
+  wait = dish.steps[dish.steps.size - 1].wait
+  dish.runs.size == dish.steps.size
+    and dish.runs.last() is some(run)
+    and now - run.end - (wait.longest else wait.shortest) >= 3 * 60 * 60
+}
