@@ -7,7 +7,6 @@ SPEC.md leaves these open. Each has the answer that the program gives today.
 - **Does closing a terminal remove a dish that hasn't begun?** Yes, if that terminal added it. Nobody is going to cook it, and it would hold dinner up for ever.
 - **Are there suggestions while the plan is impossible?** No, not for any dish, since none could respect all the waits.
 - **What's advised if the allowance would raise a wait past 365 days?** Nothing, since `allow` would refuse it. The conflict keeps its other lines.
-- **Should yesterday's dinner clear itself?** It doesn't, since only `serve` or `drop` removes a dish that has begun. If nobody served it, cooking the same recipe today takes up the finished dish, and can say that dinner is ready. `cook` could ask first.
 - **Should a timer ring while the plan can't be read?** It doesn't, since another terminal may have changed it. It rings once the plan is back, and nothing rings for the trouble itself. It could ring from the last plan that was read.
 
 ## Rules that must always hold
@@ -18,6 +17,7 @@ SPEC.md leaves these open. Each has the answer that the program gives today.
 5. Nothing that a cook reports is lost or half saved, even if we all report at once or the power fails. No report erases a wait, and only `delay` or a start changes my delay.
 6. An open question names just the harms that my start would do now.
 7. An advised allowance, typed within a minute with nothing else reported, leaves my dish in no conflict.
+8. Clearing an old dinner never removes a dish that has a step running or to come, or a stated wait that hasn't run out.
 
 ## Other rules
 - Dinner is planned for as soon as every dish can be ready. While a step that's due hasn't begun, dinner slips with the clock.
@@ -30,6 +30,7 @@ SPEC.md leaves these open. Each has the answer that the program gives today.
 - A start can't be taken back, except by dropping the dish and adding it again. So Enter asks first, and names every reason: a step is still running, its shortest wait isn't over, or the dish would be too early for another, even if it already is. The `start` command never asks.
 - The question follows the plan and the clock. It closes, and starts nothing, once no harm is left, the step has been begun from elsewhere or the plan can't be read. If a new harm arises just before Enter or y, the key asks about it and doesn't start the step.
 - `serve` is refused until every dish's last step has ended.
+- Only `cook` and `add` clear a dinner that's over, and not if they're refused. Its terminals close, as they do at `serve`. `cook` is still refused while that dish's old terminal is open.
 - Dishes are known by name, in any case, and each has at most one terminal. A dish that's taken up again keeps its recorded steps, even if the recipe's file has changed.
 - The file holds the constraints and not the times. Each process works those out again when it reads or changes the plan, which an open terminal does four times a second.
 - A process waits up to 5 seconds for the plan's lock, and then says that it's held. A terminal shows no times while it can't read the plan. A key that's pressed then isn't recorded, and the screen says so until the next report. A damaged plan.json is never overwritten, so remove it to start afresh.

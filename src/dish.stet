@@ -28,6 +28,9 @@ pub type Dish {
 
 pub Dish is Json
 
+// How long after its last wait has run out a dish is taken to have been eaten.
+const time_to_eat = 3 * 3600
+
 pub table Refusal | message: Str {
   no_step_left    | "every step has already begun"
   already_begun   | "that step has already begun"
@@ -48,6 +51,12 @@ pub fn Dish.next_step(self) -> read Step? { @steps.get(@runs.size) }
 pub fn Dish.is_running(self, now: Time) -> Bool { @runs.last() is some(run) and now < run.end }
 
 pub fn Dish.is_ready(self, now: Time) -> Bool { @runs.size == @steps.size and not @is_running(now) }
+
+pub fn Dish.is_over(self, now: Time) -> Bool {
+  if @runs.size < @steps.size { return false }
+  wait = @steps[@runs.size - 1].wait
+  @runs[@runs.size - 1].end + (wait.longest else wait.shortest) + time_to_eat <= now
+}
 
 // Begins the next step, even outside its wait, since the cook is saying what has happened. That
 // ends a step that's still running, and any delay.

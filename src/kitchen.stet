@@ -15,7 +15,13 @@ const lock_wait = 5s
 pub data Kitchen { folder: Path }
 
 // The plan as it was at one moment, and the names of the dishes that had a terminal open.
-pub data Snapshot { plan: Plan, attended: Set<Text>, now: Time }
+pub data Snapshot {
+  plan: Plan,
+  attended: Set<Text>,
+  now: Time,
+  // The change that led to this cleared a dinner that was over.
+  has_cleared_dinner: Bool = false,
+}
 
 // A terminal holds its dish's seat for as long as it's open. The seat is a lock, which the kernel
 // releases however the process ends, so a terminal that closes has nothing to write.
@@ -47,14 +53,14 @@ pub fn Kitchen.apply_checked<E>(self, change: Change, check: fn(Snapshot) fails 
 }
 
 // Puts the dish in the plan if it isn't there, and takes its seat.
-pub fn Kitchen.join(self, recipe: Recipe) -> Seat {
+pub fn Kitchen.join(self, recipe: Recipe) -> (Seat, Snapshot) {
   _lock = @lock_to_change()
   if @is_seat_taken(recipe.name) { fail SeatTaken { name: recipe.name } }
+  io.make_folders(@seat_path(recipe.name), durable: false)
 
   // The seat is still free here, so a dish of this name that was abandoned makes way for this one.
-  _ = @commit(:join(recipe))
-  io.make_folders(@seat_path(recipe.name), durable: false)
-  Seat { lock: io.lock(@seat_path(recipe.name), 0s) }
+  joined = @commit(:join(recipe))
+  (Seat { lock: io.lock(@seat_path(recipe.name), 0s) }, joined)
 }
 
 // The lock is on the folder, because each save replaces the file. Seats are only tested or taken
@@ -83,6 +89,7 @@ fn Kitchen.commit(self, change: Change) -> Snapshot {
   }
 
   var snapshot = @current()
+  snapshot.has_cleared_dinner = snapshot.plan.is_cleared_by(change, snapshot.now)
   snapshot.plan.apply(change, snapshot.now)
   @save(snapshot.plan)
   snapshot

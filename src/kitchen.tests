@@ -140,3 +140,20 @@ test "cooks who join and report at once lose nothing" {
   expect dishes.count(dish => dish.has_begun()) == 4
   expect dishes[0].runs[0].end - dishes[0].runs[0].start == 33 * 60
 }
+
+test "cooks who arrive together clear an old dinner once, and keep each other's dishes" {
+  kitchen = kitchen_with_fish()
+  _ = kitchen.apply(:report("fish", :start))
+  _ = tasks.sleep(24h)
+  simulate(only: [], () => {
+    have_cleared = tasks.map(["Fish", "Peas", "Kale"], name => {
+      (_seat, joined) = kitchen.join(recipe.parse("dish {name}\nstep 1m Boil"))
+      _ = kitchen.apply(:report(name, :start))
+      joined.has_cleared_dinner
+    })
+
+    expect have_cleared.count(has_cleared => has_cleared) == 1
+  })
+
+  expect kitchen.look().plan.dishes.map(dish => dish.steps[0].title).join(" ") == "Boil Boil Boil"
+}

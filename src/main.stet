@@ -72,8 +72,8 @@ fn cook(kitchen: Kitchen, local: Zone, recipe: Recipe) {
     fail BadInput { message: "cook needs a terminal, but add doesn't" }
   }
 
-  _seat = kitchen.join(recipe)
-  var session = Session.new(kitchen, local, recipe.name)
+  (_seat, joined) = kitchen.join(recipe)
+  var session = Session.new(kitchen, local, recipe.name, joined)
   (_, received) = terminal.full_screen(time_to_stop, screen => with ScreenIo = screen.io() {
     ui.run(edit session, (edit draft, edit provider) => with ui.View = edit provider {
       view.show(edit draft)
@@ -104,6 +104,7 @@ fn run(options: Options) {
     :serve => kitchen.apply(:serve)
   }
 
+  if snapshot.has_cleared_dinner { Console.print(messages.dinner_was_cleared) }
   clock = WallClock { zone: local, now: snapshot.now }
   Console.print(Board.new(snapshot.plan.dishes, clock).text().trim_end())
 }

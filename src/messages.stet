@@ -1,7 +1,9 @@
-// What a cook is told when something can't be done.
+// What a cook is told when something can't be done, or was done unasked.
 import io
 import ./kitchen { Trouble }
 import ./plan { Problem }
+
+pub const dinner_was_cleared = "The last dinner was cleared, since it ended hours ago."
 
 pub fn for_problem(problem: Problem) -> Text {
   match problem {

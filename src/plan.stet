@@ -139,6 +139,11 @@ pub fn Plan.withdraw_abandoned(edit self, attended: Set<Text>) {
   @dishes.retain(dish => dish.has_begun() or not dish.is_from_terminal or attended.has(dish.name))
 }
 
+// A new dish doesn't join a dinner that's over, which nobody remembered to serve.
+pub fn Plan.is_cleared_by(self, change: Change, now: Time) -> Bool {
+  change is :add(_) | :join(_) and not @dishes.is_empty() and @dishes.all(dish => dish.is_over(now))
+}
+
 pub fn Plan.apply(edit self, change: Change, now: Time) {
   claim keeps_cooking(change, old self, self, now)
 
@@ -155,6 +160,7 @@ pub fn Plan.apply(edit self, change: Change, now: Time) {
   claim succeeds == can_apply(change, old self, now)
     or (change is :report(_, :delay(_)) and fails :refused(_, :too_long))
 
+  if @is_cleared_by(change, now) { @dishes.clear() }
   match change {
     :add(recipe) => {
       if @find(recipe.name) is not none { fail Problem.name_taken(recipe.name) }

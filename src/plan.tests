@@ -133,3 +133,15 @@ test "a delay counts from the start that's suggested once the others' conflicts 
     expect delayed.dishes[i].held_until == from + 7
   }
 }
+
+test "a dinner is over three hours after its longest wait, or else its shortest, or else its end" {
+  (wait, minutes) = each(("", 0), ("wait at least 5m", 5), ("wait 5m to 20m", 21))
+  var plan = Plan.new()
+  plan.apply(:add(recipe.parse("dish Soup\nstep 1m Simmer\n{wait}")), 0)
+  plan.apply(:report("soup", :start), 0)
+  if wait.contains(" to ") { plan.apply(:report("soup", :allow(60)), 0) }
+
+  over = Time((1 + minutes + 180) * 60)
+  expect not plan.is_cleared_by(:add(recipe.parse(fish_text)), over - 1)
+  expect plan.is_cleared_by(:add(recipe.parse(fish_text)), over)
+}

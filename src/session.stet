@@ -49,9 +49,11 @@ pub type Session {
   pub readonly name: Text,
   pub readonly state: State = :gone,
   pub readonly question: Question? = none,
+  // This terminal's dish, as it was when the plan was last read.
+  last_read: Dish? = none,
   // The calls that held when the plan was last read. The cook already knows of these.
   calls: List<Call> = [],
-  // Why the last key did nothing.
+  // Why the last key did nothing, or that joining cleared an old dinner.
   pub readonly notice: Text = "",
 }
 
@@ -69,9 +71,10 @@ fn Sight.calls(self) -> List<Call> {
   calls
 }
 
-pub fn Session.new(kitchen: Kitchen, zone: Zone, name: Str) -> Session {
+pub fn Session.new(kitchen: Kitchen, zone: Zone, name: Str, joined: Snapshot) -> Session {
   var session = Session { kitchen, zone, name }
-  session.refresh()
+  if joined.has_cleared_dinner { session.notice = messages.dinner_was_cleared }
+  session.see(joined)
   session
 }
 
@@ -156,13 +159,24 @@ fn Session.apply(edit self, change: Change, accepted: [Harm] = []) {
 
 fn Session.see(edit self, snapshot: Snapshot) {
   if @question is some(open) { @question = question_about(@name, open.step, snapshot) }
-  own = snapshot.plan.find(@name) else {
+  own = @find_own(snapshot) else {
     @state = :gone
     return
   }
 
   board = Board.new(snapshot.plan.dishes, WallClock { zone: @zone, now: snapshot.now })
   sight = Sight { snapshot, board, own }
+  @last_read = sight.dish()
   @calls = sight.calls()
   @state = :cooking(sight)
+}
+
+// The dish that clears an old dinner can have this one's name, but it isn't this terminal's.
+fn Session.find_own(self, snapshot: Snapshot) -> Size? {
+  own = try snapshot.plan.find(@name)
+  is_replaced = @last_read is some(known)
+    and known.is_over(snapshot.now)
+    and snapshot.plan.dishes[own].runs.first()?.start != known.runs[0].start
+
+  if is_replaced { none } else { own }
 }

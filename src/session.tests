@@ -7,7 +7,9 @@ with Fs, Disk, FileInfo, FileControl = FakeDisk.new()
 
 fn shared_kitchen() -> Kitchen { Kitchen { folder: "kitchen" } }
 
-fn session_for(name: Str) -> Session { Session.new(shared_kitchen(), Zone.new_utc(), name) }
+fn session_for(name: Str) -> Session {
+  Session.new(shared_kitchen(), Zone.new_utc(), name, shared_kitchen().look())
+}
 
 fn Session.sight(self) -> Sight {
   :cooking(sight) = @state else panic("the dish is in the plan")
