@@ -1,4 +1,5 @@
 // These tests run the real main on a simulated machine.
+import io
 import sim
 import time
 import extra/tui
@@ -423,14 +424,14 @@ fn in_the_evening(scene: fn()) {
 
 const sample_recipes = embed "../recipes/"
 
-// Moves the clock on to the next time that it shows this.
-fn set_clock(time_of_day: Str) {
+// Returns how long it is until the clock next shows this.
+fn time_until(time_of_day: Str) -> Duration {
   wanted = time.TimeOfDay.parse(time_of_day) else panic("it's a time of day")
   now = scenarios.main_host().run_function(() => Clock.now())
-  scenarios.move_clock(
-    Duration.from_ms((wanted.ms_since_midnight() - now.ms()).floor_mod(24h.ms()))
-  )
+  Duration.from_ms((wanted.ms_since_midnight() - now.ms()).floor_mod(24h.ms()))
 }
+
+fn set_clock(time_of_day: Str) { scenarios.move_clock(time_until(time_of_day)) }
 
 // Returns the words in the screen's dialog, however they're wrapped, or none if there's no dialog.
 fn question_of(cook: HostProcess) -> Text? {
@@ -641,5 +642,58 @@ test "a dish that was made the day before is kept while its wait lasts" with sce
     set_clock("17:00:00")
     board = dinner("add chicken")
     expect board.starts_with("Dinner is at 17:45:00") and dishes_on(board) == "Trifle Chicken"
+  })
+}
+
+type Blackout = damage | held_lock
+
+// Keeps the plan from being read for as long as the scene runs.
+fn during(blackout: Blackout, scene: fn()) {
+  match blackout {
+    :damage => {
+      saved = read_file(plan_file) else panic("it was saved")
+      write_file(plan_file, "[")
+      scene()
+      write_file(plan_file, saved)
+    }
+    :held_lock => {
+      _lock = scenarios.main_host().run_function(() => io.lock("home/.local/state/dinner/"))
+      scene()
+    }
+  }
+}
+
+// The egg's timer ends at 18:01:00, and nothing else is due for ten minutes.
+fn while_egg_boils(scene: fn(HostProcess)) {
+  in_the_evening(() => {
+    write_file("egg", "dish Egg\nstep 1m Boil\nwait at least 10m")
+    egg = open_terminal("egg")
+    set_clock("18:00:00")
+    egg.type_text("\r")
+    expect shows(egg, "ends 18:01:00")
+    scene(egg)
+  })
+}
+
+fn wait_until(time_of_day: Str) { scenarios.wait(time_until(time_of_day)) }
+
+const boil_has_ended = "Boil's timer has ended."
+
+test "the bell rings when the plan can't be read, and then for the running timer" with scenarios {
+  while_egg_boils(egg => {
+    wait_until("18:00:10")
+    during(each(Blackout.all), () => {
+      wait_until("18:00:16")
+      expect bells(egg) == 1
+      wait_until("18:00:59")
+      expect bells(egg) == 1 and not screen_of(egg).contains("Boil")
+      wait_until("18:01:10")
+      expect bells(egg) == 2 and screen_of(egg).contains(boil_has_ended)
+      expect not screen_of(egg).contains("18:")
+      wait_until("18:02:00")
+    })
+
+    expect shows(egg, "Dinner is at 18:11:00") and not screen_of(egg).contains(boil_has_ended)
+    expect consistently(10s, () => bells(egg) == 2)
   })
 }
