@@ -664,9 +664,9 @@ fn during(blackout: Blackout, scene: fn()) {
 }
 
 // The egg's timer ends at 18:01:00, and nothing else is due for ten minutes.
-fn while_egg_boils(scene: fn(HostProcess)) {
+fn while_egg_boils(wait: Str, scene: fn(HostProcess)) {
   in_the_evening(() => {
-    write_file("egg", "dish Egg\nstep 1m Boil\nwait at least 10m")
+    write_file("egg", "dish Egg\nstep 1m Boil\nwait {wait}")
     egg = open_terminal("egg")
     set_clock("18:00:00")
     egg.type_text("\r")
@@ -680,7 +680,7 @@ fn wait_until(time_of_day: Str) { scenarios.wait(time_until(time_of_day)) }
 const boil_has_ended = "Boil's timer has ended."
 
 test "the bell rings when the plan can't be read, and then for the running timer" with scenarios {
-  while_egg_boils(egg => {
+  while_egg_boils("at least 10m", egg => {
     wait_until("18:00:10")
     during(each(Blackout.all), () => {
       wait_until("18:00:16")
@@ -695,5 +695,52 @@ test "the bell rings when the plan can't be read, and then for the running timer
 
     expect shows(egg, "Dinner is at 18:11:00") and not screen_of(egg).contains(boil_has_ended)
     expect consistently(10s, () => bells(egg) == 2)
+  })
+}
+
+test "whenever the plan is lost, and whatever is typed, the timer rings once within ten seconds"
+    with scenarios {
+  while_egg_boils("10m to 20m", egg => {
+    set_clock(each("18:00:45", "18:00:52", "18:00:57", "18:00:59"))
+    scenarios.wait(300ms)
+    var rung = 0
+    during(each(Blackout.all), () => {
+      egg.type_text(each("", "a", "mmmm"))  // Each of these keys might wait for the lock.
+      wait_until("18:00:59.999")
+      rung = bells(egg)
+      expect rung == screen_of(egg).count("No times can be shown")
+      wait_until("18:01:10")
+      expect bells(egg) == rung + 1 and screen_of(egg).contains(boil_has_ended)
+      scenarios.wait(12s)
+    })
+
+    expect shows(egg, "ended 18:01:00") and consistently(2s, () => bells(egg) == rung + 1)
+  })
+}
+
+test "a timer that ends while a key waits for the lock still rings" with scenarios {
+  while_egg_boils("10m to 20m", egg => {
+    set_clock("18:00:58")
+    during(:held_lock, () => {
+      egg.type_text("a")
+      scenarios.wait(4s)
+    })
+
+    expect shows(egg, "ended 18:01:00") and becomes_true(1s, () => bells(egg) == 1)
+  })
+}
+
+test "each new trouble rings, but not for a timer that had already rung" with scenarios {
+  while_egg_boils("at least 10m", egg => {
+    set_clock("18:01:00")
+    expect becomes_true(1s, () => bells(egg) == 1)
+    for troubles in 1..=2 {
+      during(each(Blackout.all), () => {
+        scenarios.wait(12s)
+        expect bells(egg) == 1 + troubles and not screen_of(egg).contains("Boil")
+      })
+
+      expect shows(egg, "ended 18:01:00") and bells(egg) == 1 + troubles
+    }
   })
 }
