@@ -7,7 +7,6 @@ SPEC.md leaves these open. Each has the answer that the program gives today.
 - **Does closing a terminal remove a dish that hasn't begun?** Yes, if that terminal added it. Nobody is going to cook it, and it would hold dinner up for ever.
 - **Are there suggestions while the plan is impossible?** No, not for any dish, since none could respect all the waits.
 - **What's advised if the allowance would raise a wait past 365 days?** Nothing, since `allow` would refuse it. The conflict keeps its other lines.
-- **Should a timer ring while the plan can't be read?** It doesn't, since another terminal may have changed it. It rings once the plan is back, and nothing rings for the trouble itself. It could ring from the last plan that was read.
 
 ## Rules that must always hold
 1. A step that I've begun is never rescheduled.
@@ -34,5 +33,6 @@ SPEC.md leaves these open. Each has the answer that the program gives today.
 - Dishes are known by name, in any case, and each has at most one terminal. A dish that's taken up again keeps its recorded steps, even if the recipe's file has changed.
 - The file holds the constraints and not the times. Each process works those out again when it reads or changes the plan, which an open terminal does four times a second.
 - A process waits up to 5 seconds for the plan's lock, and then says that it's held. A terminal shows no times while it can't read the plan. A key that's pressed then isn't recorded, and the screen says so until the next report. A damaged plan.json is never overwritten, so remove it to start afresh.
+- The bell rings once when the plan becomes unreadable. A running timer then rings at the end that was last read, at most ten seconds late, and the screen names its step. It doesn't ring for that end again when the plan is back, though it does for anything else that's new, such as a step that's due.
 - Times are whole seconds of the computer's clock, so setting that clock moves the timers. One step, wait or report is at most 365 days, which keeps the sums from overflowing.
 - The exit code is 1 if the plan refuses a change, 2 for a mistake in the command, the recipe or the settings, and 3 if the plan can't be read or saved.

@@ -10,7 +10,7 @@ import ./recipe { Recipe }
 import ./times { Time }
 
 // A turn takes milliseconds, so a process that holds the lock for this long has been stopped.
-const lock_wait = 5s
+pub const lock_wait = 5s
 
 pub data Kitchen { folder: Path }
 
@@ -31,8 +31,8 @@ pub data SeatTaken { name: Text }
 
 pub type Trouble = damaged_plan(reason: Text) | clock_out_of_range
 
-pub fn Kitchen.look(self) -> Snapshot {
-  _lock = io.lock("{@folder}/", lock_wait, shared: true) catch io.Error { reason: :missing, .. } {
+pub fn Kitchen.look(self, wait: Duration = lock_wait) -> Snapshot {
+  _lock = io.lock("{@folder}/", wait, shared: true) catch io.Error { reason: :missing, .. } {
     return Snapshot { plan: Plan.new(), attended: Set(), now: read_clock() }
   }
 

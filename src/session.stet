@@ -41,7 +41,14 @@ fn check_harms(change: Change, accepted: [Harm], snapshot: Snapshot) {
 }
 
 // A reason for the cook to look up from the stove.
-type Call = timer_rang(end: Time) | step_is_due(step: Size) | plan_is_impossible | dinner_is_ready
+type Call =
+  | timer_rang(end: Time)
+  | step_is_due(step: Size)
+  | plan_is_impossible
+  | plan_is_unreadable
+  | dinner_is_ready
+
+data StepTimer { title: Text, end: Time }
 
 pub type Session {
   kitchen: Kitchen,
@@ -51,8 +58,11 @@ pub type Session {
   pub readonly question: Question? = none,
   // This terminal's dish, as it was when the plan was last read.
   last_read: Dish? = none,
-  // The calls that held when the plan was last read. The cook already knows of these.
+  // The calls that held when the plan was last read, and any since. The cook already knows of
+  // these.
   calls: List<Call> = [],
+  // The title of the step whose timer has rung since the plan became unreadable.
+  pub readonly ended_step: Text? = none,
   // Why the last key did nothing, or that joining cleared an old dinner.
   pub readonly notice: Text = "",
 }
@@ -82,21 +92,41 @@ pub fn Session.new(kitchen: Kitchen, zone: Zone, name: Str, joined: Snapshot) ->
 pub fn Session.check_for_news(edit self) -> Bool {
   known = copy @calls
   @refresh()
+  if @state is :unreadable(_) {
+    @calls.push_unique(:plan_is_unreadable)
+    if @pending_timer() is some(timer) and timer.end <= Clock.now().seconds() {
+      @calls.push(:timer_rang(timer.end))
+      @ended_step = timer.title
+    }
+  }
+
   @calls.any(call => not known.has(call))
 }
 
+// Returns the timer that was last read, unless it has already rung.
+fn Session.pending_timer(self) -> StepTimer? {
+  dish = try @last_read
+  run = try dish.runs.last()
+  if @calls.has(:timer_rang(run.end)) { return none }
+  StepTimer { title: dish.steps[dish.runs.size - 1].title, end: run.end }
+}
+
 fn Session.refresh(edit self) {
-  snapshot = @kitchen.look() catch e {
-    @state = :unreadable(match e {
+  // To wait for the lock again would make the timer late, and the next tick tries anyway.
+  wait = if @state is :unreadable(_) { 0s } else { kitchen.lock_wait }
+  snapshot = @kitchen.look(wait) catch e {
+    return @lose_sight(match e {
       kitchen.Trouble(trouble) => messages.for_trouble(trouble)
       io.Error(error) => messages.for_file(error)
     })
-
-    @question = none
-    return
   }
 
   @see(snapshot)
+}
+
+fn Session.lose_sight(edit self, reason: Str) {
+  @state = :unreadable(reason)
+  @question = none
 }
 
 pub fn Session.report(edit self, report: Report) { @apply(:report(@name, report)) }
@@ -139,6 +169,8 @@ fn Session.apply(edit self, change: Change, accepted: [Harm] = []) {
     change,
     latest => check_harms(change, accepted, latest),
   ) catch e {
+    // Otherwise each key that was typed behind this one would wait for the lock too.
+    if e is io.Error(error) and error.reason is :busy { @lose_sight(messages.for_file(error)) }
     @notice = match e {
       Question(question) => {
         @question = question
@@ -154,7 +186,11 @@ fn Session.apply(edit self, change: Change, accepted: [Harm] = []) {
   }
 
   @notice = ""
+  pending = @pending_timer()
   @see(snapshot)
+
+  // What a cook has just done is no news, but a timer that ended during the wait for the lock is.
+  if pending is some(timer) { @calls.retain(call => call != :timer_rang(timer.end)) }
 }
 
 fn Session.see(edit self, snapshot: Snapshot) {
@@ -168,6 +204,7 @@ fn Session.see(edit self, snapshot: Snapshot) {
   sight = Sight { snapshot, board, own }
   @last_read = sight.dish()
   @calls = sight.calls()
+  @ended_step = none
   @state = :cooking(sight)
 }
 

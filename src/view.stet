@@ -28,6 +28,10 @@ pub fn show(edit session: Session) {
       handle_keys(edit session, sight)
     }
     :unreadable(reason) => {
+      if session.ended_step is some(title) {
+        ui.text("{title}'s timer has ended.", style: style_of(:due))
+      }
+
       ui.text("No times can be shown: {reason}", style: style_of(:trouble))
       ui.spacer()
       refuse_keys(edit session)

@@ -103,3 +103,22 @@ rice.type("q")
 rice.wait_for("Rice stays in the plan.")
 assert os.waitpid(rice.pid, 0)[1] == 0
 assert begun_steps() == before, board()
+
+# A timer rings while another process holds the lock, even with keys waiting for it.
+os.environ["XDG_STATE_HOME"] = os.path.abspath("breakfast")
+with open("Egg", "w") as recipe:
+    recipe.write("dish Egg\nstep 10s Boil\nwait 10m to 20m\n")
+
+egg = Terminal("Egg")
+egg.type("\r")
+egg.wait_for("d done")
+lock = os.open("breakfast/dinner", os.O_RDONLY)
+fcntl.flock(lock, fcntl.LOCK_EX)
+egg.type("aaaaaa")
+egg.wait_for("Boil's timer has ended.")
+os.close(lock)
+egg.wait_for("Egg (yours)")
+egg.type("q")
+egg.wait_for("Egg stays in the plan.")
+assert os.waitpid(egg.pid, 0)[1] == 0
+assert egg.output.count(b"\a") == 2, egg.output.count(b"\a")
