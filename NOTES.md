@@ -1,11 +1,8 @@
 # Notes
 
 ## Open questions
-SPEC.md leaves these open. Each has the answer that the program gives today.
+SPEC.md leaves this open, so here is the answer that the program gives today.
 
-- **What if a cook really begins a step outside its wait?** It's recorded, since it happened. A wait between two steps that have both begun is history: it's shown as broken, and no longer makes the plan impossible. Otherwise one late start would leave everyone without times for the rest of the evening.
-- **Does closing a terminal remove a dish that hasn't begun?** Yes, if that terminal added it. Nobody is going to cook it, and it would hold dinner up for ever.
-- **Are there suggestions while the plan is impossible?** No, not for any dish, since none could respect all the waits.
 - **What's advised if the allowance would raise a wait past 365 days?** Nothing, since `allow` would refuse it. The conflict keeps its other lines.
 
 ## Rules that must always hold
@@ -19,6 +16,9 @@ SPEC.md leaves these open. Each has the answer that the program gives today.
 8. Clearing an old dinner never removes a dish that has a step running or to come, or a stated wait that hasn't run out.
 
 ## Other rules
+- A step that's really begun outside its wait is recorded, and marked. A wait between two steps that have both begun no longer makes the plan impossible.
+- A dish that hasn't begun leaves with the terminal that added it.
+- No start is suggested, for any dish, while dinner is impossible.
 - Dinner is planned for as soon as every dish can be ready. While a step that's due hasn't begun, dinner slips with the clock.
 - A step is suggested as late as it can start without holding dinner up, but a minute before its own dish's deadline where there's room.
 - The allowed starts are those of any workable plan, so starting late within them can make dinner later.

@@ -88,3 +88,7 @@ test "a title may begin with a number or with 'to'" {
   title = each("2 eggs, beaten", "2nd rise", "3 day old bread", "15 minute sauce", "to the boil")
   expect parse("dish Pie\nstep 10m {title}").steps == [Step { title, takes: 600 }]
 }
+
+test "a number with no unit is part of the title" {
+  expect parse("dish Lamb\nstep 1h 30 Roast").steps == [Step { title: "30 Roast", takes: 3600 }]
+}
