@@ -2,6 +2,7 @@
 import unicode
 import ./dish { Dish }
 import ./explanations
+import ./mealtime { Mealtime }
 import ./schedule { DishTimes, Outlook, Window }
 import ./times { span_text }
 import ./wall_clock { WallClock }
@@ -15,7 +16,7 @@ pub data Card { name: Text, advice: Line, steps: List<Line> }
 // The cards are in the order of the plan's dishes.
 pub data Board { overview: List<Line>, cards: List<Card> }
 
-pub fn Board.new(dishes: [Dish], clock: WallClock) -> Board {
+pub fn Board.new(dishes: [Dish], mealtime: Mealtime?, clock: WallClock) -> Board {
   outlook = schedule.outlook(dishes, clock.now)
   var cards = List<Card>()
   for i, dish in dishes {
@@ -27,7 +28,7 @@ pub fn Board.new(dishes: [Dish], clock: WallClock) -> Board {
     })
   }
 
-  Board { overview: overview(dishes, outlook, clock), cards }
+  Board { overview: set_time_lines(mealtime, clock) + overview(dishes, outlook, clock), cards }
 }
 
 pub fn Board.text(self) -> Text {
@@ -39,6 +40,12 @@ pub fn Board.text(self) -> Text {
   }
 
   text
+}
+
+fn set_time_lines(mealtime: Mealtime?, clock: WallClock) -> List<Line> {
+  set = mealtime else return []
+  until = set.end.map(end => " to {clock.text(end)}")
+  [Line { text: "Dinner is set for {clock.text(set.start)}{until else ""}.", tone: :heading }]
 }
 
 fn overview(dishes: [Dish], outlook: Outlook, clock: WallClock) -> List<Line> {

@@ -3,7 +3,7 @@ import ./times { Time }
 import ./samples { SmallDinner, begun_at, dish_of, fish_text, rice_text, salad_text }
 
 fn board_at(minute: u8, dishes: [Dish]) -> Text {
-  Board.new(dishes, WallClock { zone: Zone.new_utc(), now: Int(minute) * 60 }).text()
+  Board.new(dishes, none, WallClock { zone: Zone.new_utc(), now: Int(minute) * 60 }).text()
 }
 
 test "a new plan has a suggested start and a window for each step" {
@@ -60,7 +60,7 @@ test "dinner is ready once the last shortest wait is over" {
 test "a step is due at its suggested second, and not before" {
   dishes = [begun_at(fish_text, [0]), dish_of(salad_text)]
   (now, expected) = each((1499, "Start Toss in 1s."), (1500, "Start Toss now, and by 00:30:00."))
-  board = Board.new(dishes, WallClock { zone: Zone.new_utc(), now: Time(now) })
+  board = Board.new(dishes, none, WallClock { zone: Zone.new_utc(), now: Time(now) })
   expect board.cards[1].advice.text == expected
 }
 
@@ -79,7 +79,7 @@ test "a broken wait is measured to the second, from the end that the cook report
 test "the board has the schedule's times, or else every conflict" (small: SmallDinner) {
   dishes = small.dishes()
   clock = WallClock { zone: Zone.new_utc(), now: small.now() }
-  board = Board.new(dishes, clock)
+  board = Board.new(dishes, none, clock)
   match schedule.outlook(dishes, clock.now) {
     :possible(timetable) => for d, dish in dishes {
       times = timetable.dishes[d]

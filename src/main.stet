@@ -9,6 +9,7 @@ import zone { Zone }
 import extra/term_ui as ui
 import ./board { Board }
 import ./kitchen { Kitchen, Snapshot }
+import ./mealtime
 import ./messages
 import ./plan { Change, Report }
 import ./recipe { Recipe }
@@ -24,16 +25,18 @@ data Options {
 }
 
 type Command =
-  | cook(recipe: cli.File)         // follow a recipe in this terminal, or take its dish up again
-  | add(recipe: cli.File)          // add a dish that has no terminal of its own
-  | show                           // print what to do next for each dish
-  | start(dish: Text)              // the dish's next step begins now
-  | done(dish: Text)               // its running step has ended early
-  | more(dish: Text, time: Text)   // its latest step needs this much longer, such as 5m
+  | cook(recipe: cli.File)  // follow a recipe in this terminal, or take its dish up again
+  | add(recipe: cli.File)  // add a dish that has no terminal of its own
+  | show  // print what to do next for each dish
+  | start(dish: Text)  // the dish's next step begins now
+  | done(dish: Text)  // its running step has ended early
+  | more(dish: Text, time: Text)  // its latest step needs this much longer, such as 5m
   | delay(dish: Text, time: Text)  // its next step will start this much later, or with 0, on time
   | allow(dish: Text, time: Text)  // it may stand this much longer after its latest step
-  | drop(dish: Text)               // take a dish out of the plan, even if it's cooking
-  | serve                          // everything is on the table, so clear the plan
+  | drop(dish: Text)  // take a dish out of the plan, even if it's cooking
+  | at(time: List<Text>)  // say when dinner is: 19:00, 19:00 to 19:30, 2027-01-09 13:00 or any
+  | postpone(time: Text)  // move the set time this much later
+  | serve  // everything is on the table, so clear the plan
 
 Options is cli.Cli { kitchen as "-k --kitchen FOLDER", command as "COMMAND" }
 
@@ -62,6 +65,19 @@ fn read_recipe(file: cli.File) -> Recipe {
 
 fn read_span(text: Str) -> Span {
   times.parse_span(text) else fail BadInput { message: "expected {times.span_help}" }
+}
+
+// It's for the plan to refuse one that's too long, by the time that it would set.
+fn read_postponement(text: Str) -> Size {
+  times.parse_seconds(text) else fail BadInput { message: "expected {times.span_help}" }
+}
+
+fn read_mealtime(words: [Text], local: Zone) -> Change {
+  request = mealtime.parse(words.join(" "), local, Clock.now()) catch mistake {
+    fail BadInput { message: mistake.message }
+  }
+
+  :set_time(request else return :remove_time)
 }
 
 fn cook(kitchen: Kitchen, local: Zone, recipe: Recipe) {
@@ -101,12 +117,14 @@ fn run(options: Options) {
     :delay(dish, time) => kitchen.apply(:report(dish, :delay(read_span(time))))
     :allow(dish, time) => kitchen.apply(:report(dish, :allow(read_span(time))))
     :drop(dish) => kitchen.apply(:drop(dish))
+    :at(words) => kitchen.apply(read_mealtime(words, local))
+    :postpone(time) => kitchen.apply(:postpone(read_postponement(time)))
     :serve => kitchen.apply(:serve)
   }
 
   if snapshot.has_cleared_dinner { Console.print(messages.dinner_was_cleared) }
   clock = WallClock { zone: local, now: snapshot.now }
-  Console.print(Board.new(snapshot.plan.dishes, clock).text().trim_end())
+  Console.print(Board.new(snapshot.plan.dishes, snapshot.plan.mealtime, clock).text().trim_end())
 }
 
 fn report_error(exit_code: u8, message: Str) -> u8 {

@@ -104,6 +104,9 @@ table Sample | arguments: Str {
   allow      | "allow fish 1m"
   drop       | "drop rice"
   serve      | "serve"
+  at         | "at 19:00 to 19:30"
+  at_any     | "at any"
+  postpone   | "postpone 5m"
 }
 
 fn while_fish_bakes(scene: fn()) {
@@ -742,5 +745,101 @@ test "each new trouble rings, but not for a timer that had already rung" with sc
 
       expect shows(egg, "ended 18:01:00") and bells(egg) == 1 + troubles
     }
+  })
+}
+
+// Runs the scene with the sample recipes, from this time on 2027-01-08.
+fn on_january_8(time_of_day: Str, scene: fn()) {
+  in_the_evening(() => {
+    wanted = time.parse("2027-01-08T{time_of_day}Z") else panic("it's a time")
+    scenarios.move_clock(wanted - scenarios.main_host().run_function(() => Clock.now()))
+    scene()
+  })
+}
+
+test "each time that's accepted replaces both set times, and begins the board" with scenarios {
+  (typed, shown) = each(
+    ("18:00", "18:00:00"),
+    ("17:30 to 18:30", "17:30:00 to 18:30:00"),
+    ("23:30 to 2027-01-09 00:30", "23:30:00 to 2027-01-09 00:30:00"),
+    ("2027-01-09 13:00 to 14:00", "2027-01-09 13:00:00 to 2027-01-09 14:00:00"),
+    ("'2028-01-08 18:00'", "2028-01-08 18:00:00"),
+  )
+
+  on_january_8("18:00:00", () => {
+    _ = dinner("at 20:00 to 21:00")
+    board = "Dinner is set for {shown}.\nNothing is planned.\n"
+    expect dinner("at {typed}") == board and dinner("show") == board
+    expect dinner("at any") == "Nothing is planned.\n"
+  })
+}
+
+test "a time that's refused changes nothing, and doesn't clear an old dinner" with scenarios {
+  on_january_8("10:00:00", () => {
+    for command in ["add salad", "start salad", "at 11:00"] { _ = dinner(command) }
+    set_clock("18:00:00")
+    saved = read_file(plan_file)
+    for typed in ["", "7pm", "19", "24:00", "19:00 to 19:00", "23:30 to 00:30", "7:00 to 6:00"] {
+      expect run_command("at {typed}").exit_code == 2
+    }
+
+    berlin = "TZ=CET-1CEST,M3.5.0,M10.5.0/3"
+    expect run_command("{berlin} at 2027-03-28 02:30") == refusal(2, "the clock skips that time")
+    expect run_command("{berlin} at 2027-10-31 02:30")
+      == refusal(2, "the clock shows that time twice")
+
+    for typed in ["7:00", "17:59:59", "17:00 to 17:59:59", "1969-12-31 19:00"] {
+      expect run_command("at {typed}") == refusal(1, "that time has passed")
+    }
+
+    too_far = refusal(1, messages.for_problem(:time_out_of_range))
+    for typed in ["2028-01-09 19:00", "19:00 to 2028-01-08 18:00:01", "9999-12-31 23:59"] {
+      expect run_command("at {typed}") == too_far
+    }
+
+    expect run_command("at 1969-12-31 19:00 to 2027-01-08 19:00") == too_far
+    for typed in ["365d7h1s", "200y"] { expect run_command("postpone {typed}") == too_far }
+    for typed in ["", "5", "-5m"] { expect run_command("postpone {typed}").exit_code == 2 }
+    expect read_file(plan_file) == saved
+    expect dinner("postpone 365d7h").starts_with("Dinner is set for 2028-01-08 18:00:00.")
+  })
+}
+
+test "the set times outlast every dish, until dinner is served" with scenarios {
+  in_the_evening(() => {
+    expect run_command("postpone 5m") == refusal(1, "no time is set for dinner")
+    for command in ["at 19:00 to 19:30", "add rice", "postpone 15m"] { _ = dinner(command) }
+    expect dinner("drop rice") == "Dinner is set for 19:15:00 to 19:45:00.\nNothing is planned.\n"
+    for command in ["add salad", "start salad", "done salad"] { _ = dinner(command) }
+    expect dinner("serve") == "Nothing is planned.\n"
+  })
+}
+
+test "whatever fails, the time is saved whole or not at all" with scenarios {
+  while_fish_bakes(() => {
+    _ = dinner("at 10:00 to 10:30")
+    check_all_or_nothing(each("at 11:00 to 11:30", "at any", "postpone 5m"))
+  })
+}
+
+test "a plan that was saved before times could be set has none" with scenarios {
+  in_the_evening(() => {
+    _ = dinner("at 19:00")
+    step = `{"title":"Toss","takes":300,"wait":{"shortest":0}}`
+    write_file(
+      plan_file,
+      `{"dishes":[{"name":"Salad","steps":[` + step + `],"runs":[],"is_from_terminal":false}]}`,
+    )
+
+    expect dinner("show").starts_with("Dinner is at 18:05:00, in 5m.\n")
+  })
+}
+
+test "a saved end that isn't after its start is damage" with scenarios {
+  in_the_evening(() => {
+    _ = dinner("at 19:00")
+    end = each(60, 61)
+    write_file(plan_file, `{"mealtime":{"start":60,"end":` + "{end}}}")
+    expect run_command("show").exit_code == if end == 60 { 3 } else { 0 }
   })
 }

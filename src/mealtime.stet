@@ -4,6 +4,10 @@
 //     2027-01-09 13:00 to 14:00:30
 import time { Date, TimeOfDay }
 import zone { LocalTime, Zone }
+import ./times { Time }
+
+// Dinner isn't served before the start, or after the end if there is one.
+pub data Mealtime { start: Time, end: Time? = none } where if end is some(last) { start < last }
 
 // The times that a cook asks for, in seconds since 1970. The plan decides whether they're in range.
 pub data Request { start: Int, end: Int? = none } where if end is some(last) { start < last }
@@ -13,6 +17,12 @@ pub table Mistake | message: Str {
   backward        | "the end has to be after the start, so give it a date if it's on a later day"
   skipped         | "the clock skips that time"
   ambiguous       | "the clock shows that time twice"
+}
+
+pub fn Request.last(self) -> Int { @end else @start }
+
+pub fn Mealtime.postponed(self, by: Size) -> Request {
+  Request { start: @start + by, end: @end.map(end => end + by) }
 }
 
 // Returns none for `any`.

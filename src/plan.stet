@@ -1,15 +1,19 @@
-// The dishes of one dinner, and every way that they can change.
+// The dishes of one dinner and the time that's set for it, and every way that they can change.
 import json { Json }
 import unicode
 import ./dish { Dish, Refusal }
+import ./mealtime { Mealtime, Request }
 import ./recipe { Name, Recipe }
 import ./reports { continues, is_acceptable, is_fresh, is_long_past, is_off_the_stove, is_recorded }
 import ./schedule
 import ./times { Span, Time }
 
-pub type Plan { pub readonly dishes: List<Dish> = [] }
+pub type Plan { pub readonly dishes: List<Dish> = [], pub readonly mealtime: Mealtime? = none }
 
 pub Plan is Json { is_saved = true }
+
+// How far ahead a time may be set.
+const horizon = 365 * 24 * 3600
 
 pub type Change =
   | add(Recipe)
@@ -18,6 +22,9 @@ pub type Change =
   | report(name: Text, Report)
   | drop(name: Text)
   | serve
+  | set_time(Request)
+  | remove_time
+  | postpone(seconds: Size)
 
 // What a cook can say about a dish.
 pub type Report =
@@ -29,7 +36,14 @@ pub type Report =
   | delay(Span)
   | allow(Span)
 
-pub type Problem = name_taken(Name) | unknown_dish(Text) | not_ready(Name) | refused(Name, Refusal)
+pub type Problem =
+  | name_taken(Name)
+  | unknown_dish(Text)
+  | not_ready(Name)
+  | refused(Name, Refusal)
+  | no_time_set
+  | time_has_passed
+  | time_out_of_range
 
 // Says that every dish that was cooking is still there, with its waits and its begun steps' starts,
 // unless this change may clear it away.
@@ -46,7 +60,7 @@ spec fn may_clear(change: Change, dish: Dish, now: Int) -> Bool {
     :drop(name) => unicode.name_key(dish.name) == unicode.name_key(name)
     :serve => is_off_the_stove(dish, now)
     :add(_) | :join(_) => is_off_the_stove(dish, now) and has_had_its_wait(dish, now)
-    :report(_, _) => false
+    :report(_, _) | :set_time(_) | :remove_time | :postpone(_) => false
   }
 }
 
@@ -64,6 +78,10 @@ spec fn is_spent(plan: Plan, now: Int) -> Bool {
 
 // Says that `after` is `before` with this change, and no other.
 pub spec fn is_applied(change: Change, before: Plan, after: Plan, now: Int) -> Bool {
+  is_applied_to_dishes(change, before, after, now) and is_applied_to_time(change, before, after)
+}
+
+spec fn is_applied_to_dishes(change: Change, before: Plan, after: Plan, now: Int) -> Bool {
   match change {
     :add(recipe) => is_added(recipe, false, before, after, now)
     :join(recipe) => if is_spent(before, now) or before.find(recipe.name) is none {
@@ -77,7 +95,27 @@ pub spec fn is_applied(change: Change, before: Plan, after: Plan, now: Int) -> B
       and after.dishes == before.dishes.with_item_at(index, after.dishes[index])
     :drop(name) => before.find(name) is some(index) and after.dishes == before.dishes.without(index)
     :serve => after.dishes.size == 0
+    :set_time(_) | :remove_time | :postpone(_) => after.dishes == before.dishes
   }
+}
+
+spec fn is_applied_to_time(change: Change, before: Plan, after: Plan) -> Bool {
+  match change {
+    :add(_) | :join(_) | :report(_, _) | :drop(_) => after.mealtime == before.mealtime
+    :serve | :remove_time => after.mealtime is none
+    :set_time(request) => is_set_to(after, request.start, request.end, 0)
+    :postpone(by) => before.mealtime is some(set) and is_set_to(after, set.start, set.end, by)
+  }
+}
+
+spec fn is_set_to(plan: Plan, start: Int, end: Int?, later_by: Int) -> Bool {
+  set = plan.mealtime else return false
+  set.start == start + later_by
+    and if end is some(last) {
+      set.end is some(moved) and moved == last + later_by
+    } else {
+      set.end is none
+    }
 }
 
 spec fn is_added(
@@ -101,14 +139,26 @@ spec fn can_apply(change: Change, plan: Plan, now: Int) -> Bool {
       plan.find(name) is some(index) and is_acceptable(report, plan.dishes[index], now)
     :drop(name) => plan.find(name) is not none
     :serve => every dish in plan.dishes { is_off_the_stove(dish, now) }
+    :set_time(request) => request.start >= 0
+      and now <= (request.end else request.start)
+      and is_within_a_year(request.end else request.start, now)
+    :remove_time => true
+    :postpone(by) =>
+      plan.mealtime is some(set) and is_within_a_year((set.end else set.start) + by, now)
   }
 }
 
-// Says that `after` has just the dishes of `before` that somebody may still cook, unchanged.
+spec fn is_within_a_year(time: Int, now: Int) -> Bool {
+  time <= now + 365 * 24 * 60 * 60 and Time.of(time) is not none
+}
+
+// Says that `after` has the time of `before`, and just its dishes that somebody may still cook,
+// unchanged.
 pub spec fn is_tidied(before: Plan, after: Plan, attended: Set<Text>) -> Bool {
-  after.dishes == before.dishes.filter(dish => {
-    not (dish.is_from_terminal and dish.runs.size == 0 and not attended.has(dish.name))
-  })
+  after.mealtime == before.mealtime
+    and after.dishes == before.dishes.filter(dish => {
+      not (dish.is_from_terminal and dish.runs.size == 0 and not attended.has(dish.name))
+    })
 }
 
 pub fn Plan.new() -> Plan { Plan {} }
@@ -181,9 +231,25 @@ pub fn Plan.apply(edit self, change: Change, now: Time) {
         fail Problem.not_ready(dish.name)
       }
 
-      @dishes.clear()
+      self = Plan.new()
+    }
+    :set_time(request) => {
+      if request.last() < now { fail Problem.time_has_passed }
+      @mealtime = mealtime_in_range(request, now)
+    }
+    :remove_time => @mealtime = none
+    :postpone(by) => {
+      set = @mealtime else fail Problem.no_time_set
+      @mealtime = mealtime_in_range(set.postponed(by), now)
     }
   }
+}
+
+fn mealtime_in_range(request: Request, now: Time) -> Mealtime {
+  if request.last() > now + horizon { fail Problem.time_out_of_range }
+  start = Time.of(request.start) else fail Problem.time_out_of_range
+  end = request.end else return Mealtime { start }
+  Mealtime { start, end: Time.of(end) else fail Problem.time_out_of_range }
 }
 
 fn Plan.record(edit self, index: Size, report: Report, now: Time) {

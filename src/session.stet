@@ -76,8 +76,8 @@ fn Sight.calls(self) -> List<Call> {
   }
 
   if @board.cards[@own].advice.tone is :due { calls.push(:step_is_due(@dish().runs.size)) }
-  if @board.overview[0].tone is :trouble { calls.push(:plan_is_impossible) }
-  if @board.overview[0].tone is :due { calls.push(:dinner_is_ready) }
+  if @board.overview.any(line => line.tone is :trouble) { calls.push(:plan_is_impossible) }
+  if @board.overview.any(line => line.tone is :due) { calls.push(:dinner_is_ready) }
   calls
 }
 
@@ -200,7 +200,8 @@ fn Session.see(edit self, snapshot: Snapshot) {
     return
   }
 
-  board = Board.new(snapshot.plan.dishes, WallClock { zone: @zone, now: snapshot.now })
+  clock = WallClock { zone: @zone, now: snapshot.now }
+  board = Board.new(snapshot.plan.dishes, snapshot.plan.mealtime, clock)
   sight = Sight { snapshot, board, own }
   @last_read = sight.dish()
   @calls = sight.calls()

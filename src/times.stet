@@ -9,11 +9,14 @@ pub type Span = Int where 0 <= it <= 365 * 24 * 3600
 
 pub const span_help = "a length such as 90s, 5m or 1h30m, in whole seconds and up to a year"
 
-pub fn parse_span(text: Str) -> Span? {
+pub fn parse_span(text: Str) -> Span? { Span.of(try parse_seconds(text)) }
+
+// Reads a length that may be over a year.
+pub fn parse_seconds(text: Str) -> Size? {
   if text == "0" { return 0 }
   duration = try time.parse_duration(text)
   if duration.micros() % 1_000_000 != 0 { return none }
-  Span.of(duration.seconds())
+  Size.of(duration.seconds())
 }
 
 // Writes a length as a recipe would, such as 1h30m.

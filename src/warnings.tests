@@ -58,8 +58,8 @@ test "the question names just the harms that the board would show afterwards" (s
     if dish.next_step() is none { continue }
     var started = copy dishes
     started[index].begin_next(clock.now)
-    board = Board.new(started, clock)
-    is_cut_short = Board.new(dishes, clock).cards[index].advice.text.contains(" left.")
+    board = Board.new(started, none, clock)
+    is_cut_short = Board.new(dishes, none, clock).cards[index].advice.text.contains(" left.")
     is_too_soon = board.cards[index].steps[dish.runs.size].text.contains("too soon")
     is_apart = board.text().contains("{dish.name} can no longer meet")
 
