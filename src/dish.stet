@@ -4,7 +4,7 @@ import ./recipe { Name, Recipe, Step, Steps, Wait }
 import ./reports {
   continues, is_allowed_more, is_begun_at, is_ended_at, is_extended, is_held_until,
 }
-import ./times { Span, Time }
+import ./times { Span, Time, time_to_eat }
 
 // A step that has begun. It ends when its timer does, unless the cook reports otherwise.
 pub data Run { start: Time, end: Time } where start <= end
@@ -27,9 +27,6 @@ pub type Dish {
   }
 
 pub Dish is Json
-
-// How long after its last wait has run out a dish is taken to have been eaten.
-const time_to_eat = 3 * 3600
 
 pub table Refusal | message: Str {
   no_step_left    | "every step has already begun"

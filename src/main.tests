@@ -843,3 +843,42 @@ test "a saved end that isn't after its start is damage" with scenarios {
     expect run_command("show").exit_code == if end == 60 { 3 } else { 0 }
   })
 }
+
+// The soup is set for 19:00:00, but is cooked at 10:00:00, and nobody serves it.
+fn with_soup_made_early(scene: fn()) {
+  on_january_8("10:00:00", () => {
+    write_file("soup", "dish Soup\nstep 20m Simmer")
+    for command in ["at 19:00", "add soup", "start soup"] { _ = dinner(command) }
+    scene()
+  })
+}
+
+test "a dish that was made early is kept until three hours after the set time" with scenarios {
+  with_soup_made_early(() => {
+    beans_at = each("15:00:00", "21:59:59", "22:00:00")
+    set_clock(beans_at)
+    board = dinner("add beans")
+    is_over = beans_at == "22:00:00"
+    expect board.starts_with(if is_over { cleared } else { "Dinner is set for 19:00:00.\n" })
+    expect board.contains("\nBeans: ")
+    expect board.contains("\nSoup: ") != is_over and board.contains("is set for") != is_over
+  })
+}
+
+test "a new time clears a dinner that's over, and closes its terminal" with scenarios {
+  with_soup_made_early(() => {
+    soup = open_terminal("soup")
+    set_clock("09:00:00")
+    expect dinner("at 19:00")
+      == "{messages.dinner_was_cleared}\nDinner is set for 19:00:00.\nNothing is planned.\n"
+    expect soup.wait_for_exit(1s) == 0 and soup.stdout().contains("has been served or dropped.")
+  })
+}
+
+test "postponing or removing the time clears nothing" with scenarios {
+  with_soup_made_early(() => {
+    set_clock("09:00:00")
+    board = dinner(each("postpone 1m", "at any"))
+    expect board.contains("Soup: Done.") and not board.contains(cleared)
+  })
+}

@@ -4,7 +4,7 @@
 //     2027-01-09 13:00 to 14:00:30
 import time { Date, TimeOfDay }
 import zone { LocalTime, Zone }
-import ./times { Time }
+import ./times { Time, time_to_eat }
 
 // Dinner isn't served before the start, or after the end if there is one.
 pub data Mealtime { start: Time, end: Time? = none } where if end is some(last) { start < last }
@@ -20,6 +20,8 @@ pub table Mistake | message: Str {
 }
 
 pub fn Request.last(self) -> Int { @end else @start }
+
+pub fn Mealtime.is_over(self, now: Time) -> Bool { (@end else @start) + time_to_eat <= now }
 
 pub fn Mealtime.postponed(self, by: Size) -> Request {
   Request { start: @start + by, end: @end.map(end => end + by) }

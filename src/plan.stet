@@ -59,8 +59,8 @@ spec fn may_clear(change: Change, dish: Dish, now: Int) -> Bool {
   match change {
     :drop(name) => unicode.name_key(dish.name) == unicode.name_key(name)
     :serve => is_off_the_stove(dish, now)
-    :add(_) | :join(_) => is_off_the_stove(dish, now) and has_had_its_wait(dish, now)
-    :report(_, _) | :set_time(_) | :remove_time | :postpone(_) => false
+    :add(_) | :join(_) | :set_time(_) => is_off_the_stove(dish, now) and has_had_its_wait(dish, now)
+    :report(_, _) | :remove_time | :postpone(_) => false
   }
 }
 
@@ -73,12 +73,14 @@ spec fn has_had_its_wait(dish: Dish, now: Int) -> Bool {
 
 // Says that the plan has nothing but a dinner that's over.
 spec fn is_spent(plan: Plan, now: Int) -> Bool {
-  every dish in plan.dishes { is_long_past(dish, now) }
+  (every dish in plan.dishes { is_long_past(dish, now) })
+    and if plan.mealtime is some(set) { now - (set.end else set.start) >= 3 * 60 * 60 }
 }
 
 // Says that `after` is `before` with this change, and no other.
 pub spec fn is_applied(change: Change, before: Plan, after: Plan, now: Int) -> Bool {
-  is_applied_to_dishes(change, before, after, now) and is_applied_to_time(change, before, after)
+  is_applied_to_dishes(change, before, after, now)
+    and is_applied_to_time(change, before, after, now)
 }
 
 spec fn is_applied_to_dishes(change: Change, before: Plan, after: Plan, now: Int) -> Bool {
@@ -95,12 +97,14 @@ spec fn is_applied_to_dishes(change: Change, before: Plan, after: Plan, now: Int
       and after.dishes == before.dishes.with_item_at(index, after.dishes[index])
     :drop(name) => before.find(name) is some(index) and after.dishes == before.dishes.without(index)
     :serve => after.dishes.size == 0
+    :set_time(_) if is_spent(before, now) => after.dishes.size == 0
     :set_time(_) | :remove_time | :postpone(_) => after.dishes == before.dishes
   }
 }
 
-spec fn is_applied_to_time(change: Change, before: Plan, after: Plan) -> Bool {
+spec fn is_applied_to_time(change: Change, before: Plan, after: Plan, now: Int) -> Bool {
   match change {
+    :add(_) | :join(_) if is_spent(before, now) => after.mealtime is none
     :add(_) | :join(_) | :report(_, _) | :drop(_) => after.mealtime == before.mealtime
     :serve | :remove_time => after.mealtime is none
     :set_time(request) => is_set_to(after, request.start, request.end, 0)
@@ -189,9 +193,18 @@ pub fn Plan.withdraw_abandoned(edit self, attended: Set<Text>) {
   @dishes.retain(dish => dish.has_begun() or not dish.is_from_terminal or attended.has(dish.name))
 }
 
-// A new dish doesn't join a dinner that's over, which nobody remembered to serve.
+// A new dish or time doesn't join a dinner that's over, which nobody remembered to serve.
 pub fn Plan.is_cleared_by(self, change: Change, now: Time) -> Bool {
-  change is :add(_) | :join(_) and not @dishes.is_empty() and @dishes.all(dish => dish.is_over(now))
+  change is :add(_) | :join(_) | :set_time(_) and @is_over(now)
+}
+
+fn Plan.is_over(self, now: Time) -> Bool {
+  may_be_over = if @mealtime is some(set) { set.is_over(now) } else { not @dishes.is_empty() }
+  may_be_over and @dishes.all(dish => dish.is_over(now))
+}
+
+fn Plan.clear_if_over(edit self, now: Time) {
+  if @is_over(now) { self = Plan.new() }
 }
 
 pub fn Plan.apply(edit self, change: Change, now: Time) {
@@ -204,20 +217,28 @@ pub fn Plan.apply(edit self, change: Change, now: Time) {
     }
   }
 
+  // A dinner that's still to come isn't thrown out for a new dish or a new time.
+  claim if change is not :drop(_) | :serve
+      and (old self).mealtime is some(set)
+      and now <= (set.end else set.start) {
+    @dishes.size >= (old self).dishes.size
+  }
+
   claim if succeeds { is_applied(change, old self, self, now) } else { self == old self }
 
   // Only what makes no sense is refused. It's left to the tests to say when a delay is too long.
   claim succeeds == can_apply(change, old self, now)
     or (change is :report(_, :delay(_)) and fails :refused(_, :too_long))
 
-  if @is_cleared_by(change, now) { @dishes.clear() }
   match change {
     :add(recipe) => {
+      @clear_if_over(now)
       if @find(recipe.name) is not none { fail Problem.name_taken(recipe.name) }
       @dishes.push(Dish.new(recipe))
     }
-    :join(recipe) => if @find(recipe.name) is none {
-      @dishes.push(Dish.new(recipe, is_from_terminal: true))
+    :join(recipe) => {
+      @clear_if_over(now)
+      if @find(recipe.name) is none { @dishes.push(Dish.new(recipe, is_from_terminal: true)) }
     }
     :report(name, report) => {
       index = @position_of(name)
@@ -235,7 +256,9 @@ pub fn Plan.apply(edit self, change: Change, now: Time) {
     }
     :set_time(request) => {
       if request.last() < now { fail Problem.time_has_passed }
-      @mealtime = mealtime_in_range(request, now)
+      set = mealtime_in_range(request, now)
+      @clear_if_over(now)
+      @mealtime = set
     }
     :remove_time => @mealtime = none
     :postpone(by) => {

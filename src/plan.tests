@@ -145,3 +145,26 @@ test "a dinner is over three hours after its longest wait, or else its shortest,
   expect not plan.is_cleared_by(:add(recipe.parse(fish_text)), over - 1)
   expect plan.is_cleared_by(:add(recipe.parse(fish_text)), over)
 }
+
+test "a dinner isn't over until its last set time is three hours past, with or without dishes" {
+  var plan = Plan.new()
+  end = each(none, some(9000))
+  plan.apply(:set_time(Request { start: 7200, end }), 0)
+  if each(false, true) {
+    plan.apply(:add(recipe.parse(fish_text)), 0)
+    plan.apply(:report("fish", :start), 0)
+  }
+
+  over = Time((end else 7200) + 3 * 3600)
+  change = each(Change.add(recipe.parse(rice_text)), Change.set_time(Request { start: over }))
+  expect not plan.is_cleared_by(change, over - 1) and plan.is_cleared_by(change, over)
+  expect not plan.is_cleared_by(each(:remove_time, :postpone(60)), over)
+  expect not Plan.new().is_cleared_by(change, over)
+}
+
+test "an old set time doesn't clear a dish that's still to be cooked" {
+  var plan = fish_and_rice()
+  plan.apply(:set_time(Request { start: 60 }), 0)
+  plan.apply(:set_time(Request { start: 90_000 }), 86_400)
+  expect plan.dishes == fish_and_rice().dishes
+}

@@ -7,6 +7,9 @@ pub type Time = Int where 0 <= it <= 253_402_300_799
 // A length in seconds. The limit of a year keeps sums of lengths far from overflowing.
 pub type Span = Int where 0 <= it <= 365 * 24 * 3600
 
+// How long after its last wait or set time a dinner is taken to have been eaten.
+pub const time_to_eat = 3 * 3600
+
 pub const span_help = "a length such as 90s, 5m or 1h30m, in whole seconds and up to a year"
 
 pub fn parse_span(text: Str) -> Span? { Span.of(try parse_seconds(text)) }
