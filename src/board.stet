@@ -17,7 +17,7 @@ pub data Card { name: Text, advice: Line, steps: List<Line> }
 pub data Board { overview: List<Line>, cards: List<Card> }
 
 pub fn Board.new(dishes: [Dish], mealtime: Mealtime?, clock: WallClock) -> Board {
-  outlook = schedule.outlook(dishes, clock.now)
+  outlook = schedule.outlook(dishes, mealtime, clock.now)
   var cards = List<Card>()
   for i, dish in dishes {
     times = if outlook is :possible(timetable) { some(timetable.dishes[i]) } else { none }
@@ -28,7 +28,10 @@ pub fn Board.new(dishes: [Dish], mealtime: Mealtime?, clock: WallClock) -> Board
     })
   }
 
-  Board { overview: set_time_lines(mealtime, clock) + overview(dishes, outlook, clock), cards }
+  Board {
+    overview: set_time_lines(mealtime, clock) + overview(dishes, mealtime, outlook, clock),
+    cards,
+  }
 }
 
 pub fn Board.text(self) -> Text {
@@ -48,30 +51,36 @@ fn set_time_lines(mealtime: Mealtime?, clock: WallClock) -> List<Line> {
   [Line { text: "Dinner is set for {clock.text(set.start)}{until else ""}.", tone: :heading }]
 }
 
-fn overview(dishes: [Dish], outlook: Outlook, clock: WallClock) -> List<Line> {
+fn overview(dishes: [Dish], mealtime: Mealtime?, outlook: Outlook, clock: WallClock) -> List<Line> {
   proved require if outlook is :impossible(conflicts) {
     every conflict in conflicts { schedule.is_shown_by_sums(conflict, dishes, clock.now) }
   }
 
   if dishes.is_empty() { return [Line { text: "Nothing is planned." }] }
   match outlook {
-    :possible(timetable) => [meal_line(timetable.meal, dishes, clock)]
+    :possible(timetable) => meal_lines(timetable.meal, dishes, mealtime, clock)
     :impossible(conflicts) => conflicts.flat_map(conflict => {
-      explanations.explain(conflict, dishes, clock)
+      explanations.explain(conflict, dishes, mealtime, clock)
         .map(text => Line { text, tone: if text.starts_with(" ") { :plain } else { :trouble } })
     })
   }
 }
 
-fn meal_line(meal: Int, dishes: [Dish], clock: WallClock) -> Line {
-  if meal == clock.now and dishes.all(dish => dish.is_ready(clock.now)) {
-    return Line { text: "Dinner is ready. Serve it now.", tone: :due }
+fn meal_lines(meal: Int, dishes: [Dish], mealtime: Mealtime?, clock: WallClock) -> List<Line> {
+  late = if mealtime is some(set) and meal > set.start {
+    some(span_text(meal - set.start))
+  } else {
+    none
   }
 
-  Line {
-    text: "Dinner is at {clock.text(meal)}, in {span_text(meal - clock.now)}.",
-    tone: :heading,
+  if meal == clock.now and dishes.all(dish => dish.is_ready(clock.now)) {
+    ready = Line { text: "Dinner is ready. Serve it now.", tone: :due }
+    return if late is some(span) { [ready, Line { text: "It's {span} late." }] } else { [ready] }
   }
+
+  remark = late.map(span => ", which is {span} late") else ""
+  text = "Dinner is at {clock.text(meal)}, in {span_text(meal - clock.now)}{remark}."
+  [Line { text, tone: :heading }]
 }
 
 // Says what the dish's cook should do next. There are no `times` while the plan is impossible.

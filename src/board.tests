@@ -57,6 +57,18 @@ test "dinner is ready once the last shortest wait is over" {
   expect board_at(0, []) == "Nothing is planned.\n"
 }
 
+test "dinner isn't ready before the set start, and after it the board says how late it is" {
+  (now, expected) = each(
+    (599, "Dinner is at 00:10:00, in 1s."),
+    (600, "Dinner is ready. Serve it now."),
+    (601, "Dinner is ready. Serve it now.\nIt's 1s late."),
+  )
+
+  clock = WallClock { zone: Zone.new_utc(), now: Time(now) }
+  board = Board.new([begun_at(salad_text, [0])], Mealtime { start: 600 }, clock)
+  expect board.text().starts_with("Dinner is set for 00:10:00.\n{expected}\n\n")
+}
+
 test "a step is due at its suggested second, and not before" {
   dishes = [begun_at(fish_text, [0]), dish_of(salad_text)]
   (now, expected) = each((1499, "Start Toss in 1s."), (1500, "Start Toss now, and by 00:30:00."))
@@ -79,8 +91,9 @@ test "a broken wait is measured to the second, from the end that the cook report
 test "the board has the schedule's times, or else every conflict" (small: SmallDinner) {
   dishes = small.dishes()
   clock = WallClock { zone: Zone.new_utc(), now: small.now() }
-  board = Board.new(dishes, none, clock)
-  match schedule.outlook(dishes, clock.now) {
+  mealtime = small.each_mealtime()
+  board = Board.new(dishes, mealtime, clock)
+  match schedule.outlook(dishes, mealtime, clock.now) {
     :possible(timetable) => for d, dish in dishes {
       times = timetable.dishes[d]
       for i in dish.runs.size..dish.steps.size {
@@ -98,8 +111,8 @@ test "the board has the schedule's times, or else every conflict" (small: SmallD
       }
     }
     :impossible(conflicts) => {
-      expect board.overview.map(line => line.text)
-        == conflicts.flat_map(conflict => explanations.explain(conflict, dishes, clock))
+      expect board.overview[if mealtime is none { 0 } else { 1 }..].map(line => line.text)
+        == conflicts.flat_map(conflict => explanations.explain(conflict, dishes, mealtime, clock))
       expect not board.text().contains("Start ") and not board.text().contains("  start ")
     }
   }

@@ -2,11 +2,12 @@
 part proofs/chains
 
 import ./dish { Dish }
+import ./mealtime { Mealtime }
 import ./recipe { Name }
 import ./reports { is_allowed_more }
-import ./schedule { Conflict, Outlook, is_shown_by_sums }
+import ./schedule { Conflict, Outlook, is_shown_by_sums, is_stuck, suits }
 import ./times { Span, Time }
-import ./waits { deadline, has_deadline, is_too_slow, runs_out, soonest }
+import ./waits { deadline, has_deadline, runs_out, soonest }
 
 // What fixes the time that a chain counts from.
 pub type Anchor =
@@ -14,6 +15,7 @@ pub type Anchor =
   | delay(until: Time)
   // The latest step to begin, and the wait after it.
   | run(title: Name, end: Time, wait: Span)
+  | set_time(Time)
 
 // A step that hasn't begun, and the wait after it.
 pub data Link { title: Name, takes: Span, wait: Span }
@@ -21,7 +23,8 @@ pub data Link { title: Name, takes: Span, wait: Span }
 pub data Chain { anchor: Anchor, links: List<Link> }
 
 // Two chains that have to end together, though the one by the longest waits ends before the one by
-// the shortest. They lead to the table, or for an overdue dish, to whatever it has to do next.
+// the shortest. They lead to the table, or for an overdue dish, to whatever it has to do next. A
+// set time is a chain with no links.
 pub data Clash { longest: Chain, shortest: Chain, slowest: Size }
 
 // Says that the chain has the dish's latest step to begin, then each step before `goal` in order,
@@ -42,11 +45,16 @@ pub spec fn is_shortest_chain(chain: Chain, dish: Dish, goal: Int, now: Int) -> 
     :delay(until) => dish.held_until == until
     :run(title, end, wait) =>
       is_latest_run(title, end, dish) and dish.steps[dish.runs.size - 1].wait.shortest == wait
+    :set_time(_) => false
   }
 
   is_anchored
     and has_steps(chain, dish, goal)
     and every i, link in chain.links { dish.steps[dish.runs.size + i].wait.shortest == link.wait }
+}
+
+spec fn is_set_time(chain: Chain, time: Int) -> Bool {
+  chain.links.size == 0 and chain.anchor is :set_time(set) and set == time
 }
 
 spec fn is_latest_run(title: Name, end: Int, dish: Dish) -> Bool {
@@ -66,6 +74,7 @@ pub spec fn total(chain: Chain) -> Int {
   chain.links.sum(link => link.takes + link.wait) + match chain.anchor {
     :clock(now) => now
     :delay(until) => until
+    :set_time(time) => time
     :run(_, end, wait) => end + wait
   }
 }
@@ -74,7 +83,7 @@ pub fn Chain.end(self) -> Int {
   claim result == total(self)
 
   start = match @anchor {
-    :clock(time) | :delay(time) => Int(time)
+    :clock(time) | :delay(time) | :set_time(time) => Int(time)
     :run(_, end, wait) => end + wait
   }
 
@@ -101,6 +110,9 @@ pub fn clash_of(conflict: Conflict, dishes: [Dish], now: Time) -> Clash {
         dishes[result.slowest].steps.size,
         now,
       )
+    :early(i, start) => result.slowest == i
+      and is_longest_chain(result.longest, dishes[i], dishes[i].steps.size)
+      and is_set_time(result.shortest, start)
   }
 
   // Added up, the two chains contradict each other.
@@ -116,6 +128,8 @@ pub fn clash_of(conflict: Conflict, dishes: [Dish], now: Time) -> Clash {
       and every j in slower {
         soonest(dishes[j], now, dishes[j].steps.size) <= total(result.shortest)
       }
+    :early(i, start) => total(result.longest) == deadline(dishes[i], dishes[i].steps.size)
+      and total(result.shortest) == start
   }
 
   match conflict {
@@ -132,10 +146,15 @@ pub fn clash_of(conflict: Conflict, dishes: [Dish], now: Time) -> Clash {
         slowest,
       }
     }
+    :early(i, start) => Clash {
+      longest: longest_chain(dishes[i], dishes[i].steps.size),
+      shortest: Chain { anchor: :set_time(start), links: [] },
+      slowest: i,
+    }
   }
 }
 
-// Says that they're the same kind of conflict for the same dish, whichever dishes are too slow.
+// Says that they're the same kind of conflict for the same dish, whatever it's too early for.
 pub spec fn is_like(first: Conflict, second: Conflict) -> Bool {
   first.dish() == second.dish() and (first is :overdue(_)) == (second is :overdue(_))
 }
@@ -147,17 +166,19 @@ pub spec fn still_has(outlook: Outlook, conflict: Conflict) -> Bool {
 // Allowing the time that a conflict names ends that conflict, and allowing any less doesn't.
 pub proof fn shortfall_is_exact(
   dishes: [Dish],
+  mealtime: Mealtime?,
   now: Time,
   conflict: Conflict,
   extra: Span,
   eased: [Dish],
 ) {
-  require schedule.outlook(dishes, now) is :impossible(conflicts) and conflicts.has(conflict)
+  require schedule.outlook(dishes, mealtime, now) is :impossible(conflicts)
+    and conflicts.has(conflict)
   require eased.size == dishes.size and every i, dish in dishes {
     if i == conflict.dish() { is_allowed_more(dish, eased[i], extra) } else { eased[i] == dish }
   }
 
-  claim still_has(schedule.outlook(eased, now), conflict)
+  claim still_has(schedule.outlook(eased, mealtime, now), conflict)
     == (extra < clash_of(conflict, dishes, now).shortfall())
 
   stuck = conflict.dish()
@@ -167,7 +188,9 @@ pub proof fn shortfall_is_exact(
     soonest(eased[i], now, eased[i].steps.size) == soonest(dish, now, dish.steps.size)
   }
 
-  if extra >= clash_of(conflict, dishes, now).shortfall() { is_not_reported(conflict, eased, now) }
+  if extra >= clash_of(conflict, dishes, now).shortfall() {
+    is_not_reported(conflict, eased, mealtime, now)
+  }
 }
 
 // Goes from the latest step to begin through the first `step_count` steps, by the longest waits.

@@ -2,6 +2,7 @@
 import ./allowances
 import ./chains { Anchor, Chain }
 import ./dish { Dish }
+import ./mealtime { Mealtime }
 import ./schedule { Conflict, is_shown_by_sums }
 import ./times { Span, span_text }
 import ./wall_clock { WallClock }
@@ -9,7 +10,12 @@ import ./wall_clock { WallClock }
 type Bound = at_most | at_least
 
 // The first line names the dishes, and the rest are indented below it.
-pub fn explain(conflict: Conflict, dishes: [Dish], clock: WallClock) -> List<Text> {
+pub fn explain(
+  conflict: Conflict,
+  dishes: [Dish],
+  mealtime: Mealtime?,
+  clock: WallClock,
+) -> List<Text> {
   proved require is_shown_by_sums(conflict, dishes, clock.now)
 
   dish = dishes[conflict.dish()]
@@ -33,13 +39,19 @@ pub fn explain(conflict: Conflict, dishes: [Dish], clock: WallClock) -> List<Tex
       lines.push("  But {dishes[clash.slowest].name} can't be served before {ready}:")
       lines += chain_lines(clash.shortest, :at_least, clock)
     }
+    :early(_, _) => {
+      lines.push("{dish.name} can no longer wait for dinner.")
+      lines.push("  {dish.name} has to be served by {deadline}:")
+      lines += chain_lines(clash.longest, :at_most, clock)
+      lines.push("  But {anchor_text(clash.shortest.anchor, :at_least, clock)}.")
+    }
   }
 
   extra = span_text(clash.shortfall())
   title = dish.steps[dish.runs.size - 1].title
   lines.push("  {dish.name} would have to be allowed {extra} more after {title}.")
 
-  advice = allowances.advised(dishes, conflict.dish(), clock.now)
+  advice = allowances.advised(dishes, conflict.dish(), mealtime, clock.now)
   if can_be_allowed(dish, advice) {
     lines.push("  Allow {span_text(advice)}, to leave time to spare.")
   }
@@ -74,6 +86,8 @@ fn anchor_text(anchor: Anchor, bound: Bound, clock: WallClock) -> Text {
   match anchor {
     :clock(now) => "it's already {clock.text(now)}"
     :delay(until) => "its cook is delayed until {clock.text(until)}"
+    :set_time(time) =>
+      "dinner isn't {if bound is :at_least { "before" } else { "after" }} {clock.text(time)}"
     :run(title, end, wait) => {
       verb = if end > clock.now { "ends" } else { "ended" }
       "{title} {verb} at {clock.text(end)}{wait_text(wait, bound)}"

@@ -5,8 +5,8 @@ import ./samples { SmallDinner, begun_at, dish_of, fish_text, rice_text }
 
 fn explained_at(minute: u8, dishes: [Dish]) -> Text {
   clock = WallClock { zone: Zone.new_utc(), now: Int(minute) * 60 }
-  :impossible(conflicts) = schedule.outlook(dishes, clock.now) else return ""
-  conflicts.flat_map(conflict => explain(conflict, dishes, clock)).join("\n")
+  :impossible(conflicts) = schedule.outlook(dishes, none, clock.now) else return ""
+  conflicts.flat_map(conflict => explain(conflict, dishes, none, clock)).join("\n")
 }
 
 test "a dish that began too early is set against the slowest" {
@@ -105,20 +105,21 @@ fn passage(lines: [Text], words: Str) -> List<Text> {
 
 fn is_like(conflict: Conflict, other: Conflict) -> Bool {
   match conflict {
-    :overdue(_) => other == conflict
+    :overdue(_) | :early(_, _) => other == conflict
     :apart(dish, _) => other is :apart(same, _) and same == dish
   }
 }
 
-fn conflicts_of(dishes: [Dish], now: Time) -> List<Conflict> {
-  if schedule.outlook(dishes, now) is :impossible(conflicts) { conflicts } else { [] }
+fn conflicts_of(dishes: [Dish], mealtime: Mealtime?, now: Time) -> List<Conflict> {
+  if schedule.outlook(dishes, mealtime, now) is :impossible(conflicts) { conflicts } else { [] }
 }
 
 test "a conflict's words add up, and name the least allowance that ends it" (small: SmallDinner) {
   dishes = small.dishes()
   clock = WallClock { zone: Zone.new_utc(), now: small.now() }
-  for conflict in conflicts_of(dishes, clock.now) {
-    lines = explain(conflict, dishes, clock)
+  mealtime = small.each_mealtime()
+  for conflict in conflicts_of(dishes, mealtime, clock.now) {
+    lines = explain(conflict, dishes, mealtime, clock)
     limit = passage(lines, " has to ")
     need = passage(lines, "But ")
     expect total_of(limit[..1]) == total_of(limit[1..])
@@ -141,9 +142,9 @@ test "a conflict's words add up, and name the least allowance that ends it" (sma
     index = dishes.find_where(dish => dish.name == name) else panic("it names a dish")
     expect title == "{dishes[index].steps[dishes[index].runs.size - 1].title}."
     eased[index].allow(shortfall - 1)
-    expect conflicts_of(eased, clock.now).any(other => is_like(conflict, other))
+    expect conflicts_of(eased, mealtime, clock.now).any(other => is_like(conflict, other))
     eased[index].allow(1)
-    expect not conflicts_of(eased, clock.now).any(other => is_like(conflict, other))
+    expect not conflicts_of(eased, mealtime, clock.now).any(other => is_like(conflict, other))
   }
 }
 
@@ -153,23 +154,31 @@ fn advice_in(lines: [Text]) -> Span {
   total_of([line])
 }
 
-fn is_stuck_after(extra: Span, index: Size, dishes: [Dish], now: Time) -> Bool {
+fn is_stuck_after(
+  extra: Span,
+  index: Size,
+  dishes: [Dish],
+  mealtime: Mealtime?,
+  now: Time,
+) -> Bool {
   var eased = copy dishes
   eased[index].allow(extra) catch _ { panic("the allowance is refused") }
-  conflicts_of(eased, now).any(conflict => conflict.dish() == index)
+  conflicts_of(eased, mealtime, now).any(conflict => conflict.dish() == index)
 }
 
 test "the advice, typed within a minute, leaves the dish in no conflict" (small: SmallDinner) {
   dishes = small.dishes()
   clock = WallClock { zone: Zone.new_utc(), now: small.now() }
-  for conflict in conflicts_of(dishes, clock.now) {
-    advice = advice_in(explain(conflict, dishes, clock))
+  mealtime = small.each_mealtime()
+  for conflict in conflicts_of(dishes, mealtime, clock.now) {
+    advice = advice_in(explain(conflict, dishes, mealtime, clock))
     for late in [0, 1, 59, 60] {
-      expect not is_stuck_after(advice, conflict.dish(), dishes, clock.now + late)
+      expect not is_stuck_after(advice, conflict.dish(), dishes, mealtime, clock.now + late)
     }
 
     // It's in whole minutes, and has less than two to spare.
-    expect advice % 60 == 0 and not is_stuck_after(advice - 60, conflict.dish(), dishes, clock.now)
-    expect is_stuck_after(advice - 120, conflict.dish(), dishes, clock.now)
+    expect advice % 60 == 0
+      and not is_stuck_after(advice - 60, conflict.dish(), dishes, mealtime, clock.now)
+    expect is_stuck_after(advice - 120, conflict.dish(), dishes, mealtime, clock.now)
   }
 }

@@ -872,6 +872,7 @@ test "a new time clears a dinner that's over, and closes its terminal" with scen
     expect dinner("at 19:00")
       == "{messages.dinner_was_cleared}\nDinner is set for 19:00:00.\nNothing is planned.\n"
     expect soup.wait_for_exit(1s) == 0 and soup.stdout().contains("has been served or dropped.")
+    expect dinner("add chicken").lines()[1].starts_with("Dinner is at 19:00:00, in ")
   })
 }
 
@@ -880,5 +881,48 @@ test "postponing or removing the time clears nothing" with scenarios {
     set_clock("09:00:00")
     board = dinner(each("postpone 1m", "at any"))
     expect board.contains("Soup: Done.") and not board.contains(cleared)
+  })
+}
+
+test "a dinner that's made early is ready, and rings, at the set start" with scenarios {
+  with_soup_made_early(() => {
+    set_clock("18:59:58")
+    soup = open_terminal("soup")
+    wait_until("18:59:59.900")
+    expect bells(soup) == 0 and screen_of(soup).contains("Dinner is at 19:00:00, in 1s.")
+    expect shows(soup, "Dinner is ready. Serve it now.")
+    expect consistently(2s, () => bells(soup) == 1)
+  })
+}
+
+test "a dish that can't wait for the set start is advised enough to" with scenarios {
+  in_the_evening(() => {
+    for command in ["add chicken", "add beans", "at 19:00", "start beans"] { _ = dinner(command) }
+    expect dinner("start beans").cut_text("\n\n").0 == """
+      Dinner is set for 19:00:00.
+      Beans can no longer wait for dinner.
+        Beans has to be served by 18:32:00:
+          Blanch ends at 18:03:00, then it waits at most 20m
+          Fry with garlic takes 4m, then it waits at most 5m
+        But dinner isn't before 19:00:00.
+        Beans would have to be allowed 28m more after Blanch.
+        Allow 29m, to leave time to spare.
+      """
+
+    if each(false, true) {
+      set_clock("18:00:30")
+      expect dinner("allow beans 29m").lines()[1] == "Dinner is at 19:00:00, in 59m30s."
+      return
+    }
+
+    set_clock("18:14:59")
+    expect dinner("show").lines()[1] == "Beans can no longer wait for dinner."
+    set_clock("18:15:00")
+    expect dinner("show").lines()[1] == "Beans can no longer meet Chicken at the table."
+    set_clock("18:20:00")
+    expect remedy_of(dinner("show"))[..2] == [
+      "Beans would have to be allowed 33m more after Blanch.",
+      "Allow 34m, to leave time to spare.",
+    ]
   })
 }

@@ -288,7 +288,7 @@ fn Plan.record(edit self, index: Size, report: Report, now: Time) {
     :more(span) => @dishes[index].extend(span, now)
     :delay(0) => @dishes[index].hold(none)
     :delay(span) => {
-      expected = schedule.expected_start(@dishes, index, now)
+      expected = schedule.expected_start(@dishes, index, @mealtime, now)
       until = Time.of(expected + span) else fail Refusal.too_long
       @dishes[index].hold(until)
     }

@@ -8,7 +8,7 @@ fn fish_and_rice() -> Plan {
 }
 
 fn meal_minute(plan: Plan, now: Time) -> Int? {
-  :possible(timetable) = schedule.outlook(plan.dishes, now) else return none
+  :possible(timetable) = schedule.outlook(plan.dishes, none, now) else return none
   timetable.meal / 60
 }
 
@@ -90,7 +90,8 @@ test "cooks who start each step when it's suggested eat on time" (late_minutes: 
   plan.apply(:report("fish", :delay(Int(late_minutes) * 60)), 0)
   meal = 30 + Int(late_minutes)
   for minute in 0..meal {
-    :possible(timetable) = schedule.outlook(plan.dishes, minute * 60) else panic("it's impossible")
+    :possible(timetable) =
+      schedule.outlook(plan.dishes, none, minute * 60) else panic("it's impossible")
     expect timetable.meal == meal * 60
     for i, dish in copy plan.dishes {
       if timetable.dishes[i].suggested[dish.runs.size] == minute * 60 {
@@ -103,14 +104,14 @@ test "cooks who start each step when it's suggested eat on time" (late_minutes: 
 }
 
 fn Plan.stuck_dishes(self, now: Time) -> List<Size> {
-  :impossible(conflicts) = schedule.outlook(@dishes, now) else return []
+  :impossible(conflicts) = schedule.outlook(@dishes, @mealtime, now) else return []
   conflicts.map(conflict => conflict.dish())
 }
 
 test "a delay counts from the start that's suggested once the others' conflicts are mended" (
   small: SmallDinner,
 ) {
-  plan = Plan { dishes: small.dishes() }
+  plan = Plan { dishes: small.dishes(), mealtime: small.each_mealtime() }
   now = small.now()
   stuck = plan.stuck_dishes(now)
   var mended = copy plan
@@ -118,7 +119,8 @@ test "a delay counts from the start that's suggested once the others' conflicts 
     mended.apply(:report(plan.dishes[i].name, :allow(3600)), now)
   }
 
-  :possible(timetable) = schedule.outlook(mended.dishes, now) else panic("an hour mends any")
+  :possible(timetable) =
+    schedule.outlook(mended.dishes, mended.mealtime, now) else panic("an hour mends any")
 
   for i, dish in plan.dishes {
     if dish.next_step() is none { continue }

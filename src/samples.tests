@@ -1,5 +1,6 @@
 // Dishes for the tests of several modules.
 import ./dish { Dish }
+import ./mealtime { Mealtime }
 import ./recipe { Recipe, Step, Wait }
 import ./times { Span, Time }
 
@@ -22,7 +23,8 @@ pub fn begun_at(text: Str, minutes: [u8]) -> Dish {
 pub type Small = Int where 0 <= it <= 4
 pub data SmallStep { takes: Small, shortest: Small, slack: Small? }
 pub data SmallDish { first: SmallStep, more: [SmallStep?; 2], starts: [Small?; 3], held: Small? }
-pub data SmallDinner { small: [SmallDish?; 3], ticks: Small }
+pub type Medium = Int where 0 <= it <= 16
+pub data SmallDinner { small: [SmallDish?; 3], ticks: Small, start: Medium }
 
 // Units of 40 seconds put some waits on each side of the margin.
 const unit = 40
@@ -51,3 +53,8 @@ pub fn SmallDinner.dishes(self) -> List<Dish> {
 }
 
 pub fn SmallDinner.now(self) -> Time { @ticks * 2 * unit }
+
+// Has the test run both with no time set and with one.
+pub fn SmallDinner.each_mealtime(self) -> Mealtime? {
+  each(none, some(Mealtime { start: @start * unit }))
+}

@@ -1,18 +1,19 @@
 // Works out when every remaining step may start, or which dishes can't meet.
 //
 // A dish is a chain of steps, and the chains touch only at the table. So one pass forward along
-// each chain finds when that dish could be served, those windows are intersected, and one pass
-// backward carries the answer to every step.
+// each chain finds when that dish could be served, those windows are intersected with each other
+// and the set times, and one pass backward carries the answer to every step.
 //
 // A list of a dish's times has one item for the start of each step, and then one for the table.
 part proofs/schedule
 
 import ./dish { Dish }
+import ./mealtime { Mealtime }
 import ./recipe { Step, Wait }
 import ./times { Time }
 import ./waits {
-  Dinner, deadline, has_deadline, is_dinner_at, is_in_time, is_served_at, is_too_slow, is_usable,
-  is_workable, runs_out, soonest,
+  Dinner, are_ready_before, deadline, has_deadline, is_as_set, is_dinner_at, is_due_before,
+  is_in_time, is_served_at, is_too_slow, is_usable, is_workable, runs_out, soonest,
 }
 
 // Nobody starts on the second, so a suggestion stays this far before a deadline where it can.
@@ -31,13 +32,15 @@ pub type Conflict =
   | overdue(dish: Size)
   // It has to be served before any of the slower dishes can be ready.
   | apart(dish: Size, slower: List<Size>)
+  // It has to be served before the set start, which is later than any dish needs.
+  | early(dish: Size, start: Time)
 
 pub type Outlook = possible(Timetable) | impossible(List<Conflict>)
 
 // Returns the dish whose wait is too short.
 pub fn Conflict.dish(self) -> Size {
   match self {
-    :overdue(dish) | :apart(dish, _) => dish
+    :overdue(dish) | :apart(dish, _) | :early(dish, _) => dish
   }
 }
 
@@ -75,6 +78,11 @@ fn Window.before(self, takes: Int, wait: Wait) -> Window {
 }
 
 fn exactly(time: Int) -> Window { Window { earliest: time, latest: time } }
+
+fn set_window(mealtime: Mealtime?) -> Window {
+  set = mealtime else return Window { earliest: 0 }
+  Window { earliest: set.start }
+}
 
 // Returns when the dish's next step may start, or if there's none, when it may be served.
 pub fn next_window(dish: Dish, now: Time) -> Window {
@@ -211,13 +219,21 @@ fn allowed_starts(dish: Dish, now: Time, meal: Window) -> List<Window> {
   windows
 }
 
-// Says that the dishes that the conflict names can't be served together, however they're timed.
-pub spec fn is_real(conflict: Conflict, dishes: [Dish], now: Int) -> Bool {
+// Says that the dishes that the conflict names can't be served together, or within the set times,
+// however they're timed.
+pub spec fn is_real(conflict: Conflict, dishes: [Dish], mealtime: Mealtime?, now: Int) -> Bool {
   match conflict {
     :overdue(i) => i < dishes.size and every times: [Int] { not is_workable(dishes[i], now, times) }
     :apart(i, slower) => i < dishes.size
       and slower.size > 0
       and every j in slower { j < dishes.size and never_meet(dishes[i], dishes[j], now) }
+    :early(i, _) => i < dishes.size and is_never_as_set(dishes[i], mealtime, now)
+  }
+}
+
+pub spec fn is_never_as_set(dish: Dish, mealtime: Mealtime?, now: Int) -> Bool {
+  every times: [Int] {
+    if is_workable(dish, now, times) { not is_as_set(times[dish.steps.size], mealtime) }
   }
 }
 
@@ -242,11 +258,27 @@ pub spec fn is_shown_by_sums(conflict: Conflict, dishes: [Dish], now: Int) -> Bo
       and every j, other in dishes {
         if is_too_slow(other, dishes[i], now) { slower.has(j) }
       }
+    :early(i, start) => i < dishes.size
+      and not runs_out(dishes[i], now)
+      and is_due_before(dishes[i], start)
+      and are_ready_before(dishes, start, now)
   }
 }
 
-pub spec fn is_stuck(dish: Dish, dishes: [Dish], now: Int) -> Bool {
-  runs_out(dish, now) or any other in dishes { is_too_slow(other, dish, now) }
+// Says that any time that the conflict quotes is the one that's set, and that it doesn't blame
+// slower dishes when the set start is later than all of them.
+pub spec fn suits(conflict: Conflict, dishes: [Dish], mealtime: Mealtime?, now: Int) -> Bool {
+  match conflict {
+    :overdue(_) => true
+    :apart(_, _) => if mealtime is some(set) { not are_ready_before(dishes, set.start, now) }
+    :early(_, start) => mealtime is some(set) and set.start == start
+  }
+}
+
+pub spec fn is_stuck(dish: Dish, dishes: [Dish], mealtime: Mealtime?, now: Int) -> Bool {
+  runs_out(dish, now)
+    or (mealtime is some(set) and is_due_before(dish, set.start))
+    or any other in dishes { is_too_slow(other, dish, now) }
 }
 
 // Returns the dishes that can't be ready before this window closes.
@@ -265,21 +297,35 @@ fn too_slow_for(window: Window, tables: [Window]) -> List<Size> {
 }
 
 // `tables` has each dish's `table_window`.
-fn conflict_of(i: Size, dishes: [Dish], tables: [Window], now: Time) -> Conflict? {
+fn conflict_of(
+  i: Size,
+  dishes: [Dish],
+  tables: [Window],
+  mealtime: Mealtime?,
+  now: Time,
+) -> Conflict? {
   proved require i < dishes.size, are_table_windows(tables, dishes, now)
-  claim if result is some(conflict) { is_real(conflict, dishes, now) }
+  claim if result is some(conflict) { is_real(conflict, dishes, mealtime, now) }
   claim if result is some(conflict) {
-    conflict.dish() == i and is_shown_by_sums(conflict, dishes, now)
+    conflict.dish() == i
+      and is_shown_by_sums(conflict, dishes, now)
+      and suits(conflict, dishes, mealtime, now)
   } else {
-    not is_stuck(dishes[i], dishes, now)
+    not is_stuck(dishes[i], dishes, mealtime, now)
   }
 
-  claim if result is none { is_on_course(dishes[i], tables[i], tables, now) }
+  claim if result is none { is_on_course(dishes[i], tables[i], tables, mealtime, now) }
 
   if is_overdue(dishes[i], now) {
     // Any workable times would be within these windows, and the next one is empty.
     spec alone = windows_alone(dishes[i], now)
     return :overdue(i)
+  }
+
+  if mealtime is some(set)
+      and tables[i].closes_before(set.start)
+      and tables.all(other => other.earliest < set.start) {
+    return :early(i, set.start)
   }
 
   slower = too_slow_for(tables[i], tables)
@@ -292,8 +338,16 @@ spec fn are_table_windows(tables: [Window], dishes: [Dish], now: Int) -> Bool {
   }
 }
 
-spec fn is_on_course(dish: Dish, own: Window, tables: [Window], now: Time) -> Bool {
-  not is_overdue(dish, now) and every other in tables { not own.closes_before(other.earliest) }
+spec fn is_on_course(
+  dish: Dish,
+  own: Window,
+  tables: [Window],
+  mealtime: Mealtime?,
+  now: Time,
+) -> Bool {
+  not is_overdue(dish, now)
+    and (if mealtime is some(set) { not own.closes_before(set.start) })
+    and every other in tables { not own.closes_before(other.earliest) }
 }
 
 // Returns the times that are in every window, from now on.
@@ -311,22 +365,27 @@ fn shared_window(tables: [Window], now: Time) -> Window {
   shared
 }
 
-// Returns when the slowest dish can be ready, whether or not the others can wait for it.
-pub fn soonest_meal(dishes: [Dish], now: Time) -> Int {
+// Returns the set start, or when the slowest dish can be ready if that's later, whether or not the
+// others can wait for it.
+pub fn soonest_meal(dishes: [Dish], mealtime: Mealtime?, now: Time) -> Int {
   claim every dish in dishes { soonest(dish, now, dish.steps.size) <= result }
-  claim result == now or any dish in dishes { soonest(dish, now, dish.steps.size) == result }
+  claim if mealtime is some(set) { set.start <= result }
+  claim result == now
+    or (mealtime is some(set) and set.start == result)
+    or any dish in dishes { soonest(dish, now, dish.steps.size) == result }
 
-  shared_window(dishes.map(dish => table_window(dish, now)), now).earliest
+  ready = shared_window(dishes.map(dish => table_window(dish, now)), now)
+  ready.overlap(set_window(mealtime)).earliest
 }
 
 // Returns when this dish's cook is expected to move on, which is what a delay counts from. That's
 // the start that suits the soonest meal, even while another dish can't wait for it.
-pub fn expected_start(dishes: [Dish], index: Size, now: Time) -> Int {
+pub fn expected_start(dishes: [Dish], index: Size, mealtime: Mealtime?, now: Time) -> Int {
   require index < dishes.size
   claim result >= soonest(dishes[index], now, dishes[index].runs.size)
 
   dish = dishes[index]
-  meal = soonest_meal(dishes, now)
+  meal = soonest_meal(dishes, mealtime, now)
   if is_overdue(dish, now) or table_window(dish, now).closes_before(meal) {
     return next_window(dish, now).earliest
   }
@@ -334,8 +393,8 @@ pub fn expected_start(dishes: [Dish], index: Size, now: Time) -> Int {
   suggested_starts(dish, now, meal)[dish.runs.size]
 }
 
-// Plans the meal for as soon as every dish can be ready.
-pub fn outlook(dishes: [Dish], now: Time) -> Outlook {
+// Plans the meal for as soon as every dish can be ready, but not before the set start.
+pub fn outlook(dishes: [Dish], mealtime: Mealtime?, now: Time) -> Outlook {
   // The suggestions keep every step that has begun, respect every wait, and meet at the table.
   claim if result is :possible(timetable) {
     timetable.dishes.size == dishes.size and every i, dish in dishes {
@@ -343,11 +402,16 @@ pub fn outlook(dishes: [Dish], now: Time) -> Outlook {
     }
   }
 
+  // No start is suggested for a meal outside the set times.
+  claim if result is :possible(timetable) and dishes.size > 0 {
+    is_as_set(timetable.meal, mealtime)
+  }
+
   // No workable way to cook the meal is ruled out by the allowed starts, or serves it sooner.
   claim if result is :possible(timetable) {
     every plan: [List<Int>] {
       every served: Int {
-        if is_dinner_at(dishes, now, plan, served) {
+        if is_dinner_at(dishes, mealtime, now, plan, served) {
           served >= timetable.meal
             and every i, times in plan { are_within(times, timetable.dishes[i].allowed) }
         }
@@ -360,7 +424,7 @@ pub fn outlook(dishes: [Dish], now: Time) -> Outlook {
     every d, times in timetable.dishes {
       times.allowed.size == dishes[d].steps.size + 1 and every i, window in times.allowed {
         every time: Int {
-          if is_within(time, window) { is_usable(time, dishes, now, d, i) }
+          if is_within(time, window) { is_usable(time, dishes, mealtime, now, d, i) }
         }
       }
     }
@@ -368,16 +432,18 @@ pub fn outlook(dishes: [Dish], now: Time) -> Outlook {
 
   // Nobody is told that dinner is impossible when it isn't, or without being told why.
   claim if result is :impossible(conflicts) {
-    conflicts.size > 0 and every conflict in conflicts { is_real(conflict, dishes, now) }
+    conflicts.size > 0 and every conflict in conflicts { is_real(conflict, dishes, mealtime, now) }
   }
 
   // Each conflict has chains to show for it, and every dish that's stuck gets one.
   claim if result is :impossible(conflicts) {
-    every conflict in conflicts { is_shown_by_sums(conflict, dishes, now) }
+    every conflict in conflicts {
+      is_shown_by_sums(conflict, dishes, now) and suits(conflict, dishes, mealtime, now)
+    }
   }
 
   claim every i, dish in dishes {
-    if is_stuck(dish, dishes, now) {
+    if is_stuck(dish, dishes, mealtime, now) {
       result is :impossible(conflicts) and any conflict in conflicts { conflict.dish() == i }
     }
   }
@@ -386,22 +452,22 @@ pub fn outlook(dishes: [Dish], now: Time) -> Outlook {
   var conflicts = List<Conflict>()
   for i in 0..dishes.size {
     invariant if conflicts.is_empty() {
-      every j in 0..i { is_on_course(dishes[j], tables[j], tables, now) }
+      every j in 0..i { is_on_course(dishes[j], tables[j], tables, mealtime, now) }
     }
 
     invariant every conflict in conflicts { is_shown_by_sums(conflict, dishes, now) }
     invariant every j in 0..i {
-      if is_stuck(dishes[j], dishes, now) {
+      if is_stuck(dishes[j], dishes, mealtime, now) {
         any conflict in conflicts { conflict.dish() == j }
       }
     }
 
-    if conflict_of(i, dishes, tables, now) is some(conflict) { conflicts.push(conflict) }
+    if conflict_of(i, dishes, tables, mealtime, now) is some(conflict) { conflicts.push(conflict) }
   }
 
   if not conflicts.is_empty() { return :impossible(conflicts) }
 
-  meal = shared_window(tables, now)
+  meal = shared_window(tables, now).overlap(set_window(mealtime))
   prove is_within(meal.earliest, meal)
   prove if meal.latest is some(latest) { is_within(latest, meal) }
   prove every own in tables { is_part_of(meal, own) }
@@ -411,6 +477,6 @@ pub fn outlook(dishes: [Dish], now: Time) -> Outlook {
     allowed: allowed_starts(dish, now, meal),
   })
 
-  proof every_start_is_usable(dishes, now, planned, meal)
+  proof every_start_is_usable(dishes, mealtime, now, planned, meal)
   :possible(Timetable { meal: meal.earliest, dishes: planned })
 }

@@ -1,7 +1,7 @@
 import ./samples { SmallDinner, begun_at, dish_of, fish_text, rice_text, salad_text }
 
 fn timetable_at(minute: u8, dishes: [Dish]) -> Timetable {
-  :possible(timetable) = outlook(dishes, Int(minute) * 60) else panic("it's impossible")
+  :possible(timetable) = outlook(dishes, none, Int(minute) * 60) else panic("it's impossible")
   timetable
 }
 
@@ -30,12 +30,19 @@ test "a suggestion stays a minute before a deadline" {
 test "a conflict names every dish that's too slow, and no other" {
   stew = dish_of("dish Stew\nstep 1h Stew")
   dishes = [dish_of(salad_text), begun_at(fish_text, [0]), stew, stew]
-  expect outlook(dishes, 0) == :impossible([:apart(1, [2, 3])])
+  expect outlook(dishes, none, 0) == :impossible([:apart(1, [2, 3])])
+}
+
+test "the set start takes the place of slower dishes only if it's later than all of them" {
+  dishes = [begun_at(fish_text, [0]), dish_of("dish Stew\nstep 1h Stew")]
+  expect outlook(dishes, Mealtime { start: 3600 }, 0) == :impossible([:apart(0, [1])])
+  expect outlook(dishes, Mealtime { start: 3601 }, 0) == :impossible([:early(0, 3601)])
+  expect outlook(dishes, Mealtime { start: 9000 }, 2101) == :impossible([:overdue(0)])
 }
 
 test "a wait may be used to its last second" {
-  expect outlook([begun_at(rice_text, [0])], 720) is :possible(_)
-  expect outlook([begun_at(rice_text, [0])], 721) == :impossible([:overdue(0)])
+  expect outlook([begun_at(rice_text, [0])], none, 720) is :possible(_)
+  expect outlook([begun_at(rice_text, [0])], none, 721) == :impossible([:overdue(0)])
 }
 
 test "a wait that was broken in the past doesn't spoil the rest of the plan" {
@@ -52,8 +59,12 @@ const meal_point = 1
 data Limit { from: Int, to: Int, most: Int }
 
 // Returns the limits, and the points that stand for each dish's times.
-fn limits_of(dishes: [Dish], now: Int) -> (List<Limit>, List<List<Int>>) {
+fn limits_of(dishes: [Dish], mealtime: Mealtime?, now: Int) -> (List<Limit>, List<List<Int>>) {
   var limits: List<Limit> = [Limit { from: meal_point, to: zero_point, most: -now }]
+  if mealtime is some(set) {
+    limits.push(Limit { from: meal_point, to: zero_point, most: -set.start })
+  }
+
   var all_points = List<List<Int>>()
   for d, dish in dishes {
     points = List.filled_by(dish.steps.size, i => 2 + d * 3 + i) + [meal_point]
@@ -109,13 +120,16 @@ fn solve(limits: [Limit]) -> List<List<Int?>>? {
   most
 }
 
-fn can_meet(dishes: [Dish], now: Int) -> Bool { solve(limits_of(dishes, now).0) is not none }
+fn can_meet(dishes: [Dish], now: Int, mealtime: Mealtime? = none) -> Bool {
+  solve(limits_of(dishes, mealtime, now).0) is not none
+}
 
 test "the schedule agrees with a general solver" (small: SmallDinner) {
   dishes = small.dishes()
   now = small.now()
-  (limits, points) = limits_of(dishes, now)
-  match outlook(dishes, now) {
+  mealtime = small.each_mealtime()
+  (limits, points) = limits_of(dishes, mealtime, now)
+  match outlook(dishes, mealtime, now) {
     :possible(timetable) => {
       most = solve(limits) else panic("the solver finds it impossible")
       expect most[meal_point][zero_point] == -timetable.meal
@@ -140,6 +154,8 @@ test "the schedule agrees with a general solver" (small: SmallDinner) {
             expect can_meet([dishes[d]], now)
             expect slower.all(other => not can_meet([dishes[d], dishes[other]], now))
           }
+          :early(d, _) =>
+            expect can_meet([dishes[d]], now) and not can_meet([dishes[d]], now, mealtime)
         }
       }
     }

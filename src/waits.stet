@@ -1,6 +1,7 @@
 // What it means to respect the recorded waits. The claims in schedule.stet are stated in these
 // terms, which share no code with it.
 import ./dish { Dish }
+import ./mealtime { Mealtime }
 import ./recipe { Step }
 
 // `times` has the start of each of the dish's steps, and then the time that it's served.
@@ -12,9 +13,20 @@ pub spec fn is_served_at(dish: Dish, now: Int, times: [Int], meal: Int) -> Bool 
   is_workable(dish, now, times) and times[dish.steps.size] == meal
 }
 
+pub spec fn is_as_set(meal: Int, mealtime: Mealtime?) -> Bool {
+  if mealtime is some(set) { set.start <= meal }
+}
+
 // `plan` has the times of each dish.
-pub spec fn is_dinner_at(dishes: [Dish], now: Int, plan: [List<Int>], meal: Int) -> Bool {
+pub spec fn is_dinner_at(
+  dishes: [Dish],
+  mealtime: Mealtime?,
+  now: Int,
+  plan: [List<Int>],
+  meal: Int,
+) -> Bool {
   meal >= now
+    and is_as_set(meal, mealtime)
     and plan.size == dishes.size
     and every i, dish in dishes { is_served_at(dish, now, plan[i], meal) }
 }
@@ -23,9 +35,17 @@ pub spec fn is_dinner_at(dishes: [Dish], now: Int, plan: [List<Int>], meal: Int)
 pub spec data Dinner { meal: Int, plan: List<List<Int>> }
 
 // Says that some workable dinner has this time for this step of this dish.
-pub spec fn is_usable(time: Int, dishes: [Dish], now: Int, dish: Int, step: Int) -> Bool {
+pub spec fn is_usable(
+  time: Int,
+  dishes: [Dish],
+  mealtime: Mealtime?,
+  now: Int,
+  dish: Int,
+  step: Int,
+) -> Bool {
   0 <= dish < dishes.size and 0 <= step <= dishes[dish].steps.size and any dinner: Dinner {
-    is_dinner_at(dishes, now, dinner.plan, dinner.meal) and dinner.plan[dish][step] == time
+    is_dinner_at(dishes, mealtime, now, dinner.plan, dinner.meal)
+      and dinner.plan[dish][step] == time
   }
 }
 
@@ -83,8 +103,15 @@ pub spec fn runs_out(dish: Dish, now: Int) -> Bool {
     and deadline(dish, dish.runs.size) < soonest(dish, now, dish.runs.size)
 }
 
+pub spec fn is_due_before(dish: Dish, time: Int) -> Bool {
+  has_deadline(dish, dish.steps.size) and deadline(dish, dish.steps.size) < time
+}
+
 // Says that the dish has to be served before the other can be ready.
 pub spec fn is_too_slow(other: Dish, dish: Dish, now: Int) -> Bool {
-  has_deadline(dish, dish.steps.size)
-    and deadline(dish, dish.steps.size) < soonest(other, now, other.steps.size)
+  is_due_before(dish, soonest(other, now, other.steps.size))
+}
+
+pub spec fn are_ready_before(dishes: [Dish], time: Int, now: Int) -> Bool {
+  every dish in dishes { soonest(dish, now, dish.steps.size) < time }
 }

@@ -49,6 +49,6 @@ pub fn before_start(dishes: [Dish], index: Size, now: Time) -> Warning? {
 }
 
 fn is_too_early(dishes: [Dish], index: Size, now: Time) -> Bool {
-  :impossible(conflicts) = schedule.outlook(dishes, now) else return false
+  :impossible(conflicts) = schedule.outlook(dishes, none, now) else return false
   conflicts.any(conflict => conflict is :apart(early, _) and early == index)
 }

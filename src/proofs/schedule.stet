@@ -99,6 +99,7 @@ spec fn are_tight(planned: [DishTimes], dishes: [Dish], now: Time, meal: Window)
 // The walk through one dish sets the time of the meal, and the other dishes walk back from that.
 proof fn start_is_usable(
   dishes: [Dish],
+  mealtime: Mealtime?,
   now: Time,
   planned: [DishTimes],
   meal: Window,
@@ -106,9 +107,10 @@ proof fn start_is_usable(
   i: Int,
   time: Int,
 ) {
+  require is_part_of(meal, set_window(mealtime))
   require are_tight(planned, dishes, now, meal), 0 <= d < dishes.size
   require 0 <= i < planned[d].allowed.size, is_within(time, planned[d].allowed[i])
-  claim is_usable(time, dishes, now, d, i)
+  claim is_usable(time, dishes, mealtime, now, d, i)
 
   own = walk(planned[d].allowed, dishes[d], i, time)
   walk_is_workable(planned[d].allowed, dishes[d], now, i, time)
@@ -123,18 +125,25 @@ proof fn start_is_usable(
   }
 
   dinner = Dinner { meal: served, plan }
-  prove is_dinner_at(dishes, now, dinner.plan, dinner.meal) and dinner.plan[d][i] == time
+  prove is_dinner_at(dishes, mealtime, now, dinner.plan, dinner.meal) and dinner.plan[d][i] == time
 }
 
-proof fn every_start_is_usable(dishes: [Dish], now: Time, planned: [DishTimes], meal: Window) {
+proof fn every_start_is_usable(
+  dishes: [Dish],
+  mealtime: Mealtime?,
+  now: Time,
+  planned: [DishTimes],
+  meal: Window,
+) {
+  require is_part_of(meal, set_window(mealtime))
   require are_tight(planned, dishes, now, meal)
   claim every d, times in planned {
     every i, window in times.allowed {
       every time: Int {
-        if is_within(time, window) { is_usable(time, dishes, now, d, i) }
+        if is_within(time, window) { is_usable(time, dishes, mealtime, now, d, i) }
       }
     }
   } by {
-    start_is_usable(dishes, now, planned, meal, d, i, time)
+    start_is_usable(dishes, mealtime, now, planned, meal, d, i, time)
   }
 }
