@@ -1,4 +1,5 @@
-// How much longer a cook is advised to let a dish stand, to get it out of every conflict.
+// What the cooks are advised to allow, to end a conflict: a longer wait for a dish, or a later end
+// for dinner.
 import ./dish { Dish }
 import ./mealtime { Mealtime }
 import ./reports { is_allowed_more }
@@ -13,6 +14,12 @@ pub fn advised(dishes: [Dish], index: Size, mealtime: Mealtime?, now: Time) -> I
   require index < dishes.size
 
   least(dishes, index, mealtime, now).round_up(minute) + minute
+}
+
+// Returns the end to advise when dishes can't be ready by the set one. It has a minute to spare
+// too.
+pub fn advised_end(dishes: [Dish], now: Time) -> Int {
+  schedule.soonest_meal(dishes, none, now).round_up(minute) + minute
 }
 
 // Returns the least that lets the dish both move on in time and wait for dinner.
@@ -47,5 +54,14 @@ pub proof fn advice_lasts_a_minute(
   require now <= later <= now + 60
   claim if schedule.outlook(eased, mealtime, later) is :impossible(conflicts) {
     every conflict in conflicts { conflict.dish() != index }
+  }
+}
+
+// An advised end, typed within a minute, leaves no dish too slow for it.
+pub proof fn advised_end_lasts_a_minute(dishes: [Dish], now: Time, later: Time, set: Mealtime) {
+  require set.end is some(end) and end == advised_end(dishes, now)
+  require now <= later <= now + 60
+  claim if schedule.outlook(dishes, set, later) is :impossible(conflicts) {
+    every conflict in conflicts { conflict is not :late(_, _) }
   }
 }

@@ -113,6 +113,14 @@ pub fn clash_of(conflict: Conflict, dishes: [Dish], now: Time) -> Clash {
     :early(i, start) => result.slowest == i
       and is_longest_chain(result.longest, dishes[i], dishes[i].steps.size)
       and is_set_time(result.shortest, start)
+    :late(slow, end) => slow.has(result.slowest)
+      and is_set_time(result.longest, end)
+      and is_shortest_chain(
+        result.shortest,
+        dishes[result.slowest],
+        dishes[result.slowest].steps.size,
+        now,
+      )
   }
 
   // Added up, the two chains contradict each other.
@@ -130,6 +138,12 @@ pub fn clash_of(conflict: Conflict, dishes: [Dish], now: Time) -> Clash {
       }
     :early(i, start) => total(result.longest) == deadline(dishes[i], dishes[i].steps.size)
       and total(result.shortest) == start
+    :late(slow, end) => total(result.longest) == end
+      and total(result.shortest)
+        == soonest(dishes[result.slowest], now, dishes[result.slowest].steps.size)
+      and every j in slow {
+        soonest(dishes[j], now, dishes[j].steps.size) <= total(result.shortest)
+      }
   }
 
   match conflict {
@@ -139,7 +153,7 @@ pub fn clash_of(conflict: Conflict, dishes: [Dish], now: Time) -> Clash {
       slowest: i,
     }
     :apart(i, slower) => {
-      slowest = slower.max_by(j => schedule.table_window(dishes[j], now).earliest) else never
+      slowest = slowest_of(slower, dishes, now)
       Clash {
         longest: longest_chain(dishes[i], dishes[i].steps.size),
         shortest: shortest_chain(dishes[slowest], dishes[slowest].steps.size, now),
@@ -151,7 +165,21 @@ pub fn clash_of(conflict: Conflict, dishes: [Dish], now: Time) -> Clash {
       shortest: Chain { anchor: :set_time(start), links: [] },
       slowest: i,
     }
+    :late(slow, end) => {
+      slowest = slowest_of(slow, dishes, now)
+      Clash {
+        longest: Chain { anchor: :set_time(end), links: [] },
+        shortest: shortest_chain(dishes[slowest], dishes[slowest].steps.size, now),
+        slowest,
+      }
+    }
   }
+}
+
+fn slowest_of(positions: [Size], dishes: [Dish], now: Time) -> Size {
+  proved require positions.size > 0, every j in positions { j < dishes.size }
+
+  positions.max_by(j => schedule.table_window(dishes[j], now).earliest) else never
 }
 
 // Says that they're the same kind of conflict for the same dish, whatever it's too early for.
@@ -169,19 +197,20 @@ pub proof fn shortfall_is_exact(
   mealtime: Mealtime?,
   now: Time,
   conflict: Conflict,
+  stuck: Size,
   extra: Span,
   eased: [Dish],
 ) {
   require schedule.outlook(dishes, mealtime, now) is :impossible(conflicts)
     and conflicts.has(conflict)
+  require conflict.dish() == stuck
   require eased.size == dishes.size and every i, dish in dishes {
-    if i == conflict.dish() { is_allowed_more(dish, eased[i], extra) } else { eased[i] == dish }
+    if i == stuck { is_allowed_more(dish, eased[i], extra) } else { eased[i] == dish }
   }
 
   claim still_has(schedule.outlook(eased, mealtime, now), conflict)
     == (extra < clash_of(conflict, dishes, now).shortfall())
 
-  stuck = conflict.dish()
   allowing_moves_the_deadline(dishes[stuck], eased[stuck], now, extra, dishes[stuck].runs.size)
   allowing_moves_the_deadline(dishes[stuck], eased[stuck], now, extra, dishes[stuck].steps.size)
   prove every i, dish in dishes {
@@ -189,7 +218,7 @@ pub proof fn shortfall_is_exact(
   }
 
   if extra >= clash_of(conflict, dishes, now).shortfall() {
-    is_not_reported(conflict, eased, mealtime, now)
+    is_not_reported(conflict, stuck, eased, mealtime, now)
   }
 }
 

@@ -2,7 +2,7 @@
 import ./allowances
 import ./chains { Anchor, Chain }
 import ./dish { Dish }
-import ./mealtime { Mealtime }
+import ./mealtime { Mealtime, settable }
 import ./schedule { Conflict, is_shown_by_sums }
 import ./times { Span, span_text }
 import ./wall_clock { WallClock }
@@ -18,46 +18,56 @@ pub fn explain(
 ) -> List<Text> {
   proved require is_shown_by_sums(conflict, dishes, clock.now)
 
-  dish = dishes[conflict.dish()]
   clash = chains.clash_of(conflict, dishes, clock.now)
+  slowest = dishes[clash.slowest]
   deadline = clock.text(clash.longest.end())
+  ready = clock.text(clash.shortest.end())
   var lines = List<Text>()
   match conflict {
-    :overdue(_) => {
-      goal = if dish.next_step() is some(step) { "start {step.title}" } else { "be served" }
-      lines.push("{dish.name} can no longer {goal} in time.")
+    :overdue(i) => {
+      goal = if dishes[i].next_step() is some(step) { "start {step.title}" } else { "be served" }
+      lines.push("{dishes[i].name} can no longer {goal} in time.")
       lines.push("  It has to {goal} by {deadline}:")
       lines += chain_lines(clash.longest, :at_most, clock)
       lines.push("  But {anchor_text(clash.shortest.anchor, :at_least, clock)}.")
     }
-    :apart(_, slower) => {
+    :apart(i, slower) => {
       names = slower.map(other => dishes[other].name).join(" or ")
-      ready = clock.text(clash.shortest.end())
-      lines.push("{dish.name} can no longer meet {names} at the table.")
-      lines.push("  {dish.name} has to be served by {deadline}:")
+      lines.push("{dishes[i].name} can no longer meet {names} at the table.")
+      lines.push("  {dishes[i].name} has to be served by {deadline}:")
       lines += chain_lines(clash.longest, :at_most, clock)
-      lines.push("  But {dishes[clash.slowest].name} can't be served before {ready}:")
+      lines.push("  But {slowest.name} can't be served before {ready}:")
       lines += chain_lines(clash.shortest, :at_least, clock)
     }
-    :early(_, _) => {
-      lines.push("{dish.name} can no longer wait for dinner.")
-      lines.push("  {dish.name} has to be served by {deadline}:")
+    :early(i, _) => {
+      lines.push("{dishes[i].name} can no longer wait for dinner.")
+      lines.push("  {dishes[i].name} has to be served by {deadline}:")
       lines += chain_lines(clash.longest, :at_most, clock)
       lines.push("  But {anchor_text(clash.shortest.anchor, :at_least, clock)}.")
     }
+    :late(slow, _) => {
+      names = slow.map(other => dishes[other].name).join(" and ")
+      lines.push("{names} can no longer be ready by {deadline}.")
+      lines.push("  {slowest.name} can't be served before {ready}:")
+      lines += chain_lines(clash.shortest, :at_least, clock)
+    }
   }
 
-  extra = span_text(clash.shortfall())
-  title = dish.steps[dish.runs.size - 1].title
-  lines.push("  {dish.name} would have to be allowed {extra} more after {title}.")
+  if conflict.dish() is some(i) {
+    dish = dishes[i]
+    extra = span_text(clash.shortfall())
+    title = dish.steps[dish.runs.size - 1].title
+    lines.push("  {dish.name} would have to be allowed {extra} more after {title}.")
 
-  advice = allowances.advised(dishes, conflict.dish(), mealtime, clock.now)
-  if can_be_allowed(dish, advice) {
-    lines.push("  Allow {span_text(advice)}, to leave time to spare.")
+    advice = allowances.advised(dishes, i, mealtime, clock.now)
+    if can_be_allowed(dish, advice) {
+      lines.push("  Allow {span_text(advice)}, to leave time to spare.")
+    }
+  } else if settable(allowances.advised_end(dishes, clock.now), clock.now) is some(end) {
+    lines.push("  Set dinner to end at {clock.text(end)}, to leave time to spare.")
   }
 
-  slowest = dishes[clash.slowest]
-  if conflict is :apart(_, _)
+  if conflict is :apart(_, _) | :late(_, _)
       and clash.shortest.anchor is :clock(_)
       and slowest.next_step() is some(step) {
     lines.push("  This grows until {slowest.name} begins {step.title}.")

@@ -3,10 +3,10 @@ import zone { Zone }
 import ./times { Time }
 import ./samples { SmallDinner, begun_at, dish_of, fish_text, rice_text }
 
-fn explained_at(minute: u8, dishes: [Dish]) -> Text {
+fn explained_at(minute: u8, dishes: [Dish], mealtime: Mealtime? = none) -> Text {
   clock = WallClock { zone: Zone.new_utc(), now: Int(minute) * 60 }
-  :impossible(conflicts) = schedule.outlook(dishes, none, clock.now) else return ""
-  conflicts.flat_map(conflict => explain(conflict, dishes, none, clock)).join("\n")
+  :impossible(conflicts) = schedule.outlook(dishes, mealtime, clock.now) else return ""
+  conflicts.flat_map(conflict => explain(conflict, dishes, mealtime, clock)).join("\n")
 }
 
 test "a dish that began too early is set against the slowest" {
@@ -73,6 +73,23 @@ test "no allowance is advised that would be refused as too long" {
   expect too_long.contains("would have to be allowed") and not too_long.contains("Allow")
 }
 
+test "no end is advised that would be refused as too far ahead" {
+  set = Mealtime { start: 0, end: 60 }
+  ham = "dish Ham\nstep 364d Cure\nwait at least"
+  expect explained_at(0, [dish_of("{ham} 23h59m")], set).contains("end at 1971-01-01 00:00:00,")
+  too_far = explained_at(0, [dish_of("{ham} 23h59m1s")], set)
+  expect too_far.contains("This grows") and not too_far.contains("Set dinner")
+}
+
+test "a finished dish can stand past the set end" {
+  expect explained_at(32, [begun_at(fish_text, [0])], Mealtime { start: 0, end: 1860 }) == """
+    Fish can no longer be ready by 00:31:00.
+      Fish can't be served before 00:32:00:
+        it's already 00:32:00
+      Set dinner to end at 00:33:00, to leave time to spare.
+    """
+}
+
 const punctuation = ascii_set(",.:")
 
 // Adds up a chain as a cook would, from the time of day and the lengths in its words.
@@ -105,7 +122,7 @@ fn passage(lines: [Text], words: Str) -> List<Text> {
 
 fn is_like(conflict: Conflict, other: Conflict) -> Bool {
   match conflict {
-    :overdue(_) | :early(_, _) => other == conflict
+    :overdue(_) | :early(_, _) | :late(_, _) => other == conflict
     :apart(dish, _) => other is :apart(same, _) and same == dish
   }
 }
@@ -119,6 +136,7 @@ test "a conflict's words add up, and name the least allowance that ends it" (sma
   clock = WallClock { zone: Zone.new_utc(), now: small.now() }
   mealtime = small.each_mealtime()
   for conflict in conflicts_of(dishes, mealtime, clock.now) {
+    if conflict is :late(_, _) { continue }  // It has no allowance, and is tested below.
     lines = explain(conflict, dishes, mealtime, clock)
     limit = passage(lines, " has to ")
     need = passage(lines, "But ")
@@ -171,14 +189,44 @@ test "the advice, typed within a minute, leaves the dish in no conflict" (small:
   clock = WallClock { zone: Zone.new_utc(), now: small.now() }
   mealtime = small.each_mealtime()
   for conflict in conflicts_of(dishes, mealtime, clock.now) {
+    stuck = conflict.dish() else continue
     advice = advice_in(explain(conflict, dishes, mealtime, clock))
     for late in [0, 1, 59, 60] {
-      expect not is_stuck_after(advice, conflict.dish(), dishes, mealtime, clock.now + late)
+      expect not is_stuck_after(advice, stuck, dishes, mealtime, clock.now + late)
     }
 
     // It's in whole minutes, and has less than two to spare.
-    expect advice % 60 == 0
-      and not is_stuck_after(advice - 60, conflict.dish(), dishes, mealtime, clock.now)
-    expect is_stuck_after(advice - 120, conflict.dish(), dishes, mealtime, clock.now)
+    expect advice % 60 == 0 and not is_stuck_after(advice - 60, stuck, dishes, mealtime, clock.now)
+    expect is_stuck_after(advice - 120, stuck, dishes, mealtime, clock.now)
+  }
+}
+
+test "the end's conflict adds up, and its advice lasts a minute" (small: SmallDinner) {
+  dishes = small.dishes()
+  clock = WallClock { zone: Zone.new_utc(), now: small.now() }
+  set = small.each_mealtime() else return
+  conflict = conflicts_of(dishes, set, clock.now).last() else return
+  :late(_, end) = conflict else return
+  lines = explain(conflict, dishes, set, clock)
+
+  ready_times = dishes.map(dish => schedule.table_window(dish, clock.now).earliest)
+  expect total_of(lines[..1]) == end
+  for i, dish in dishes {
+    expect lines[0].contains(dish.name) == (ready_times[i] > end)
+  }
+
+  need = passage(lines, "can't be served before")
+  ready = total_of(need[..1])
+  expect ready == total_of(need[1..]) and ready == ready_times.max()
+
+  // The chain has a step to begin only if it has a line below the clock's.
+  is_growing = need[1].contains("it's already") and need.size > 2
+  expect lines[lines.size - 1].contains("This grows") == is_growing
+
+  advice = total_of(passage(lines, "Set dinner to end at"))
+  expect advice % 60 == 0 and 60 <= advice - ready < 120
+  eased = Mealtime { start: set.start, end: Time(advice) }
+  for late in [0, 1, 59, 60] {
+    expect not conflicts_of(dishes, eased, clock.now + late).any(other => other is :late(_, _))
   }
 }

@@ -926,3 +926,66 @@ test "a dish that can't wait for the set start is advised enough to" with scenar
     ]
   })
 }
+
+// Returns what the board says of this step after its length.
+fn times_of(title: Str, board: Str) -> Text {
+  line = board.lines().last_where(line => line.starts_with("  {title}")) else panic("it's there")
+  line.cut_text("  start ").1 else panic("it has a start")
+}
+
+test "the set times move every suggested start, and bound the allowed ones" with scenarios {
+  on_january_8("17:00:00", () => {
+    expect dinner("at 19:00") == "Dinner is set for 19:00:00.\nNothing is planned.\n"
+    for dish in ["chicken", "rice"] { _ = dinner("add {dish}") }
+    open = dinner("add beans")
+    expect open.lines()[1] == "Dinner is at 19:00:00, in 2h."
+    expect times_of("Season the thighs", open) == "18:15:00  allowed from 17:35:00"
+    expect times_of("Rinse", open) == "18:38:00  allowed from 17:53:00"
+    expect times_of("Trim", open) == "18:47:00  allowed from 17:00:00"
+
+    closed = dinner("at 19:00 to 19:30")
+    expect closed.starts_with("Dinner is set for 19:00:00 to 19:30:00.\n")
+    expect times_of("Season the thighs", closed) == "18:15:00  allowed 17:35:00 to 18:45:00"
+    expect times_of("Rinse", closed) == "18:38:00  allowed 17:53:00 to 19:08:00"
+    expect times_of("Trim", closed) == "18:47:00  allowed 17:00:00 to 19:17:00"
+    expect dinner("at any").starts_with("Dinner is at 17:45:00, in 45m.\n")
+  })
+}
+
+test "running past the start is only late, and running past the end rings the bell" with scenarios {
+  on_january_8("18:25:00", () => {
+    _ = dinner("add chicken")
+    late = dinner("at 19:00")
+    expect late.lines()[1] == "Dinner is at 19:10:00, in 45m, which is 10m late."
+    expect late.contains("Chicken: Start Season the thighs now.")
+    expect dinner("at 19:00 to 19:30").contains("Start Season the thighs now, and by 18:45:00.")
+
+    set_clock("18:44:59")
+    chicken = open_terminal("chicken")
+    wait_until("18:45:00.900")
+    expect bells(chicken) == 0 and screen_of(chicken).contains("Dinner is at 19:30:00")
+    expect shows(chicken, "Chicken can no longer be ready by 19:30:00.")
+    expect consistently(2s, () => bells(chicken) == 1)
+  })
+}
+
+test "dishes that can't be ready by the set end are advised a later one" with scenarios {
+  on_january_8("18:00:00", () => {
+    for dish in ["chicken", "rice", "beans"] { _ = dinner("add {dish}") }
+    _ = dinner("at 19:00 to 19:30")
+    set_clock("19:10:20")
+    expect dinner("show").cut_text("\n\n").0 == """
+      Dinner is set for 19:00:00 to 19:30:00.
+      Chicken and Rice can no longer be ready by 19:30:00.
+        Chicken can't be served before 19:55:20:
+          it's already 19:10:20
+          Season the thighs takes 5m
+          Roast takes 35m, then it waits at least 5m
+        Set dinner to end at 19:57:00, to leave time to spare.
+        This grows until Chicken begins Season the thighs.
+      """
+
+    set_clock("19:11:20")
+    expect dinner("at 19:00 to 19:57").lines()[1].starts_with("Dinner is at 19:56:20,")
+  })
+}

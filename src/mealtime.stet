@@ -6,6 +6,9 @@ import time { Date, TimeOfDay }
 import zone { LocalTime, Zone }
 import ./times { Time, time_to_eat }
 
+// How far ahead a time may be set.
+const horizon = 365 * 24 * 3600
+
 // Dinner isn't served before the start, or after the end if there is one.
 pub data Mealtime { start: Time, end: Time? = none } where if end is some(last) { start < last }
 
@@ -17,6 +20,11 @@ pub table Mistake | message: Str {
   backward        | "the end has to be after the start, so give it a date if it's on a later day"
   skipped         | "the clock skips that time"
   ambiguous       | "the clock shows that time twice"
+}
+
+// Returns none if the time is too far ahead to be set, or isn't one that the plan can hold.
+pub fn settable(time: Int, now: Time) -> Time? {
+  if time > now + horizon { none } else { Time.of(time) }
 }
 
 pub fn Request.last(self) -> Int { @end else @start }

@@ -2,7 +2,7 @@
 import json { Json }
 import unicode
 import ./dish { Dish, Refusal }
-import ./mealtime { Mealtime, Request }
+import ./mealtime { Mealtime, Request, settable }
 import ./recipe { Name, Recipe }
 import ./reports { continues, is_acceptable, is_fresh, is_long_past, is_off_the_stove, is_recorded }
 import ./schedule
@@ -11,9 +11,6 @@ import ./times { Span, Time }
 pub type Plan { pub readonly dishes: List<Dish> = [], pub readonly mealtime: Mealtime? = none }
 
 pub Plan is Json { is_saved = true }
-
-// How far ahead a time may be set.
-const horizon = 365 * 24 * 3600
 
 pub type Change =
   | add(Recipe)
@@ -269,10 +266,9 @@ pub fn Plan.apply(edit self, change: Change, now: Time) {
 }
 
 fn mealtime_in_range(request: Request, now: Time) -> Mealtime {
-  if request.last() > now + horizon { fail Problem.time_out_of_range }
-  start = Time.of(request.start) else fail Problem.time_out_of_range
+  start = settable(request.start, now) else fail Problem.time_out_of_range
   end = request.end else return Mealtime { start }
-  Mealtime { start, end: Time.of(end) else fail Problem.time_out_of_range }
+  Mealtime { start, end: settable(end, now) else fail Problem.time_out_of_range }
 }
 
 fn Plan.record(edit self, index: Size, report: Report, now: Time) {

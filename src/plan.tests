@@ -105,7 +105,7 @@ test "cooks who start each step when it's suggested eat on time" (late_minutes: 
 
 fn Plan.stuck_dishes(self, now: Time) -> List<Size> {
   :impossible(conflicts) = schedule.outlook(@dishes, @mealtime, now) else return []
-  conflicts.map(conflict => conflict.dish())
+  conflicts.filter_map(conflict => conflict.dish())
 }
 
 test "a delay counts from the start that's suggested once the others' conflicts are mended" (
@@ -114,7 +114,7 @@ test "a delay counts from the start that's suggested once the others' conflicts 
   plan = Plan { dishes: small.dishes(), mealtime: small.each_mealtime() }
   now = small.now()
   stuck = plan.stuck_dishes(now)
-  var mended = copy plan
+  var mended = Plan { ..plan, mealtime: plan.mealtime.map(set => Mealtime { start: set.start }) }
   for i in stuck {
     mended.apply(:report(plan.dishes[i].name, :allow(3600)), now)
   }

@@ -24,7 +24,7 @@ pub type Small = Int where 0 <= it <= 4
 pub data SmallStep { takes: Small, shortest: Small, slack: Small? }
 pub data SmallDish { first: SmallStep, more: [SmallStep?; 2], starts: [Small?; 3], held: Small? }
 pub type Medium = Int where 0 <= it <= 16
-pub data SmallDinner { small: [SmallDish?; 3], ticks: Small, start: Medium }
+pub data SmallDinner { small: [SmallDish?; 3], ticks: Small, start: Medium, leeway: Small }
 
 // Units of 40 seconds put some waits on each side of the margin.
 const unit = 40
@@ -54,7 +54,9 @@ pub fn SmallDinner.dishes(self) -> List<Dish> {
 
 pub fn SmallDinner.now(self) -> Time { @ticks * 2 * unit }
 
-// Has the test run both with no time set and with one.
+// Has the test run with no time set, with a start, and with an end as well.
 pub fn SmallDinner.each_mealtime(self) -> Mealtime? {
-  each(none, some(Mealtime { start: @start * unit }))
+  start = Time(@start * unit)
+  end = Time(start + (1 + @leeway) * unit)
+  each(none, some(Mealtime { start }), some(Mealtime { start, end }))
 }

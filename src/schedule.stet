@@ -13,7 +13,7 @@ import ./recipe { Step, Wait }
 import ./times { Time }
 import ./waits {
   Dinner, are_ready_before, deadline, has_deadline, is_as_set, is_dinner_at, is_due_before,
-  is_in_time, is_served_at, is_too_slow, is_usable, is_workable, runs_out, soonest,
+  is_in_time, is_ready_after, is_served_at, is_too_slow, is_usable, is_workable, runs_out, soonest,
 }
 
 // Nobody starts on the second, so a suggestion stays this far before a deadline where it can.
@@ -34,13 +34,16 @@ pub type Conflict =
   | apart(dish: Size, slower: List<Size>)
   // It has to be served before the set start, which is later than any dish needs.
   | early(dish: Size, start: Time)
+  // None of these can be ready by the set end.
+  | late(slow: List<Size>, end: Time)
 
 pub type Outlook = possible(Timetable) | impossible(List<Conflict>)
 
-// Returns the dish whose wait is too short.
-pub fn Conflict.dish(self) -> Size {
+// Returns the dish whose wait is too short, or none if it's the set end that's too soon.
+pub fn Conflict.dish(self) -> Size? {
   match self {
     :overdue(dish) | :apart(dish, _) | :early(dish, _) => dish
+    :late(_, _) => none
   }
 }
 
@@ -81,7 +84,7 @@ fn exactly(time: Int) -> Window { Window { earliest: time, latest: time } }
 
 fn set_window(mealtime: Mealtime?) -> Window {
   set = mealtime else return Window { earliest: 0 }
-  Window { earliest: set.start }
+  Window { earliest: set.start, latest: set.end.map(end => Int(end)) }
 }
 
 // Returns when the dish's next step may start, or if there's none, when it may be served.
@@ -228,6 +231,9 @@ pub spec fn is_real(conflict: Conflict, dishes: [Dish], mealtime: Mealtime?, now
       and slower.size > 0
       and every j in slower { j < dishes.size and never_meet(dishes[i], dishes[j], now) }
     :early(i, _) => i < dishes.size and is_never_as_set(dishes[i], mealtime, now)
+    :late(slow, _) => slow.size > 0 and every j in slow {
+      j < dishes.size and is_never_as_set(dishes[j], mealtime, now)
+    }
   }
 }
 
@@ -262,6 +268,11 @@ pub spec fn is_shown_by_sums(conflict: Conflict, dishes: [Dish], now: Int) -> Bo
       and not runs_out(dishes[i], now)
       and is_due_before(dishes[i], start)
       and are_ready_before(dishes, start, now)
+    :late(slow, end) => slow.size > 0
+      and (every j in slow { j < dishes.size and is_ready_after(dishes[j], end, now) })
+      and every j, other in dishes {
+        if is_ready_after(other, end, now) { slow.has(j) }
+      }
   }
 }
 
@@ -272,6 +283,7 @@ pub spec fn suits(conflict: Conflict, dishes: [Dish], mealtime: Mealtime?, now: 
     :overdue(_) => true
     :apart(_, _) => if mealtime is some(set) { not are_ready_before(dishes, set.start, now) }
     :early(_, start) => mealtime is some(set) and set.start == start
+    :late(_, end) => mealtime is some(set) and set.end == end
   }
 }
 
@@ -330,6 +342,12 @@ fn conflict_of(
 
   slower = too_slow_for(tables[i], tables)
   if slower.is_empty() { none } else { :apart(i, slower) }
+}
+
+fn conflict_with_end(tables: [Window], mealtime: Mealtime?) -> Conflict? {
+  end = try mealtime?.end
+  slow = too_slow_for(set_window(mealtime), tables)
+  if slow.is_empty() { none } else { :late(slow, end) }
 }
 
 spec fn are_table_windows(tables: [Window], dishes: [Dish], now: Int) -> Bool {
@@ -448,6 +466,13 @@ pub fn outlook(dishes: [Dish], mealtime: Mealtime?, now: Time) -> Outlook {
     }
   }
 
+  // If any dish can't be ready by the set end, the last conflict says so.
+  claim every dish in dishes {
+    if mealtime?.end is some(end) and is_ready_after(dish, end, now) {
+      result is :impossible(conflicts) and conflicts.last() is some(:late(_, _))
+    }
+  }
+
   tables = dishes.map(dish => table_window(dish, now))
   var conflicts = List<Conflict>()
   for i in 0..dishes.size {
@@ -465,6 +490,7 @@ pub fn outlook(dishes: [Dish], mealtime: Mealtime?, now: Time) -> Outlook {
     if conflict_of(i, dishes, tables, mealtime, now) is some(conflict) { conflicts.push(conflict) }
   }
 
+  if conflict_with_end(tables, mealtime) is some(conflict) { conflicts.push(conflict) }
   if not conflicts.is_empty() { return :impossible(conflicts) }
 
   meal = shared_window(tables, now).overlap(set_window(mealtime))

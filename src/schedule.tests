@@ -40,6 +40,15 @@ test "the set start takes the place of slower dishes only if it's later than all
   expect outlook(dishes, Mealtime { start: 9000 }, 2101) == :impossible([:overdue(0)])
 }
 
+test "one conflict, after the others, names every dish that can't be ready by the set end" {
+  stew = dish_of("dish Stew\nstep 1h Stew")
+  set = Mealtime { start: 60, end: 3600 }
+  expect outlook([stew], set, 0) is :possible(_)
+  expect outlook([stew, begun_at(fish_text, [0]), stew], set, 1)
+    == :impossible([:apart(1, [0, 2]), :late([0, 2], 3600)])
+  expect outlook([], set, 3601) is :possible(_)
+}
+
 test "a wait may be used to its last second" {
   expect outlook([begun_at(rice_text, [0])], none, 720) is :possible(_)
   expect outlook([begun_at(rice_text, [0])], none, 721) == :impossible([:overdue(0)])
@@ -63,6 +72,9 @@ fn limits_of(dishes: [Dish], mealtime: Mealtime?, now: Int) -> (List<Limit>, Lis
   var limits: List<Limit> = [Limit { from: meal_point, to: zero_point, most: -now }]
   if mealtime is some(set) {
     limits.push(Limit { from: meal_point, to: zero_point, most: -set.start })
+    if set.end is some(end) and not dishes.is_empty() {
+      limits.push(Limit { from: zero_point, to: meal_point, most: end })
+    }
   }
 
   var all_points = List<List<Int>>()
@@ -154,6 +166,7 @@ test "the schedule agrees with a general solver" (small: SmallDinner) {
             expect can_meet([dishes[d]], now)
             expect slower.all(other => not can_meet([dishes[d], dishes[other]], now))
           }
+          :late(slow, _) => expect slow.all(d => not can_meet([dishes[d]], now, mealtime))
           :early(d, _) =>
             expect can_meet([dishes[d]], now) and not can_meet([dishes[d]], now, mealtime)
         }

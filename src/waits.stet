@@ -14,7 +14,7 @@ pub spec fn is_served_at(dish: Dish, now: Int, times: [Int], meal: Int) -> Bool 
 }
 
 pub spec fn is_as_set(meal: Int, mealtime: Mealtime?) -> Bool {
-  if mealtime is some(set) { set.start <= meal }
+  if mealtime is some(set) { set.start <= meal <= (set.end else meal) }
 }
 
 // `plan` has the times of each dish.
@@ -110,6 +110,10 @@ pub spec fn is_due_before(dish: Dish, time: Int) -> Bool {
 // Says that the dish has to be served before the other can be ready.
 pub spec fn is_too_slow(other: Dish, dish: Dish, now: Int) -> Bool {
   is_due_before(dish, soonest(other, now, other.steps.size))
+}
+
+pub spec fn is_ready_after(dish: Dish, time: Int, now: Int) -> Bool {
+  time < soonest(dish, now, dish.steps.size)
 }
 
 pub spec fn are_ready_before(dishes: [Dish], time: Int, now: Int) -> Bool {

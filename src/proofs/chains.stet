@@ -8,9 +8,15 @@ proof fn allowing_moves_the_deadline(before: Dish, after: Dish, now: Int, extra:
   claim deadline(after, step) == deadline(before, step) + extra
 }
 
-proof fn is_not_reported(conflict: Conflict, dishes: [Dish], mealtime: Mealtime?, now: Time) {
-  require conflict.dish() < dishes.size, not runs_out(dishes[conflict.dish()], now)
-  require conflict is :overdue(_) or not is_stuck(dishes[conflict.dish()], dishes, mealtime, now)
+proof fn is_not_reported(
+  conflict: Conflict,
+  stuck: Size,
+  dishes: [Dish],
+  mealtime: Mealtime?,
+  now: Time,
+) {
+  require conflict.dish() == stuck, stuck < dishes.size, not runs_out(dishes[stuck], now)
+  require conflict is :overdue(_) or not is_stuck(dishes[stuck], dishes, mealtime, now)
 
   claim every other: Conflict {
     if is_shown_by_sums(other, dishes, now) and suits(other, dishes, mealtime, now) {
