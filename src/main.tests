@@ -989,3 +989,27 @@ test "dishes that can't be ready by the set end are advised a later one" with sc
     expect dinner("at 19:00 to 19:57").lines()[1].starts_with("Dinner is at 19:56:20,")
   })
 }
+
+test "Enter asks before a start that's too early for the set time, and follows it" with scenarios {
+  on_january_8("17:50:00", () => {
+    _ = dinner("at 19:00")
+    rice = open_terminal("rice")
+    rice.type_text("\r")
+    question = "Rice would be ready too early for dinner at 19:00:00."
+    expect asks(rice, question)
+    start = each("19:00:00", "18:55:00")
+    if start == "19:00:00" {
+      set_clock("17:52:59")
+      expect consistently(500ms, () => question_of(rice) == question)
+      set_clock("17:53:00")
+    } else {
+      _ = dinner("postpone 5m")
+      expect asks(rice, "Rice would be ready too early for dinner at 19:05:00.")
+      _ = dinner("at 18:55")
+    }
+
+    expect asks(rice, none) and not dinner("show").contains("began")
+    close_terminal(rice, :kill)
+    expect dinner("show") == "Dinner is set for {start}.\nNothing is planned.\n"
+  })
+}

@@ -25,18 +25,19 @@ pub type State =
 pub data Question { step: Size, title: Text, warning: Warning }
 
 // Returns none if the step has begun, or if starting it would do no harm.
-fn question_about(name: Str, step: Size, snapshot: Snapshot) -> Question? {
+fn question_about(name: Str, step: Size, snapshot: Snapshot, zone: Zone) -> Question? {
   own = try snapshot.plan.find(name)
   dish = snapshot.plan.dishes[own]
   if dish.runs.size != step { return none }
-  warning = try warnings.before_start(snapshot.plan.dishes, own, snapshot.now)
+  clock = WallClock { zone, now: snapshot.now }
+  warning = try warnings.before_start(snapshot.plan.dishes, own, snapshot.plan.mealtime, clock)
   Question { step, title: dish.steps[step].title, warning }
 }
 
 // Fails with the question to ask, if the change is a start with a harm that wasn't accepted.
-fn check_harms(change: Change, accepted: [Harm], snapshot: Snapshot) {
+fn check_harms(change: Change, accepted: [Harm], snapshot: Snapshot, zone: Zone) {
   :report(name, :start_step(step)) = change else return
-  question = question_about(name, step, snapshot) else return
+  question = question_about(name, step, snapshot, zone) else return
   if question.warning.harms.any(harm => not accepted.has(harm)) { fail question }
 }
 
@@ -134,7 +135,7 @@ pub fn Session.report(edit self, report: Report) { @apply(:report(@name, report)
 // Starts the next step that the cook can see, or asks first if that would do harm.
 pub fn Session.start(edit self, sight: Sight) {
   step = sight.dish().runs.size
-  @question = question_about(@name, step, sight.snapshot)
+  @question = question_about(@name, step, sight.snapshot, @zone)
   if @question is none { @report(:start_step(step)) }
 }
 
@@ -167,7 +168,7 @@ pub fn Session.farewell(edit self) -> Text {
 fn Session.apply(edit self, change: Change, accepted: [Harm] = []) {
   snapshot = @kitchen.apply_checked(
     change,
-    latest => check_harms(change, accepted, latest),
+    latest => check_harms(change, accepted, latest, @zone),
   ) catch e {
     // Otherwise each key that was typed behind this one would wait for the lock too.
     if e is io.Error(error) and error.reason is :busy { @lose_sight(messages.for_file(error)) }
@@ -194,7 +195,10 @@ fn Session.apply(edit self, change: Change, accepted: [Harm] = []) {
 }
 
 fn Session.see(edit self, snapshot: Snapshot) {
-  if @question is some(open) { @question = question_about(@name, open.step, snapshot) }
+  if @question is some(open) {
+    @question = question_about(@name, open.step, snapshot, @zone)
+  }
+
   own = @find_own(snapshot) else {
     @state = :gone
     return

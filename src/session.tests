@@ -1,5 +1,6 @@
 import system { FakeDisk }
 import tasks
+import ./mealtime { Request }
 import ./recipe
 import ./samples { fish_text, rice_text }
 
@@ -81,7 +82,15 @@ test "the bell rings for each step that's due, even if no timer is new" {
 }
 
 // What can happen behind the back of the rice's cook.
-type Happening = nothing | a_minute | a_long_time | fish_needs_more | fish_is_done | rice_is_started
+type Happening =
+  | nothing
+  | a_minute
+  | a_long_time
+  | fish_needs_more
+  | fish_is_done
+  | rice_is_started
+  | time_is_set
+  | time_is_removed
 
 fn Kitchen.go_through(self, happening: Happening) {
   _ = match happening {
@@ -93,6 +102,8 @@ fn Kitchen.go_through(self, happening: Happening) {
     :fish_needs_more => @apply(:report("fish", :more(1200)))
     :fish_is_done => @apply(:report("fish", :done))
     :rice_is_started => @apply(:report("rice", :start))
+    :time_is_set => @apply(:set_time(Request { start: Clock.now().seconds() + 3600 }))
+    :time_is_removed => @apply(:remove_time)
   } catch plan.Problem(_) {
     return
   }
@@ -104,6 +115,7 @@ fn rice_beside_fish() -> Session {
   rice = "dish Rice\nstep 2m Rinse\nwait 1m to 10m\nstep 15m Simmer\nwait at most 5m"
   for text in [fish_text, rice] { _ = kitchen.apply(:add(recipe.parse(text))) }
   _ = kitchen.apply(:report("fish", :start))
+  kitchen.go_through(each(:nothing, :time_is_set))
   kitchen.go_through(each(:nothing, :a_long_time))
   kitchen.go_through(each(:nothing, :rice_is_started))
   _ = tasks.sleep(each(0s, 2m, 3m))
@@ -113,7 +125,11 @@ fn rice_beside_fish() -> Session {
 // Returns how many of the rice's steps have begun, and the warning that the next would get now.
 fn Kitchen.rice_now(self) -> (Int, Text) {
   Snapshot { plan, now, .. } = @look()
-  (plan.dishes[1].runs.size, warnings.before_start(plan.dishes, 1, now)?.text else "")
+  clock = WallClock { zone: Zone.new_utc(), now }
+  (
+    plan.dishes[1].runs.size,
+    warnings.before_start(plan.dishes, 1, plan.mealtime, clock)?.text else "",
+  )
 }
 
 fn Session.shown_warning(self) -> Text { @question?.warning.text else "" }
@@ -139,7 +155,7 @@ test "however old the screen is, a key starts its step just if the cook was told
   (begun, warning) = session.kitchen.rice_now()
 
   if shown.is_empty() { session.start(session.sight()) } else { session.answer(true) }
-  was_told = ["still has", "should wait", "too early"].all(harm => {
+  was_told = ["still has", "should wait", "too early to meet", "too early for dinner"].all(harm => {
     shown.contains(harm) or not warning.contains(harm)
   })
 

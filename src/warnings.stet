@@ -1,9 +1,11 @@
 // A start can't be taken back, so a terminal asks before one that would do harm.
 import ./dish { Dish }
-import ./schedule
+import ./mealtime { Mealtime }
+import ./schedule { Conflict }
 import ./times { Time, span_text }
+import ./wall_clock { WallClock }
 
-pub type Harm = cuts_step_short | cuts_wait_short | too_early
+pub type Harm = cuts_step_short | cuts_wait_short | too_early_for_others | too_early_for_dinner
 
 // The text has a sentence for each harm.
 pub data Warning { harms: List<Harm> = [], text: Text = "" }
@@ -16,9 +18,15 @@ fn Warning.add(edit self, harm: Harm, sentence: Str) {
 
 // Returns every harm that starting this dish's next step now would do, since a cook who accepts one
 // may not accept the others.
-pub fn before_start(dishes: [Dish], index: Size, now: Time) -> Warning? {
+pub fn before_start(
+  dishes: [Dish],
+  index: Size,
+  mealtime: Mealtime?,
+  clock: WallClock,
+) -> Warning? {
   require index < dishes.size
 
+  now = clock.now
   dish = dishes[index]
   var trial = copy dishes
   trial[index].begin_next(now) catch _ { return none }  // The real start will say why it's refused.
@@ -41,14 +49,19 @@ pub fn before_start(dishes: [Dish], index: Size, now: Time) -> Warning? {
     }
   }
 
-  if is_too_early(trial, index, now) {
-    warning.add(:too_early, "{dish.name} would be ready too early to meet the other dishes.")
+  too_early = "{dish.name} would be ready too early"
+  match own_conflict(trial, index, mealtime, now) {
+    some(:apart(_, _)) =>
+      warning.add(:too_early_for_others, "{too_early} to meet the other dishes.")
+    some(:early(_, start)) =>
+      warning.add(:too_early_for_dinner, "{too_early} for dinner at {clock.text(start)}.")
+    else => {}
   }
 
   if warning.harms.is_empty() { none } else { warning }
 }
 
-fn is_too_early(dishes: [Dish], index: Size, now: Time) -> Bool {
-  :impossible(conflicts) = schedule.outlook(dishes, none, now) else return false
-  conflicts.any(conflict => conflict is :apart(early, _) and early == index)
+fn own_conflict(dishes: [Dish], index: Size, mealtime: Mealtime?, now: Time) -> Conflict? {
+  :impossible(conflicts) = schedule.outlook(dishes, mealtime, now) else return none
+  conflicts.first_where(conflict => conflict.dish() == index)
 }
