@@ -1013,3 +1013,37 @@ test "Enter asks before a start that's too early for the set time, and follows i
     expect dinner("show") == "Dinner is set for {start}.\nNothing is planned.\n"
   })
 }
+
+test "a delay stays where it is as the time is postponed, by command or by key" with scenarios {
+  on_january_8("18:00:00", () => {
+    for command in ["add chicken", "add rice", "at 19:00 to 19:30"] { _ = dinner(command) }
+    delayed = dinner("delay rice 10m")
+    expect delayed.lines()[1] == "Dinner is at 19:10:00, in 1h10m, which is 10m late."
+    expect times_of("Rinse", delayed).starts_with("18:48:00")
+
+    postponed = dinner("postpone 15m")
+    expect postponed.lines()[..2]
+      == ["Dinner is set for 19:15:00 to 19:45:00.", "Dinner is at 19:15:00, in 1h15m."]
+    expect times_of("Rinse", postponed).starts_with("18:53:00")
+
+    cooks = [open_terminal("chicken"), open_terminal("rice")]
+    for cook in cooks { cook.type_text("p") }
+    expect cooks.all(cook => shows(cook, "Dinner is set for 19:25:00 to 19:55:00."))
+
+    free = dinner("at any")
+    expect free.starts_with("Dinner is at 19:10:00")
+    expect times_of("Rinse", free).starts_with("18:48:00")
+    expect run_command("postpone 5m") == refusal(1, "no time is set for dinner")
+    expect becomes_true(1s, () => not offered_keys(cooks[0]).has("p"))
+  })
+}
+
+test "every key is listed on a screen of 80 columns" with scenarios {
+  in_the_evening(() => {
+    _ = dinner("at 18:30")
+    rice = open_terminal("rice")
+    rice.type_text("\rl")
+    keys = "enter start  d done  m more 1m  l late 1m  o on time  a allow 1m  p postpone 5m"
+    expect shows(rice, "{keys}\nq quit")
+  })
+}

@@ -7,7 +7,7 @@ import ./dish { Dish }
 import ./kitchen { Kitchen, Snapshot }
 import ./messages
 import ./plan { Change, Report }
-import ./times { Time }
+import ./times { Span, Time }
 import ./wall_clock { WallClock }
 import ./warnings { Harm, Warning }
 
@@ -144,6 +144,8 @@ pub fn Session.answer(edit self, is_yes: Bool) {
     @apply(:report(@name, :start_step(question.step)), accepted: question.warning.harms)
   }
 }
+
+pub fn Session.postpone(edit self, by: Span) { @apply(:postpone(by)) }
 
 pub fn Session.serve(edit self) { @apply(:serve) }
 

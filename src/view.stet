@@ -89,6 +89,7 @@ fn handle_keys(edit session: Session, sight: Sight) {
   has_next = dish.next_step() is not none
   is_delayed = dish.held_until is some(until) and until > now
   has_limit = dish.has_begun() and dish.steps[dish.runs.size - 1].wait.longest is not none
+  is_time_set = sight.snapshot.plan.mealtime is not none
   is_all_ready = sight.snapshot.plan.dishes.all(other => other.is_ready(now))
 
   if has_next and ui.is_pressed(:enter, help: "start") { session.start(sight) }
@@ -97,6 +98,7 @@ fn handle_keys(edit session: Session, sight: Sight) {
   if has_next and is_typed('l', "late 1m") { session.report(:delay(minute)) }
   if is_delayed and is_typed('o', "on time") { session.report(:delay(0)) }
   if has_limit and is_typed('a', "allow 1m") { session.report(:allow(minute)) }
+  if is_time_set and is_typed('p', "postpone 5m") { session.postpone(5 * minute) }
   if is_all_ready and is_typed('s', "serve") { session.serve() }
 }
 
