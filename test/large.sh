@@ -24,3 +24,12 @@ seq 1000 | awk '{
 } END { print "]}" }' now="$(date +%s)" > many/plan.json
 "$PROGRAM" -k many delay 'dish 2' 1m > out
 [ "$(grep -c 'can no longer meet' out)" = 500 ]
+
+# The same plans, with a start that the finished dishes can't wait for, and an end that's too soon.
+day=$(date -d '3 days' +%F)
+"$PROGRAM" -k many at "$day" 12:00 > out
+[ "$(grep -c 'can no longer wait for dinner' out)" = 500 ]
+"$PROGRAM" -k long at "$day" 12:00 to 13:00 > out
+"$PROGRAM" -k long postpone 1h > out
+grep -q '^Quick and Slow can no longer be ready by' out
+[ "$(grep -c 'Step [0-9]* \(takes\|ends\)' out)" = 60000 ]

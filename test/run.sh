@@ -20,6 +20,15 @@ wait
 "$PROGRAM" show > out
 grep -q 'Cook  1h20m  began' out || fail "a report was lost"
 
+# So do twenty postponements, of a time that's read in the local zone.
+export TZ=EAST-2
+day=$(date -d '2 days' +%F)
+"$PROGRAM" at "$day" 13:00 to 14:00 > /dev/null
+for n in $(seq 20); do "$PROGRAM" postpone 1m > /dev/null & done
+wait
+TZ=UTC "$PROGRAM" show > out
+grep -q "^Dinner is set for $day 11:20:00 to $day 12:20:00" out || fail "a postponement was lost"
+
 # A reader waits for a process that holds the lock for a moment.
 flock state/dinner sh -c 'touch locked; sleep 1; touch releasing' &
 while [ ! -e locked ]; do sleep 0.05; done
