@@ -5,6 +5,7 @@ import ./mealtime { Mealtime }
 import ./reports { is_allowed_more }
 import ./schedule { Window }
 import ./times { Span, Time }
+import ./waits { is_due_before, is_ready_after, runs_out }
 
 const minute = 60
 
@@ -55,6 +56,11 @@ pub proof fn advice_lasts_a_minute(
   claim if schedule.outlook(eased, mealtime, later) is :impossible(conflicts) {
     every conflict in conflicts { conflict.dish() != index }
   }
+
+  meal = schedule.soonest_meal(dishes, mealtime, now)
+  prove not runs_out(eased[index], later)
+  prove not is_due_before(eased[index], meal + 60)
+  prove every dish in eased { not is_ready_after(dish, meal + 60, later) }
 }
 
 // An advised end, typed within a minute, leaves no dish too slow for it.

@@ -107,7 +107,7 @@ proof fn start_is_usable(
   i: Int,
   time: Int,
 ) {
-  require is_part_of(meal, set_window(mealtime))
+  require dishes.size == 0 or is_part_of(meal, set_window(mealtime))
   require are_tight(planned, dishes, now, meal), 0 <= d < dishes.size
   require 0 <= i < planned[d].allowed.size, is_within(time, planned[d].allowed[i])
   claim is_usable(time, dishes, mealtime, now, d, i)
@@ -135,7 +135,7 @@ proof fn every_start_is_usable(
   planned: [DishTimes],
   meal: Window,
 ) {
-  require is_part_of(meal, set_window(mealtime))
+  require dishes.size == 0 or is_part_of(meal, set_window(mealtime))
   require are_tight(planned, dishes, now, meal)
   claim every d, times in planned {
     every i, window in times.allowed {
