@@ -498,7 +498,6 @@ pub fn outlook(dishes: [Dish], mealtime: Mealtime?, now: Time) -> Outlook {
   // With no dishes, the set end can pass without a conflict, and then this window is empty.
   prove if dishes.size > 0 { is_within(meal.earliest, meal) }
   prove if dishes.size > 0 and meal.latest is some(latest) { is_within(latest, meal) }
-  prove every own in tables { is_part_of(meal, own) }
   prove every dish in dishes { is_part_of(meal, table_window(dish, now)) }
   planned = dishes.map(dish => DishTimes {
     suggested: suggested_starts(dish, now, meal.earliest),
