@@ -25,18 +25,18 @@ data Options {
 }
 
 type Command =
-  | cook(recipe: cli.File)  // follow a recipe in this terminal, or take its dish up again
-  | add(recipe: cli.File)  // add a dish that has no terminal of its own
-  | show  // print what to do next for each dish
-  | start(dish: Text)  // the dish's next step begins now
-  | done(dish: Text)  // its running step has ended early
-  | more(dish: Text, time: Text)  // its latest step needs this much longer, such as 5m
+  | cook(recipe: cli.File)         // follow a recipe in this terminal, or take its dish up again
+  | add(recipe: cli.File)          // add a dish that has no terminal of its own
+  | show                           // print what to do next for each dish
+  | start(dish: Text)              // the dish's next step begins now
+  | done(dish: Text)               // its running step has ended early
+  | more(dish: Text, time: Text)   // its latest step needs this much longer, such as 5m
   | delay(dish: Text, time: Text)  // its next step will start this much later, or with 0, on time
   | allow(dish: Text, time: Text)  // it may stand this much longer after its latest step
-  | drop(dish: Text)  // take a dish out of the plan, even if it's cooking
-  | at(time: List<Text>)  // say when dinner is: 19:00, 19:00 to 19:30, 2027-01-09 13:00 or any
-  | postpone(time: Text)  // move the set time this much later
-  | serve  // everything is on the table, so clear the plan
+  | drop(dish: Text)               // take a dish out of the plan, even if it's cooking
+  | at(time: List<Text>)           // say when dinner is, such as 19:00, 19:00 to 19:30 or any
+  | postpone(time: Text)           // move the set time this much later
+  | serve                          // everything is on the table, so clear the plan
 
 Options is cli.Cli { kitchen as "-k --kitchen FOLDER", command as "COMMAND" }
 
