@@ -3,9 +3,10 @@
 ## Open questions
 SPEC.md and the tickets leave these open, so here are the answers that the program gives today.
 
-- **How does a board with no "Dinner is at" line say how late dinner is?** "Dinner is ready. Serve it now." keeps its words, and a line below it says "It's 5m late." An empty plan and an impossible one have no dinner to measure, so they don't say.
-- **What if the advised end is a time that the clock shows twice?** It's still advised, though `at` refuses it. A later end, or `postpone`, works.
-- **Is `postpone 366d` a mistake or a refusal?** A refusal, with exit code 1, like any postponement that would set a time over 365 days ahead. The same length in a report still exits 2.
+- **What if an update removes or moves a step that has begun, or puts another before it?** It's refused, with exit code 1, since rule 1 outranks the ticket. A begun step is known by its place and its title, in any case. It can get a new title only if the file keeps its length, and adds, removes and moves no step, since otherwise it can't be told from a different step.
+- **What if an update gives a begun step another length?** The rest is accepted, and that step keeps its length and its timer, by rule 1. If it's the dish's latest step and its timer differs too, a line on standard error says so, and points to `more` and `done`. The wait after a begun step does follow the file.
+- **Does an update undo `allow`?** No, by rule 5. The allowance goes on top of the file's longest wait, and the update is refused if that passes 365 days. A step that was begun before `update` existed has no record of its allowance, so whatever its limit has over the file's is taken to be one.
+- **Does an update undo `delay`?** No, by rule 5. The delay keeps its time, and holds back whichever step is now next. While no step is left, it holds back nothing.
 
 ## Rules that must always hold
 1. A step that I've begun is never rescheduled.
@@ -17,17 +18,20 @@ SPEC.md and the tickets leave these open, so here are the answers that the progr
 7. An advised allowance, typed within a minute with nothing else reported, leaves my dish neither out of time nor too early, for another dish or for the set start.
 8. Clearing an old dinner never removes a dish that has a step running or to come, or a stated wait that hasn't run out. Nor does it clear a set time that's less than three hours past.
 9. Setting, postponing or removing the time changes no dish's steps, waits or delay, except by clearing a dinner that's over.
+10. An update changes no other dish, and neither set time.
+11. An update that's refused leaves the plan as it was.
 
 ## Other rules
 - A step that's really begun outside its wait is recorded, and marked. A wait between two steps that have both begun no longer makes the plan impossible.
 - A dish that hasn't begun leaves with the terminal that added it.
 - No start is suggested, for any dish, while dinner is impossible.
 - Dinner is planned for as soon as every dish can be ready, but not before the set start. While a step that's due hasn't begun, dinner slips with the clock. Running past the start is only late, and running past the end is a conflict, even for a dish that's done and hasn't been served.
+- A late dinner that's ready keeps "Dinner is ready. Serve it now.", and a line below it says how late it is. An empty plan and an impossible one don't say.
 - `at` exits 2 for an end that isn't after the start, or a time that the clock skips or shows twice. It exits 1 if its last time has passed or is over 365 days ahead, or if its start is before 1970. A time that makes dinner impossible is accepted.
-- `postpone` moves both times by a length of real time, even across a change of the clocks, and even if they're then still past. It exits 1 if no time is set, or if one would be over 365 days ahead.
+- `postpone` moves both times by a length of real time, even across a change of the clocks, and even if they're then still past. It exits 1 if no time is set, or if one would be over 365 days ahead, as with `postpone 366d`. That length in a report exits 2.
 - The set times outlast every terminal, and the dropping of every dish. `serve` clears them, and is accepted before the start too.
 - A dish that can't wait for the set start gets that conflict in place of one with slower dishes, only where the start is later than the slowest dish can be ready. A dish that's out of time gets neither.
-- The dishes that can't be ready by the end share one conflict, after any others. It advises the slowest one's ready time, rounded up to a whole minute, plus one.
+- The dishes that can't be ready by the end share one conflict, after any others. It advises the slowest one's ready time, rounded up to a whole minute, plus one, even if the clock shows that time twice and `at` would refuse it.
 - A step is suggested as late as it can start without holding dinner up, but a minute before its own dish's deadline where there's room.
 - The allowed starts are those of any workable plan, so starting late within them can make dinner later.
 - A dish's steps run one at a time, in order. Dishes don't compete for an oven or a cook.
@@ -35,10 +39,11 @@ SPEC.md and the tickets leave these open, so here are the answers that the progr
 - `delay` counts from the suggested start. While dinner is impossible, it counts from the start that would be suggested for a dinner at the later of the set start and the slowest dish's ready time, whatever the end. If the dish is itself too early for either, or out of time, it counts from its own earliest start. Beginning the step ends the delay.
 - The advised allowance is the least that leaves the dish neither out of time nor too early, rounded up to whole minutes, plus one. It covers the wait for the set start. The dish may still be the slower one in another's conflict, or too slow for the set end.
 - A start can't be taken back, except by dropping the dish and adding it again. So Enter asks first, and names every reason: a step is still running, its shortest wait isn't over, or the dish would be too early for another or for the set start, even if it already is. Of those two it names the one that the conflict would. The `start` command never asks.
-- The question follows the plan and the clock. It closes, and starts nothing, once no harm is left, the step has been begun from elsewhere or the plan can't be read. If a new harm arises just before Enter or y, the key asks about it and doesn't start the step.
+- The question follows the plan and the clock. It closes, and starts nothing, once no harm is left, the step has been begun from elsewhere, an update has changed which step is next or the plan can't be read. If a new harm arises just before Enter or y, the key asks about it and doesn't start the step. If an update has just put a step with another title next, the key starts nothing, and says so.
 - `serve` is refused until every dish's last step has ended.
 - Only `cook`, `add` and an `at` that sets a time clear a dinner that's over, and not if they're refused. Its times go with it. Its terminals close, as they do at `serve`. `cook` is still refused while that dish's old terminal is open.
 - Dishes are known by name, in any case, and each has at most one terminal. A dish that's taken up again keeps its recorded steps, even if the recipe's file has changed.
+- `update` gives a dish its file's steps and waits, even if that makes dinner impossible. The dish keeps its place, the spelling of its name and its terminal, and still leaves with that terminal if it hasn't begun. An update never adds a dish or clears an old dinner.
 - The file holds the constraints and not the times. Each process works those out again when it reads or changes the plan, which an open terminal does four times a second.
 - A process waits up to 5 seconds for the plan's lock, and then says that it's held. A terminal shows no times while it can't read the plan. A key that's pressed then isn't recorded, and the screen says so until the next report. A damaged plan.json is never overwritten, so remove it to start afresh.
 - The bell rings once when the plan becomes unreadable. A running timer then rings at the end that was last read, at most ten seconds late, and the screen names its step. It doesn't ring for that end again when the plan is back, though it does for anything else that's new, such as a step that's due.
