@@ -2,7 +2,7 @@
 import json { Json }
 import ./recipe { Name, Recipe, Step, Steps, Wait }
 import ./reports {
-  continues, is_allowed_more, is_begun_at, is_ended_at, is_extended, is_held_until,
+  continues, is_allowed_more, is_begun_at, is_ended_at, is_extended, is_held_until, is_updated,
 }
 import ./times { Span, Time, time_to_eat }
 
@@ -20,7 +20,7 @@ pub type Dish {
   pub readonly is_from_terminal: Bool = false,
 } where runs.size <= steps.size
   // Nothing that a cook reports moves the start of a step that has begun, or erases a wait.
-  claim every method { continues(old self, self) }
+  claim every method except [update] { continues(old self, self) }
   // A delay lasts until its cook changes it, or begins the step.
   claim every method except [hold] {
     @held_until == old @held_until or @runs.size > old @runs.size
@@ -101,4 +101,12 @@ pub fn Dish.allow(edit self, extra: Span) {
   edit wait = @steps[@runs.size - 1].wait
   longest = wait.longest else fail Refusal.keeps
   wait.longest = Span.of(longest + extra) else fail Refusal.too_long
+}
+
+// Takes the steps and waits of a corrected recipe.
+pub fn Dish.update(edit self, steps: Steps) {
+  claim if succeeds { is_updated(old self, self, steps) } else { self == old self }
+
+  if @has_begun() { fail Refusal.already_begun }
+  @steps = steps
 }

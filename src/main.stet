@@ -27,6 +27,7 @@ data Options {
 type Command =
   | cook(recipe: cli.File)         // follow a recipe in this terminal, or take its dish up again
   | add(recipe: cli.File)          // add a dish that has no terminal of its own
+  | update(recipe: cli.File)       // give a dish in the plan its file's steps and waits
   | show                           // print what to do next for each dish
   | start(dish: Text)              // the dish's next step begins now
   | done(dish: Text)               // its running step has ended early
@@ -110,6 +111,7 @@ fn run(options: Options) {
   snapshot = match options.command {
     :cook(file) => return cook(kitchen, local, read_recipe(file))
     :add(file) => kitchen.apply(:add(read_recipe(file)))
+    :update(file) => kitchen.apply(:update(read_recipe(file)))
     :show => kitchen.look()
     :start(dish) => kitchen.apply(:report(dish, :start))
     :done(dish) => kitchen.apply(:report(dish, :done))

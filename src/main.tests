@@ -1047,3 +1047,98 @@ test "every key is listed on a screen of 80 columns" with scenarios {
     expect shows(rice, "{keys}\nq quit")
   })
 }
+
+fn edit_recipe(file: Str, from: Str, to: Str) {
+  text = read_file(file) else panic("it's there")
+  expect text.contains(from)
+  write_file(file, text.replace(from, to))
+}
+
+test "an update gives a dish its file's steps, in the same place on the board" with scenarios {
+  in_the_evening(() => {
+    _ = dinner("add chicken")
+    before = dinner("add rice")
+    expect before.starts_with("Dinner is at 18:45:00")
+    expect times_of("Rinse", before).starts_with("18:23:00")
+
+    edit_recipe("chicken", "35m Roast", "45m Roast")
+    board = dinner("update chicken")
+    expect board.starts_with("Dinner is at 18:55:00, in 55m.\n\nChicken: ")
+    expect board.contains("Roast              45m  start 18:05:00")
+    expect times_of("Rinse", board).starts_with("18:33:00")
+    expect dinner("update chicken") == board and dinner("show") == board
+  })
+}
+
+test "an update can remove and add steps" with scenarios {
+  in_the_evening(() => {
+    for dish in ["beans", "chicken"] { _ = dinner("add {dish}") }
+    edit_recipe("beans", "step 5m Trim\n", "")
+    edit_recipe("beans", "at most 5m\n", "at most 5m\nstep 2m Toss with lemon\n")
+    board = dinner("update beans")
+    expect board.starts_with("Dinner is at 18:45:00") and not board.contains("Trim")
+    expect times_of("Blanch", board).starts_with("18:35:00")
+    expect times_of("Fry with garlic", board).starts_with("18:39:00")
+    expect times_of("Toss with lemon", board).starts_with("18:43:00")
+  })
+}
+
+test "an update that makes dinner impossible is accepted, and can be taken back" with scenarios {
+  in_the_evening(() => {
+    for command in ["add chicken", "at 19:00 to 19:30"] { _ = dinner(command) }
+    set_clock("18:30:00")
+    edit_recipe("chicken", "35m Roast", "55m Roast")
+    board = dinner("update chicken")
+    expect board.lines()[1] == "Chicken can no longer be ready by 19:30:00."
+    expect board.contains("Set dinner to end at 19:36:00")
+
+    edit_recipe("chicken", "55m Roast", "35m Roast")
+    expect dinner("update chicken").lines()[..2] == [
+      "Dinner is set for 19:00:00 to 19:30:00.",
+      "Dinner is at 19:15:00, in 45m, which is 15m late.",
+    ]
+  })
+}
+
+test "an updated dish keeps its spelling and its terminal, and still leaves with it"
+    with scenarios {
+  on_january_8("17:00:00", () => {
+    _ = dinner("at 19:00")
+    rice = open_terminal("rice")
+    expect shows(rice, "2m  start 18:38:00  allowed from 17:53:00")
+    edit_recipe("rice", "dish Rice", "dish RICE")
+    edit_recipe("rice", "5m to 20m", "5m to 1h")
+    _ = dinner("update rice")
+    expect shows(rice, "2m  start 18:38:00  allowed from 17:13:00")
+    expect shows(rice, "Rice (yours)") and not screen_of(rice).contains("RICE")
+
+    close_terminal(rice, :quit)
+    expect dinner("show") == "Dinner is set for 19:00:00.\nNothing is planned.\n"
+  })
+}
+
+test "an update adds no dish, and has add's words for a mistake" with scenarios {
+  in_the_evening(() => {
+    _ = dinner("add chicken")
+    saved = read_file(plan_file)
+    expect run_command("update beans") == refusal(1, "Beans isn't in the plan")
+    expect run_command("update").exit_code == 2
+
+    edit_recipe("chicken", "35m Roast", "1h 30m Roast")
+    for file in ["pie", "chicken"] {
+      result = run_command("update {file}")
+      expect result.exit_code == 2 and result == run_command("add {file}")
+    }
+
+    expect read_file(plan_file) == saved
+  })
+}
+
+test "editing a recipe's file changes nothing, even when its dish is taken up again"
+    with scenarios {
+  in_the_evening(() => {
+    _ = dinner("add chicken")
+    edit_recipe("chicken", "35m Roast", "45m Roast")
+    expect shows(open_terminal("chicken"), "Roast              35m  start")
+  })
+}

@@ -4,7 +4,9 @@ import unicode
 import ./dish { Dish, Refusal }
 import ./mealtime { Mealtime, Request, settable }
 import ./recipe { Name, Recipe }
-import ./reports { continues, is_acceptable, is_fresh, is_long_past, is_off_the_stove, is_recorded }
+import ./reports {
+  continues, is_acceptable, is_fresh, is_long_past, is_off_the_stove, is_recorded, is_updated,
+}
 import ./schedule
 import ./times { Span, Time }
 
@@ -16,6 +18,7 @@ pub type Change =
   | add(Recipe)
   // A terminal adds the dish, or takes it up as it stands if it's already there.
   | join(Recipe)
+  | update(Recipe)
   | report(name: Text, Report)
   | drop(name: Text)
   | serve
@@ -57,7 +60,7 @@ spec fn may_clear(change: Change, dish: Dish, now: Int) -> Bool {
     :drop(name) => unicode.name_key(dish.name) == unicode.name_key(name)
     :serve => is_off_the_stove(dish, now)
     :add(_) | :join(_) | :set_time(_) => is_off_the_stove(dish, now) and has_had_its_wait(dish, now)
-    :report(_, _) | :remove_time | :postpone(_) => false
+    :update(_) | :report(_, _) | :remove_time | :postpone(_) => false
   }
 }
 
@@ -88,6 +91,10 @@ spec fn is_applied_to_dishes(change: Change, before: Plan, after: Plan, now: Int
     } else {
       after == before
     }
+    :update(recipe) => before.find(recipe.name) is some(index)
+      and after.dishes.size == before.dishes.size
+      and is_updated(before.dishes[index], after.dishes[index], recipe.steps)
+      and after.dishes == before.dishes.with_item_at(index, after.dishes[index])
     :report(name, report) => before.find(name) is some(index)
       and after.dishes.size == before.dishes.size
       and is_recorded(report, before.dishes[index], after.dishes[index], now)
@@ -102,7 +109,7 @@ spec fn is_applied_to_dishes(change: Change, before: Plan, after: Plan, now: Int
 spec fn is_applied_to_time(change: Change, before: Plan, after: Plan, now: Int) -> Bool {
   match change {
     :add(_) | :join(_) if is_spent(before, now) => after.mealtime is none
-    :add(_) | :join(_) | :report(_, _) | :drop(_) => after.mealtime == before.mealtime
+    :add(_) | :join(_) | :update(_) | :report(_, _) | :drop(_) => after.mealtime == before.mealtime
     :serve | :remove_time => after.mealtime is none
     :set_time(request) => is_set_to(after, request.start, request.end, 0)
     :postpone(by) => before.mealtime is some(set) and is_set_to(after, set.start, set.end, by)
@@ -136,6 +143,7 @@ spec fn can_apply(change: Change, plan: Plan, now: Int) -> Bool {
   match change {
     :add(recipe) => is_spent(plan, now) or plan.find(recipe.name) is none
     :join(_) => true
+    :update(recipe) => plan.find(recipe.name) is some(index) and plan.dishes[index].runs.size == 0
     :report(name, report) =>
       plan.find(name) is some(index) and is_acceptable(report, plan.dishes[index], now)
     :drop(name) => plan.find(name) is not none
@@ -236,6 +244,12 @@ pub fn Plan.apply(edit self, change: Change, now: Time) {
     :join(recipe) => {
       @clear_if_over(now)
       if @find(recipe.name) is none { @dishes.push(Dish.new(recipe, is_from_terminal: true)) }
+    }
+    :update(recipe) => {
+      index = @position_of(recipe.name)
+      @dishes[index].update(recipe.steps) catch refusal {
+        fail Problem.refused(@dishes[index].name, refusal)
+      }
     }
     :report(name, report) => {
       index = @position_of(name)

@@ -93,6 +93,14 @@ pub spec fn is_allowed_more(before: Dish, after: Dish, extra: Int) -> Bool {
     and every i, step in before.steps { i == latest or after.steps[i] == step }
 }
 
+// Says that the dish has these steps and waits, and that nothing else has changed.
+pub spec fn is_updated(before: Dish, after: Dish, steps: [Step]) -> Bool {
+  is_same_dish(before, after)
+    and after.runs == before.runs
+    and after.held_until == before.held_until
+    and after.steps == steps
+}
+
 // Says that `after` is `before` with this report, and no other change.
 pub spec fn is_recorded(report: Report, before: Dish, after: Dish, now: Int) -> Bool {
   match report {
