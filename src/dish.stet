@@ -7,7 +7,12 @@ import ./reports {
 import ./times { Span, Time, time_to_eat }
 
 // A step that has begun. It ends when its timer does, unless the cook reports otherwise.
-pub data Run { start: Time, end: Time } where start <= end
+pub data Run {
+  start: Time,
+  end: Time,
+  // How much its cook has added to the recipe's longest wait after it. Old plans don't say.
+  allowance: Span? = none,
+} where start <= end
 
 pub type Dish {
   pub readonly name: Name,
@@ -19,6 +24,11 @@ pub type Dish {
   // A terminal added it, so it's only in the plan while that's open, until it begins.
   pub readonly is_from_terminal: Bool = false,
 } where runs.size <= steps.size
+  // A wait's limit includes its allowance.
+  claim every i, run in @runs {
+    if run.allowance is some(extra) and @steps[i].wait.longest is some(longest) { extra <= longest }
+  }
+
   // Nothing that a cook reports moves the start of a step that has begun, or erases a wait.
   claim every method except [update] { continues(old self, self) }
   // A delay lasts until its cook changes it, or begins the step.
@@ -63,7 +73,7 @@ pub fn Dish.begin_next(edit self, now: Time) {
   step = @next_step() else fail Refusal.no_step_left
   end = Time.of(now + step.takes) else fail Refusal.too_long
   if @is_running(now) { @finish(now) }
-  @runs.push(Run { start: now, end })
+  @runs.push(Run { start: now, end, allowance: 0 })
   @held_until = none
 }
 
@@ -101,6 +111,8 @@ pub fn Dish.allow(edit self, extra: Span) {
   edit wait = @steps[@runs.size - 1].wait
   longest = wait.longest else fail Refusal.keeps
   wait.longest = Span.of(longest + extra) else fail Refusal.too_long
+  edit run = @runs[@runs.size - 1]
+  if run.allowance is some(earlier) { run.allowance = earlier + extra }
 }
 
 // Takes the steps and waits of a corrected recipe.

@@ -1142,3 +1142,23 @@ test "editing a recipe's file changes nothing, even when its dish is taken up ag
     expect shows(open_terminal("chicken"), "Roast              35m  start")
   })
 }
+
+// Saves a plan whose soup began at 18:00:00 on 2027-01-08, and may stand for 30m.
+fn save_simmering_soup(more_fields: Str) {
+  simmer = `{"title":"Simmer","takes":300,"wait":{"shortest":0,"longest":1800}}`
+  run = `{"start":1799431200,"end":1799431500` + more_fields + "}"
+  _ = dinner("at any")  // This makes the folder.
+  write_file(
+    plan_file,
+    `{"dishes":[{"name":"Soup","steps":[` + simmer + `],"runs":[` + run + "]}]}",
+  )
+}
+
+test "a saved step need not have an allowance, but one that's over its wait's limit is damage"
+    with scenarios {
+  (field, exit_code) = each(("", 0), (`,"allowance":1800`, 0), (`,"allowance":1801`, 3))
+  on_january_8("18:00:00", () => {
+    save_simmering_soup(field)
+    expect run_command("allow soup 1m").exit_code == exit_code
+  })
+}

@@ -1,6 +1,6 @@
 // What each report does to a dish, and what it has to leave alone. The claims in dish.stet and
 // plan.stet are stated in these terms, which share no code with them.
-import ./dish { Dish }
+import ./dish { Dish, Run }
 import ./plan { Report }
 import ./recipe { Recipe, Step }
 import ./times { Span, Time }
@@ -39,6 +39,11 @@ spec fn is_no_stricter(before: Step, after: Step) -> Bool {
     }
 }
 
+spec fn keeps_allowances(before: Dish, after: Dish) -> Bool {
+  after.runs.size >= before.runs.size
+    and every i, run in before.runs { after.runs[i].allowance == run.allowance }
+}
+
 // Says that the next step began at this time with a full timer, which ended the step before it and
 // any delay.
 pub spec fn is_begun_at(before: Dish, after: Dish, now: Int) -> Bool {
@@ -49,6 +54,8 @@ pub spec fn is_begun_at(before: Dish, after: Dish, now: Int) -> Bool {
     and after.runs.size == next + 1
     and after.runs[next].start == now
     and after.runs[next].end == now + before.steps[next].takes
+    and after.runs[next].allowance == 0
+    and keeps_allowances(before, after)
     and every i, run in before.runs {
       after.runs[i].end == if i == next - 1 { max(run.start, min(run.end, now)) } else { run.end }
     }
@@ -62,6 +69,7 @@ pub spec fn is_ended_at(before: Dish, after: Dish, end: Int) -> Bool {
     and after.held_until == before.held_until
     and after.runs.size == before.runs.size
     and before.runs.size > 0
+    and keeps_allowances(before, after)
     and every i, run in before.runs {
       after.runs[i].end == if i == before.runs.size - 1 { max(run.start, end) } else { run.end }
     }
@@ -84,13 +92,26 @@ pub spec fn is_held_until(before: Dish, after: Dish, until: Time?) -> Bool {
 pub spec fn is_allowed_more(before: Dish, after: Dish, extra: Int) -> Bool {
   latest = before.runs.size - 1
   continues(before, after)
-    and after.runs == before.runs
+    and after.runs.size == before.runs.size
+    and (every i, run in before.runs {
+      is_allowance_raised(run, after.runs[i], if i == latest { extra } else { 0 })
+    })
     and after.held_until == before.held_until
     and latest >= 0
     and before.steps[latest].wait.longest is some(longest)
     and after.steps[latest].wait.longest is some(raised)
     and raised == longest + extra
     and every i, step in before.steps { i == latest or after.steps[i] == step }
+}
+
+spec fn is_allowance_raised(before: Run, after: Run, extra: Int) -> Bool {
+  after.start == before.start
+    and after.end == before.end
+    and if before.allowance is some(earlier) {
+      after.allowance is some(total) and total == earlier + extra
+    } else {
+      after.allowance is none
+    }
 }
 
 // Says that the dish has these steps and waits, and that nothing else has changed.
