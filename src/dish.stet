@@ -1,8 +1,10 @@
 // One dish: its recipe, and what its cook has reported so far.
 import json { Json }
+import unicode
 import ./recipe { Name, Recipe, Step, Steps, Wait }
 import ./reports {
   continues, is_allowed_more, is_begun_at, is_ended_at, is_extended, is_held_until, is_updated,
+  keeps_starts,
 }
 import ./times { Span, Time, time_to_eat }
 
@@ -31,6 +33,8 @@ pub type Dish {
 
   // Nothing that a cook reports moves the start of a step that has begun, or erases a wait.
   claim every method except [update] { continues(old self, self) }
+  // Nor does an update move one.
+  claim every method { keeps_starts(old self, self) }
   // A delay lasts until its cook changes it, or begins the step.
   claim every method except [hold] {
     @held_until == old @held_until or @runs.size > old @runs.size
@@ -46,6 +50,9 @@ pub table Refusal | message: Str {
   keeps           | "its wait has no limit to raise"
   too_long        | "that's too long to plan for"
 }
+
+// An update would remove or move this step, which has begun.
+pub data Displaced { position: Size, title: Name }
 
 pub fn Dish.new(recipe: Recipe, is_from_terminal: Bool = false) -> Dish {
   Dish { name: recipe.name, steps: recipe.steps, is_from_terminal }
@@ -115,10 +122,57 @@ pub fn Dish.allow(edit self, extra: Span) {
   if run.allowance is some(earlier) { run.allowance = earlier + extra }
 }
 
-// Takes the steps and waits of a corrected recipe.
+// Takes the steps and waits of a corrected recipe. A step that has begun keeps its length, its
+// timer and its allowance.
 pub fn Dish.update(edit self, steps: Steps) {
   claim if succeeds { is_updated(old self, self, steps) } else { self == old self }
 
-  if @has_begun() { fail Refusal.already_begun }
-  @steps = steps
+  if @first_displaced(steps) is some(position) {
+    fail Displaced { position, title: @steps[position].title }
+  }
+
+  var updated = copy steps, runs = copy @runs
+  for i, run in @runs {
+    allowance = run.allowance else excess(@steps[i].wait, steps[i].wait)
+    runs[i].allowance = allowance
+    updated[i].takes = @steps[i].takes
+    if steps[i].wait.longest is some(longest) {
+      updated[i].wait.longest = Span.of(longest + allowance) else fail Refusal.too_long
+    }
+  }
+
+  self = Dish { ..self, steps: updated, runs }
+}
+
+// Returns the position of the first step that has begun, and that `steps` don't have there. One
+// with a new title may be a different step, unless its length and the order of the steps both stay.
+fn Dish.first_displaced(self, steps: [Step]) -> Size? {
+  may_retitle = is_in_same_order(@steps, steps)
+  for i in 0..@runs.size {
+    step = steps.get(i) else return i
+    is_kept =
+      title_key(step) == title_key(@steps[i]) or (may_retitle and step.takes == @steps[i].takes)
+    if not is_kept { return i }
+  }
+
+  none
+}
+
+// Says that no step is added or removed, and that each has its own title or one that none had.
+fn is_in_same_order(before: [Step], after: [Step]) -> Bool {
+  if after.size != before.size { return false }
+  known = Set.of(before.map(step => title_key(step)))
+  for i, step in after {
+    if title_key(step) != title_key(before[i]) and known.has(title_key(step)) { return false }
+  }
+
+  true
+}
+
+fn title_key(step: Step) -> Text { unicode.name_key(step.title) }
+
+// Returns what a recorded limit has over a recipe's. In an old plan, that may be an allowance.
+fn excess(recorded: Wait, written: Wait) -> Span {
+  limit = recorded.longest else return 0
+  max(limit - (written.longest else limit), 0)
 }

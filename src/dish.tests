@@ -1,3 +1,4 @@
+import ./recipe
 import ./samples { begun_at, dish_of, rice_text, salad_text }
 
 test "a step runs until its timer ends, and the dish is ready after the last" {
@@ -79,4 +80,56 @@ test "a report that reaches past the limits of time is refused" {
   expect rice.allow(365 * 24 * 3600 - 599) fails :too_long
   expect rice == begun_at(rice_text, [0])
   expect rice.allow(365 * 24 * 3600 - 600) succeeds
+}
+
+fn steps_of(lines: Str) -> Steps { recipe.parse("dish Any\n{lines}").steps }
+
+test "an update changes what's to come, and the waits, but no timer or delay" {
+  var rice = begun_at(rice_text, [0])
+  rice.extend(60, 0)
+  rice.hold(600)
+  rice.update(steps_of("step 9m RINSE\nwait 1m to 5m\nstep 1m Toast\nstep 20m Simmer"))
+  expect rice.steps == steps_of("step 2m RINSE\nwait 1m to 5m\nstep 1m Toast\nstep 20m Simmer")
+  expect rice.runs == [Run { start: 0, end: 180, allowance: 0 }] and rice.held_until == 600
+}
+
+test "an update can't remove or move a step that has begun" {
+  (lines, position) = each(
+    ("step 2m Rinse", 1),
+    ("step 15m Simmer", 0),
+    ("step 2m Simmer\nstep 15m Rinse", 0),
+    ("step 2m Rinse\nstep 15m Soak\nstep 15m Simmer", 1),
+    ("step 2m Rinse\nstep 10m Steam", 1),
+    ("step 2m Measure\nstep 15m Rinse", 0),
+    ("step 2m Measure\nstep 15m Rinse well\nstep 15m Boil", 0),
+  )
+
+  var rice = begun_at(rice_text, [0, 5])
+  displaced = Displaced { position, title: rice.steps[position].title }
+  expect rice.update(steps_of(lines)) fails Displaced(step) and step == displaced
+  expect rice == begun_at(rice_text, [0, 5])
+}
+
+test "a step that has begun can get a new title, even one of two that share theirs" {
+  var risotto = begun_at("dish Risotto\nstep 1m Stir\nstep 5m Simer\nstep 1m Stir", [0])
+  steps = steps_of("step 1m Stir gently\nstep 6m Simmer\nstep 1m Stir")
+  risotto.update(steps)
+  expect risotto.steps == steps
+}
+
+test "an allowance stays on top of each new limit, and outlasts having none" {
+  var rice = begun_at(rice_text, [0])
+  rice.allow(60)
+  for (wait, longest) in [
+    ("at most 10m", some(660)),
+    ("at least 1m", none),
+    ("1m to 2m", some(180)),
+  ] {
+    rice.update(steps_of("step 2m Rinse\nwait {wait}"))
+    expect rice.steps[0].wait.longest == longest
+  }
+
+  before = copy rice
+  expect rice.update(steps_of("step 2m Rinse\nwait at most 365d")) fails Refusal.too_long
+  expect rice == before
 }

@@ -1162,3 +1162,59 @@ test "a saved step need not have an allowance, but one that's over its wait's li
     expect run_command("allow soup 1m").exit_code == exit_code
   })
 }
+
+test "an update from a third terminal shows on every screen, while its dish cooks" with scenarios {
+  in_the_evening(() => {
+    cooks = [open_terminal("chicken"), open_terminal("rice")]
+    set_clock("18:00:00")
+    _ = dinner("start chicken")
+    set_clock("18:02:00")
+    edit_recipe("chicken", "35m Roast", "45m Roast")
+    _ = dinner("update chicken")
+    for cook in cooks {
+      expect shows(cook, "Dinner is at 18:55:00") and shows(cook, "(yours)")
+      expect shows(cook, "began 18:00:00  ends 18:05:00")
+      expect shows(cook, "45m  start 18:05:00  allowed 18:05:00 to 18:35:00")
+      expect shows(cook, "2m  start 18:33:00")
+    }
+  })
+}
+
+test "an update that drops a begun step is refused, and says which" with scenarios {
+  while_beans_are_too_early(() => {
+    saved = read_file(plan_file)
+    edit_recipe("beans", "step 5m Trim\n", "")
+    expect run_command("update beans")
+      == refusal(1, "Beans: Trim has already begun, so it has to stay as step 1")
+    expect read_file(plan_file) == saved
+  })
+}
+
+test "an update doesn't bring back a conflict that an allowance ended" with scenarios {
+  while_beans_are_too_early(() => {
+    mended = dinner("allow beans 14m")
+    expect mended.starts_with("Dinner is at 18:45:00") and dinner("update beans") == mended
+  })
+}
+
+test "an update keeps an allowance that an old plan has only in its wait" with scenarios {
+  on_january_8("18:00:00", () => {
+    save_simmering_soup("")
+    _ = dinner("at 19:00")
+    write_file("soup", "dish Soup\nstep 5m Simmer\nwait at most 20m")
+    expect dinner("update soup").contains("then it waits at most 30m")
+    edit_recipe("soup", "20m", "15m")
+    expect dinner("update soup").contains("then it waits at most 25m")
+  })
+}
+
+test "an update neither clears an old dinner nor closes its terminal" with scenarios {
+  with_soup_left_out(soup => {
+    set_clock("21:20:00")
+    expect run_command("update rice") == refusal(1, "Rice isn't in the plan")
+    edit_recipe("soup", "Simmer", "Simmer\nstep 5m Reheat")
+    board = dinner("update soup")
+    expect board.starts_with("Dinner is at 21:25:00") and board.contains("began 18:00:00")
+    expect shows(soup, "Soup (yours): Start Reheat now.")
+  })
+}

@@ -1,11 +1,12 @@
 // The dishes of one dinner and the time that's set for it, and every way that they can change.
 import json { Json }
 import unicode
-import ./dish { Dish, Refusal }
+import ./dish { Dish, Displaced, Refusal }
 import ./mealtime { Mealtime, Request, settable }
 import ./recipe { Name, Recipe }
 import ./reports {
-  continues, is_acceptable, is_fresh, is_long_past, is_off_the_stove, is_recorded, is_updated,
+  can_update, continues, keeps_reports, is_acceptable, is_fresh, is_long_past, is_off_the_stove,
+  is_recorded, is_updated,
 }
 import ./schedule
 import ./times { Span, Time }
@@ -41,17 +42,19 @@ pub type Problem =
   | unknown_dish(Text)
   | not_ready(Name)
   | refused(Name, Refusal)
+  | displaced(Name, Displaced)
   | no_time_set
   | time_has_passed
   | time_out_of_range
 
 // Says that every dish that was cooking is still there, with its waits and its begun steps' starts,
-// unless this change may clear it away.
+// unless this change may clear it away. An update may change the waits, but nothing that was
+// reported.
 pub spec fn keeps_cooking(change: Change, before: Plan, after: Plan, now: Int) -> Bool {
   every dish in before.dishes {
-    dish.runs.size == 0
-      or may_clear(change, dish, now)
-      or any later in after.dishes { continues(dish, later) }
+    dish.runs.size == 0 or may_clear(change, dish, now) or any later in after.dishes {
+      if change is :update(_) { keeps_reports(dish, later) } else { continues(dish, later) }
+    }
   }
 }
 
@@ -143,7 +146,8 @@ spec fn can_apply(change: Change, plan: Plan, now: Int) -> Bool {
   match change {
     :add(recipe) => is_spent(plan, now) or plan.find(recipe.name) is none
     :join(_) => true
-    :update(recipe) => plan.find(recipe.name) is some(index) and plan.dishes[index].runs.size == 0
+    :update(recipe) =>
+      plan.find(recipe.name) is some(index) and can_update(plan.dishes[index], recipe.steps)
     :report(name, report) =>
       plan.find(name) is some(index) and is_acceptable(report, plan.dishes[index], now)
     :drop(name) => plan.find(name) is not none
@@ -247,8 +251,11 @@ pub fn Plan.apply(edit self, change: Change, now: Time) {
     }
     :update(recipe) => {
       index = @position_of(recipe.name)
-      @dishes[index].update(recipe.steps) catch refusal {
-        fail Problem.refused(@dishes[index].name, refusal)
+      @dishes[index].update(recipe.steps) catch e {
+        fail match e {
+          Refusal(refusal) => Problem.refused(@dishes[index].name, refusal)
+          Displaced(step) => Problem.displaced(@dishes[index].name, step)
+        }
       }
     }
     :report(name, report) => {

@@ -1,5 +1,6 @@
 // What each report does to a dish, and what it has to leave alone. The claims in dish.stet and
 // plan.stet are stated in these terms, which share no code with them.
+import unicode
 import ./dish { Dish, Run }
 import ./plan { Report }
 import ./recipe { Recipe, Step }
@@ -19,8 +20,24 @@ pub spec fn continues(before: Dish, after: Dish) -> Bool {
   is_same_dish(before, after)
     and after.steps.size == before.steps.size
     and (every i, step in before.steps { is_no_stricter(step, after.steps[i]) })
-    and after.runs.size >= before.runs.size
+    and keeps_starts(before, after)
+}
+
+pub spec fn keeps_starts(before: Dish, after: Dish) -> Bool {
+  after.runs.size >= before.runs.size
     and every i, run in before.runs { after.runs[i].start == run.start }
+}
+
+// Says that `after` is the same dish, with all that its cook has reported, whatever its steps are.
+pub spec fn keeps_reports(before: Dish, after: Dish) -> Bool {
+  is_same_dish(before, after)
+    and after.held_until == before.held_until
+    and after.runs.size == before.runs.size
+    and every i, run in before.runs {
+      after.runs[i].start == run.start
+        and after.runs[i].end == run.end
+        and (run.allowance is none or after.runs[i].allowance == run.allowance)
+    }
 }
 
 spec fn is_same_dish(before: Dish, after: Dish) -> Bool {
@@ -114,12 +131,68 @@ spec fn is_allowance_raised(before: Run, after: Run, extra: Int) -> Bool {
     }
 }
 
-// Says that the dish has these steps and waits, and that nothing else has changed.
+// Says that the dish has these steps and waits, except that a begun step keeps its length and has
+// its allowance on top, and that nothing else has changed.
 pub spec fn is_updated(before: Dish, after: Dish, steps: [Step]) -> Bool {
-  is_same_dish(before, after)
-    and after.runs == before.runs
-    and after.held_until == before.held_until
-    and after.steps == steps
+  keeps_reports(before, after) and after.steps.size == steps.size and every i, step in steps {
+    if i < before.runs.size {
+      extra = allowance_for(before, i, step)
+      is_begun_as(after.steps[i], step, before.steps[i].takes, extra)
+        and after.runs[i].allowance is some(kept)
+        and kept == extra
+    } else {
+      after.steps[i] == step
+    }
+  }
+}
+
+spec fn is_begun_as(step: Step, written: Step, takes: Int, extra: Int) -> Bool {
+  step.title == written.title
+    and step.takes == takes
+    and step.wait.shortest == written.wait.shortest
+    and if written.wait.longest is some(longest) {
+      step.wait.longest is some(raised) and raised == longest + extra
+    } else {
+      step.wait.longest is none
+    }
+}
+
+// Returns a begun step's allowance, or if none was recorded, the least that keeps its limit.
+spec fn allowance_for(dish: Dish, i: Int, written: Step) -> Int {
+  if dish.runs[i].allowance is some(extra) { return extra }
+  if dish.steps[i].wait.longest is some(limit)
+      and written.wait.longest is some(lower)
+      and lower < limit {
+    return limit - lower
+  }
+
+  0
+}
+
+// Says that `steps` have each begun step in its place, with room for its allowance.
+pub spec fn can_update(dish: Dish, steps: [Step]) -> Bool {
+  every i in 0..dish.runs.size {
+    is_in_place(dish.steps, steps, i)
+      and if steps[i].wait.longest is some(longest) {
+        longest + allowance_for(dish, i, steps[i]) <= 365 * 24 * 60 * 60
+      }
+  }
+}
+
+pub spec fn is_in_place(before: [Step], after: [Step], i: Int) -> Bool {
+  0 <= i < min(before.size, after.size)
+    and (is_titled_alike(before[i], after[i])
+      or (after[i].takes == before[i].takes and moves_no_step(before, after)))
+}
+
+pub spec fn moves_no_step(before: [Step], after: [Step]) -> Bool {
+  after.size == before.size and every i, step in after {
+    is_titled_alike(before[i], step) or every other in before { not is_titled_alike(other, step) }
+  }
+}
+
+spec fn is_titled_alike(one: Step, other: Step) -> Bool {
+  unicode.name_key(one.title) == unicode.name_key(other.title)
 }
 
 // Says that `after` is `before` with this report, and no other change.
