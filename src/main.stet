@@ -104,6 +104,16 @@ fn cook(kitchen: Kitchen, local: Zone, recipe: Recipe) {
   Console.print(session.farewell())
 }
 
+fn update(kitchen: Kitchen, recipe: Recipe) -> Snapshot {
+  snapshot = kitchen.apply(:update(recipe))
+  own = snapshot.plan.find(recipe.name) else panic("it was just updated")
+  if messages.for_kept_timer(snapshot.plan.dishes[own], recipe) is some(message) {
+    io.print_error("dinner: {message}")
+  }
+
+  snapshot
+}
+
 fn run(options: Options) {
   folder = options.kitchen?.path() else default_folder()
   kitchen = Kitchen { folder }
@@ -111,7 +121,7 @@ fn run(options: Options) {
   snapshot = match options.command {
     :cook(file) => return cook(kitchen, local, read_recipe(file))
     :add(file) => kitchen.apply(:add(read_recipe(file)))
-    :update(file) => kitchen.apply(:update(read_recipe(file)))
+    :update(file) => update(kitchen, read_recipe(file))
     :show => kitchen.look()
     :start(dish) => kitchen.apply(:report(dish, :start))
     :done(dish) => kitchen.apply(:report(dish, :done))

@@ -1218,3 +1218,20 @@ test "an update neither clears an old dinner nor closes its terminal" with scena
     expect shows(soup, "Soup (yours): Start Reheat now.")
   })
 }
+
+test "an update says so if it couldn't give the latest step its new length" with scenarios {
+  in_the_evening(() => {
+    for command in ["add chicken", "start chicken", "start chicken"] { _ = dinner(command) }
+    before = dinner("more chicken 1m")
+    expect dinner("update chicken") == before
+
+    edit_recipe("chicken", "35m Roast", "45m Roast")
+    expect run_command("update chicken") == CommandResult {
+      stdout: before,
+      stderr: "dinner: Roast has already begun, so it stays at 36m. Only more or done changes that.\n",
+    }
+
+    longer = dinner("more chicken 9m")
+    expect dinner("update chicken") == longer
+  })
+}

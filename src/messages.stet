@@ -1,7 +1,10 @@
 // What a cook is told when something can't be done, or was done unasked.
 import io
+import ./dish { Dish }
 import ./kitchen { Trouble }
 import ./plan { Problem }
+import ./recipe { Recipe }
+import ./times { span_text }
 
 pub const dinner_was_cleared = "The last dinner was cleared, since it ended hours ago."
 
@@ -17,6 +20,16 @@ pub fn for_problem(problem: Problem) -> Text {
     :time_has_passed => "that time has passed"
     :time_out_of_range => "dinner can't be set over 365 days ahead, or before 1970"
   }
+}
+
+// A cook who has updated the length of the latest step to begin may think that its timer has moved.
+pub fn for_kept_timer(updated: Dish, recipe: Recipe) -> Text? {
+  run = try updated.runs.last()
+  latest = updated.runs.size - 1
+  step = recipe.steps[latest]
+  timer = run.end - run.start
+  if step.takes == updated.steps[latest].takes or step.takes == timer { return none }
+  "{step.title} has already begun, so it stays at {span_text(timer)}. Only more or done changes that."
 }
 
 pub fn for_trouble(trouble: Trouble) -> Text {
