@@ -253,7 +253,7 @@ pub fn shortest_chain(dish: Dish, step_count: Size, now: Time) -> Chain {
 }
 
 fn holdup(dish: Dish, now: Time) -> Anchor {
-  free = max(now, dish.held_until else now)
+  free = dish.free_from(now)
   if dish.runs.last() is some(run) {
     step = dish.steps[dish.runs.size - 1]
     if run.end + step.wait.shortest > free { return :run(step.title, run.end, step.wait.shortest) }

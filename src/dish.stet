@@ -62,6 +62,11 @@ pub fn Dish.has_begun(self) -> Bool { @runs.size > 0 }
 
 pub fn Dish.next_step(self) -> read Step? { @steps.get(@runs.size) }
 
+// Returns when the cook can move on. A delay holds nothing back if an update has left no step.
+pub fn Dish.free_from(self, now: Time) -> Time {
+  if @runs.size < @steps.size and @held_until is some(until) { max(now, until) } else { now }
+}
+
 pub fn Dish.is_running(self, now: Time) -> Bool { @runs.last() is some(run) and now < run.end }
 
 pub fn Dish.is_ready(self, now: Time) -> Bool { @runs.size == @steps.size and not @is_running(now) }

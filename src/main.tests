@@ -1235,3 +1235,18 @@ test "an update says so if it couldn't give the latest step its new length" with
     expect dinner("update chicken") == longer
   })
 }
+
+test "a delay outlasts every update, but holds nothing back while no step is left" with scenarios {
+  in_the_evening(() => {
+    for command in ["add rice", "start rice"] { _ = dinner(command) }
+    delayed = dinner("delay rice 20m")
+    expect times_of("Simmer", delayed).starts_with("18:22:00") and dinner("update rice") == delayed
+
+    write_file("rinse", "dish Rice\nstep 2m Rinse\nwait at most 5m")
+    expect dinner("update rinse").starts_with("Dinner is at 18:02:00")
+    expect dinner("update rice") == delayed
+
+    _ = dinner("update rinse")
+    expect offered_keys(open_terminal("rice")) == ["d", "m", "a"]
+  })
+}

@@ -43,7 +43,13 @@ fn SmallDish.dish(self, name: Str) -> Dish {
     dish.begin_next(start * unit)
   }
 
-  if @held is some(until) and dish.runs.size < steps.size { dish.hold(until * 2 * unit) }
+  // An update can remove the step that was delayed.
+  if @held is some(until) {
+    dish.update(steps + [Step { title: "Garnish", takes: 0 }])
+    dish.hold(until * 2 * unit)
+    dish.update(steps)
+  }
+
   dish
 }
 

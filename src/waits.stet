@@ -3,6 +3,7 @@
 import ./dish { Dish }
 import ./mealtime { Mealtime }
 import ./recipe { Step }
+import ./times { Time }
 
 // `times` has the start of each of the dish's steps, and then the time that it's served.
 pub spec fn is_workable(dish: Dish, now: Int, times: [Int]) -> Bool {
@@ -55,7 +56,7 @@ pub spec fn is_in_time(dish: Dish, now: Int, times: [Int], i: Int) -> Bool {
   if not (0 <= i <= dish.steps.size and i < times.size) { return false }
   if i < dish.runs.size { return times[i] == dish.runs[i].start }
   if times[i] < now { return false }
-  if dish.held_until is some(until) and times[i] < until { return false }
+  if delay_of(dish) is some(until) and times[i] < until { return false }
   if i == 0 { return true }
 
   step = dish.steps[i - 1]
@@ -64,11 +65,16 @@ pub spec fn is_in_time(dish: Dish, now: Int, times: [Int], i: Int) -> Bool {
   waited >= step.wait.shortest and if step.wait.longest is some(longest) { waited <= longest }
 }
 
+// A delay is of the next step, so it counts only while there is one.
+spec fn delay_of(dish: Dish) -> Time? {
+  if dish.runs.size < dish.steps.size { dish.held_until } else { none }
+}
+
 // The rest adds up a dish's remaining steps and waits, as a cook would by hand.
 
 // Returns the soonest that the dish could start this step, or after the last, be served.
 pub spec fn soonest(dish: Dish, now: Int, step: Int) -> Int {
-  free = max(now, dish.held_until else now)
+  free = max(now, delay_of(dish) else now)
   begun = dish.runs.size
   rested = if begun == 0 {
     free
