@@ -34,6 +34,18 @@ fn question_about(name: Str, step: Size, snapshot: Snapshot, zone: Zone) -> Ques
   Question { step, title: dish.steps[step].title, warning }
 }
 
+data StepChanged { title: Text }
+
+// Fails if the change is a start, and an update has put another step where the cook saw theirs.
+fn check_step(change: Change, shown: Dish?, snapshot: Snapshot) {
+  :report(name, :start_step(position)) = change else return
+  dish = snapshot.plan.dishes[snapshot.plan.find(name) else return]
+  next = dish.next_step() else return
+  if dish.runs.size == position and next.title != shown?.steps[position].title {
+    fail StepChanged { title: next.title }
+  }
+}
+
 // Fails with the question to ask, if the change is a start with a harm that wasn't accepted.
 fn check_harms(change: Change, accepted: [Harm], snapshot: Snapshot, zone: Zone) {
   :report(name, :start_step(step)) = change else return
@@ -44,7 +56,7 @@ fn check_harms(change: Change, accepted: [Harm], snapshot: Snapshot, zone: Zone)
 // A reason for the cook to look up from the stove.
 type Call =
   | timer_rang(end: Time)
-  | step_is_due(step: Size)
+  | step_is_due(step: Size, title: Text)
   | plan_is_impossible
   | plan_is_unreadable
   | dinner_is_ready
@@ -76,7 +88,10 @@ fn Sight.calls(self) -> List<Call> {
     calls.push(:timer_rang(run.end))
   }
 
-  if @board.cards[@own].advice.tone is :due { calls.push(:step_is_due(@dish().runs.size)) }
+  if @board.cards[@own].advice.tone is :due and @dish().next_step() is some(step) {
+    calls.push(:step_is_due(@dish().runs.size, step.title))
+  }
+
   if @board.overview.any(line => line.tone is :trouble) { calls.push(:plan_is_impossible) }
   if @board.overview.any(line => line.tone is :due) { calls.push(:dinner_is_ready) }
   calls
@@ -166,12 +181,13 @@ pub fn Session.farewell(edit self) -> Text {
   }
 }
 
-// The screen may be out of date by now, so a start's harms are worked out again under the lock.
+// The screen may be out of date by now, so a start's step and harms are checked again under the
+// lock.
 fn Session.apply(edit self, change: Change, accepted: [Harm] = []) {
-  snapshot = @kitchen.apply_checked(
-    change,
-    latest => check_harms(change, accepted, latest, @zone),
-  ) catch e {
+  snapshot = @kitchen.apply_checked(change, latest => {
+    check_step(change, @last_read, latest)
+    check_harms(change, accepted, latest, @zone)
+  }) catch e {
     // Otherwise each key that was typed behind this one would wait for the lock too.
     if e is io.Error(error) and error.reason is :busy { @lose_sight(messages.for_file(error)) }
     @notice = match e {
@@ -179,6 +195,7 @@ fn Session.apply(edit self, change: Change, accepted: [Harm] = []) {
         @question = question
         return
       }
+      StepChanged(next) => "Nothing was started, because the next step is now {next.title}."
       plan.Problem(problem) => messages.for_problem(problem)
       kitchen.Trouble(trouble) => messages.for_trouble(trouble)
       // A save can fail after it has taken effect, so the board is what tells.
@@ -197,8 +214,9 @@ fn Session.apply(edit self, change: Change, accepted: [Harm] = []) {
 }
 
 fn Session.see(edit self, snapshot: Snapshot) {
-  if @question is some(open) {
-    @question = question_about(@name, open.step, snapshot, @zone)
+  if @question.take() is some(open) {
+    latest = question_about(@name, open.step, snapshot, @zone)
+    if latest?.title == open.title { @question = latest }
   }
 
   own = @find_own(snapshot) else {

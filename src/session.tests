@@ -91,6 +91,7 @@ type Happening =
   | rice_is_started
   | time_is_set
   | time_is_removed
+  | rice_keeps_less
 
 fn Kitchen.go_through(self, happening: Happening) {
   _ = match happening {
@@ -104,6 +105,11 @@ fn Kitchen.go_through(self, happening: Happening) {
     :rice_is_started => @apply(:report("rice", :start))
     :time_is_set => @apply(:set_time(Request { start: Clock.now().seconds() + 3600 }))
     :time_is_removed => @apply(:remove_time)
+    :rice_keeps_less => @apply(
+      :update(
+        recipe.parse("dish Rice\nstep 2m Rinse\nwait 4m to 4m\nstep 5m Simmer\nwait at most 1m")
+      )
+    )
   } catch plan.Problem(_) {
     return
   }
@@ -171,4 +177,46 @@ test "a question closes when the plan can't be read, since it can't be kept true
   io.save("kitchen/plan.json", "[")
   _ = session.check_for_news()
   expect session.question is none
+}
+
+const soaked_rice = "dish Rice\nstep 2m Rinse\nstep 5m Soak\nstep 15m Simmer"
+
+// Returns a screen that asks whether to start Simmer, while Rinse is running.
+fn asked_about_simmer() -> Session {
+  _ = shared_kitchen().apply(:add(recipe.parse(rice_text)))
+  var session = session_for("Rice")
+  for _ in 0..2 { session.start(session.sight()) }
+  expect session.question?.title == "Simmer"
+  session
+}
+
+test "a question closes if an update replaces or removes its step" {
+  var session = asked_about_simmer()
+  _ = session.kitchen.apply(:update(recipe.parse(each(soaked_rice, "dish Rice\nstep 2m Rinse"))))
+  _ = session.check_for_news()
+  expect session.question is none
+}
+
+test "a key on a screen that's out of date can't start a step that an update has put in" {
+  var session = asked_about_simmer()
+  is_asked = each(false, true)
+  if not is_asked {
+    _ = tasks.sleep(2m)
+    _ = session.check_for_news()
+  }
+
+  updated = session.kitchen.apply(:update(recipe.parse(soaked_rice))).plan
+  if is_asked { session.answer(true) } else { session.start(session.sight()) }
+  expect session.notice == "Nothing was started, because the next step is now Soak."
+  expect session.kitchen.look().plan == updated and session.question is none
+}
+
+test "the bell rings for an update just if it makes another step due" {
+  kitchen = shared_kitchen()
+  _ = kitchen.apply(:add(recipe.parse(fish_text)))
+  var session = session_for("Fish")
+  _ = kitchen.apply(:update(recipe.parse("dish Fish\nstep 40m Bake")))
+  expect not session.check_for_news()
+  _ = kitchen.apply(:update(recipe.parse("dish Fish\nstep 5m Gut\nstep 40m Bake")))
+  expect session.bells_within(5) == 1
 }
