@@ -141,6 +141,23 @@ test "cooks who join and report at once lose nothing" {
   expect dishes[0].runs[0].end - dishes[0].runs[0].start == 33 * 60
 }
 
+test "cooks who update and report at once lose nothing" {
+  kitchen = kitchen_with_fish()
+  _ = kitchen.apply(:report("fish", :start))
+  corrected = recipe.parse("dish Fish\nstep 30m Bake\nwait at most 10m\nstep 1m Plate")
+  simulate(only: [], () => {
+    _ = tasks.map([60, 120, 180], extra => {
+      _ = kitchen.apply(:report("fish", :allow(extra)))
+      _ = kitchen.apply(:update(corrected))
+      _ = kitchen.apply(:report("fish", :more(extra)))
+    })
+  })
+
+  fish = kitchen.look().plan.dishes[0]
+  expect fish.steps.size == 2 and fish.steps[0].wait.longest == 16 * 60
+  expect fish.runs[0].end - fish.runs[0].start == 36 * 60
+}
+
 test "cooks who arrive together clear an old dinner once, and keep each other's dishes" {
   kitchen = kitchen_with_fish()
   _ = kitchen.apply(:report("fish", :start))

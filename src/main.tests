@@ -97,6 +97,7 @@ test "a damaged plan is never overwritten" with scenarios {
 table Sample | arguments: Str {
   show       | "show"
   add        | "add salad"
+  update     | "update pilaf"
   start      | "start rice"
   done       | "done fish"
   more       | "more fish 2m"
@@ -112,6 +113,7 @@ table Sample | arguments: Str {
 fn while_fish_bakes(scene: fn()) {
   in_kitchen(() => {
     for command in ["add fish", "add rice", "start fish"] { _ = dinner(command) }
+    write_file("pilaf", "dish Rice\nstep 3m Toast\nstep 15m Simmer")
     scene()
   })
 }
@@ -125,7 +127,9 @@ test "two commands at once act as if one ran after the other" (first: Sample, se
 }
 
 test "whatever fails, a report is saved whole or not at all" with scenarios {
-  while_fish_bakes(() => check_all_or_nothing(each("add salad", "more fish 2m", "drop rice")))
+  while_fish_bakes(
+    () => check_all_or_nothing(each("add salad", "update pilaf", "more fish 2m", "drop rice"))
+  )
 }
 
 fn screen_of(cook: HostProcess) -> Text {

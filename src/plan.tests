@@ -170,3 +170,25 @@ test "an old set time doesn't clear a dish that's still to be cooked" {
   plan.apply(:set_time(Request { start: 90_000 }), 86_400)
   expect plan.dishes == fish_and_rice().dishes
 }
+
+test "whatever was reported, an update back to the first recipe restores the plan" (
+  small: SmallDinner,
+  other: SmallDinner,
+) {
+  var plan = Plan { dishes: small.dishes(), mealtime: small.each_mealtime() }
+  for dish in copy plan.dishes {
+    plan.apply(:report(dish.name, :allow(7)), small.now()) catch :refused(_, _) {}
+    before = copy plan
+    for wrong in other.dishes() {
+      plan.apply(
+        :update(Recipe { name: dish.name, steps: wrong.steps }),
+        small.now(),
+      ) catch :displaced(_, _) {
+        continue
+      }
+
+      plan.apply(:update(Recipe { name: dish.name, steps: dish.steps }), small.now())
+      expect plan == before
+    }
+  }
+}

@@ -33,3 +33,17 @@ day=$(date -d '3 days' +%F)
 "$PROGRAM" -k long postpone 1h > out
 grep -q '^Quick and Slow can no longer be ready by' out
 [ "$(grep -c 'Step [0-9]* \(takes\|ends\)' out)" = 60000 ]
+
+# An update that retitles every one of 20,000 steps, when all but the last have begun.
+mkdir begun
+seq 19999 | awk '{
+  steps = steps "{\"title\":\"Old " $1 "\",\"takes\":60},"
+  runs = runs (NR == 1 ? "" : ",") "{\"start\":0,\"end\":60}"
+} END {
+  print "{\"dishes\":[{\"name\":\"Quick\",\"steps\":[" steps "{\"title\":\"Last\",\"takes\":1}],\"runs\":[" runs "]}]}"
+}' > begun/plan.json
+"$PROGRAM" -k begun update quick > out
+[ "$(grep -c '^  Step [0-9]* .* began' out)" = 19999 ]
+recipe Slow 1m > slow
+"$PROGRAM" -k long update slow > out
+[ "$(grep -c '^  Step [0-9]* *1m' out)" = 40000 ]

@@ -20,7 +20,17 @@ wait
 "$PROGRAM" show > out
 grep -q 'Cook  1h20m  began' out || fail "a report was lost"
 
-# So do twenty postponements, of a time that's read in the local zone.
+# Nor are any lost to twenty updates of the same dish.
+printf 'dish Dish 2\nstep 1h Cook\nstep 1m Plate\n' > recipe2
+for n in $(seq 20); do
+  "$PROGRAM" more 'dish 2' 2m > /dev/null &
+  "$PROGRAM" update recipe2 > /dev/null &
+done
+wait
+"$PROGRAM" show > out
+grep -q 'Cook   1h40m  began' out && grep -q Plate out || fail "a report or the update was lost"
+
+# Twenty postponements all count too, of a time that's read in the local zone.
 export TZ=EAST-2
 day=$(date -d '2 days' +%F)
 "$PROGRAM" at "$day" 13:00 to 14:00 > /dev/null
