@@ -3,8 +3,8 @@ import json { Json }
 import unicode
 import ./recipe { Name, Recipe, Step, Steps, Wait }
 import ./reports {
-  continues, is_allowed_more, is_begun_at, is_ended_at, is_extended, is_held_until, is_updated,
-  keeps_starts,
+  can_update, continues, is_allowed_more, is_begun_at, is_ended_at, is_extended, is_held_until,
+  is_in_place, is_updated, keeps_starts, moves_no_step,
 }
 import ./times { Span, Time, time_to_eat }
 
@@ -131,6 +131,13 @@ pub fn Dish.allow(edit self, extra: Span) {
 // timer and its allowance.
 pub fn Dish.update(edit self, steps: Steps) {
   claim if succeeds { is_updated(old self, self, steps) } else { self == old self }
+  claim succeeds == can_update(old self, steps)
+
+  // No step is skipped by being moved into the place of one that has begun.
+  claim every i in 0..@runs.size {
+    title_key(@steps[i]) == title_key((old self).steps[i])
+      or every step in (old self).steps { step.title != @steps[i].title }
+  }
 
   if @first_displaced(steps) is some(position) {
     fail Displaced { position, title: @steps[position].title }
@@ -152,6 +159,12 @@ pub fn Dish.update(edit self, steps: Steps) {
 // Returns the position of the first step that has begun, and that `steps` don't have there. One
 // with a new title may be a different step, unless its length and the order of the steps both stay.
 fn Dish.first_displaced(self, steps: [Step]) -> Size? {
+  claim if result is some(i) {
+    i < @runs.size and not is_in_place(@steps, steps, i)
+  } else {
+    every i in 0..@runs.size { is_in_place(@steps, steps, i) }
+  }
+
   may_retitle = is_in_same_order(@steps, steps)
   for i in 0..@runs.size {
     step = steps.get(i) else return i
@@ -165,6 +178,8 @@ fn Dish.first_displaced(self, steps: [Step]) -> Size? {
 
 // Says that no step is added or removed, and that each has its own title or one that none had.
 fn is_in_same_order(before: [Step], after: [Step]) -> Bool {
+  claim result == moves_no_step(before, after)
+
   if after.size != before.size { return false }
   known = Set.of(before.map(step => title_key(step)))
   for i, step in after {

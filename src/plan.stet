@@ -226,6 +226,15 @@ pub fn Plan.apply(edit self, change: Change, now: Time) {
     }
   }
 
+  // Correcting a recipe disturbs nobody else, and neither adds a dish nor clears one away.
+  claim if change is :update(recipe) {
+    @mealtime == (old self).mealtime
+      and @dishes.size == (old self).dishes.size
+      and every i, dish in (old self).dishes {
+        unicode.name_key(dish.name) == unicode.name_key(recipe.name) or @dishes[i] == dish
+      }
+  }
+
   // A dinner that's still to come isn't thrown out for a new dish or a new time.
   claim if change is not :drop(_) | :serve
       and (old self).mealtime is some(set)
