@@ -1254,3 +1254,55 @@ test "a delay outlasts every update, but holds nothing back while no step is lef
     expect offered_keys(open_terminal("rice")) == ["d", "m", "a"]
   })
 }
+
+const bread_text = """
+  dish Bread
+  step 5m Knead
+  step 1h Rise
+  step 2m Knead
+  step 45m Rise
+  step 30m Bake
+
+  """
+
+// The bread's first Knead begins at 18:00:00, and its first Rise at 18:05:00.
+fn while_bread_rises(scene: fn()) {
+  in_the_evening(() => {
+    write_file("bread", bread_text)
+    for command in ["add bread", "start bread"] { _ = dinner(command) }
+    set_clock("18:05:00")
+    _ = dinner("start bread")
+    scene()
+  })
+}
+
+test "a begun step that shares its title has to keep its length" with scenarios {
+  (from, to) = each(("step 5m Knead\nstep 1h Rise\n", ""), ("1h Rise", "1h10m Rise"))
+  while_bread_rises(() => {
+    saved = read_file(plan_file)
+    edit_recipe("bread", from, to)
+    expect run_command("update bread").exit_code == 1
+    expect read_file(plan_file) == saved and dinner("show").starts_with("Dinner is at 20:22:00")
+  })
+}
+
+test "an update can remove steps to come that have the titles of begun ones" with scenarios {
+  while_bread_rises(() => {
+    edit_recipe("bread", "step 2m Knead\nstep 45m Rise\n", "")
+    expect dinner("update bread").starts_with("Dinner is at 19:35:00")
+  })
+}
+
+test "only its length tells a begun step from the next one of its title" with scenarios {
+  second = each("10m Stir", "10m STIR", "2m Stir")
+  in_the_evening(() => {
+    write_file("sauce", "dish Sauce\nstep 2m Stir\nstep {second}\nstep 1m Plate")
+    for command in ["add sauce", "start sauce"] { _ = dinner(command) }
+    write_file("sauce", "dish Sauce\nstep {second}\nstep 1m Plate")
+    if second == "2m Stir" {
+      expect dinner("update sauce").contains("Sauce: Stir has 2m left. Start Plate in 2m.")
+    } else {
+      expect run_command("update sauce").exit_code == 1
+    }
+  })
+}
