@@ -3,8 +3,8 @@ import json { Json }
 import unicode
 import ./recipe { Name, Recipe, Step, Steps, Wait }
 import ./reports {
-  can_update, continues, is_allowed_more, is_begun_at, is_ended_at, is_extended, is_held_until,
-  is_in_place, is_updated, keeps_starts, moves_no_step,
+  can_update, continues, has_begun_length, is_allowed_more, is_begun_at, is_ended_at, is_extended,
+  is_held_until, is_in_place, is_titled_alike, is_updated, keeps_starts, moves_no_step,
 }
 import ./times { Span, Time, time_to_eat }
 
@@ -137,6 +137,15 @@ pub fn Dish.update(edit self, steps: Steps) {
   claim every i in 0..@runs.size {
     title_key(@steps[i]) == title_key((old self).steps[i])
       or every step in (old self).steps { step.title != @steps[i].title }
+  }
+
+  // A step that's still to come is never taken for a begun one of another length.
+  claim if succeeds {
+    every i in 0..@runs.size {
+      has_begun_length(old self, i, steps[i]) or every later in @runs.size..(old self).steps.size {
+        not is_titled_alike((old self).steps[later], steps[i])
+      }
+    }
   }
 
   if @first_displaced(steps) is some(position) {

@@ -191,7 +191,12 @@ pub spec fn moves_no_step(before: [Step], after: [Step]) -> Bool {
   }
 }
 
-spec fn is_titled_alike(one: Step, other: Step) -> Bool {
+// Says that the step has the length that this begun one began with, or the one that it has now.
+pub spec fn has_begun_length(dish: Dish, i: Int, step: Step) -> Bool {
+  step.takes == dish.steps[i].takes or dish.runs[i].start + step.takes == dish.runs[i].end
+}
+
+pub spec fn is_titled_alike(one: Step, other: Step) -> Bool {
   unicode.name_key(one.title) == unicode.name_key(other.title)
 }
 
