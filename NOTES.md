@@ -20,6 +20,7 @@ SPEC.md and the tickets leave these open, so here are the answers that the progr
 9. Setting, postponing or removing the time changes no dish's steps, waits or delay, except by clearing a dinner that's over.
 10. An update changes no other dish, and neither set time.
 11. An update that's refused leaves the plan as it was.
+12. An update never takes a step that's still to come for a begun one of another length.
 
 ## Other rules
 - A step that's really begun outside its wait is recorded, and marked. A wait between two steps that have both begun no longer makes the plan impossible.

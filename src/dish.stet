@@ -5,6 +5,7 @@ import ./recipe { Name, Recipe, Step, Steps, Wait }
 import ./reports {
   can_update, continues, has_begun_length, is_allowed_more, is_begun_at, is_ended_at, is_extended,
   is_held_until, is_in_place, is_titled_alike, is_updated, keeps_starts, moves_no_step,
+  shares_title,
 }
 import ./times { Span, Time, time_to_eat }
 
@@ -165,24 +166,57 @@ pub fn Dish.update(edit self, steps: Steps) {
   self = Dish { ..self, steps: updated, runs }
 }
 
-// Returns the position of the first step that has begun, and that `steps` don't have there. One
-// with a new title may be a different step, unless its length and the order of the steps both stay.
+// Returns the position of the first step that has begun, and that `steps` don't have there. Where
+// a title is new or is shared, it may be a different step's, so the length has to stay.
 fn Dish.first_displaced(self, steps: [Step]) -> Size? {
   claim if result is some(i) {
-    i < @runs.size and not is_in_place(@steps, steps, i)
+    i < @runs.size and not is_in_place(self, steps, i)
   } else {
-    every i in 0..@runs.size { is_in_place(@steps, steps, i) }
+    every i in 0..@runs.size { is_in_place(self, steps, i) }
   }
 
   may_retitle = is_in_same_order(@steps, steps)
+  repeated = repeated_titles(@steps)
   for i in 0..@runs.size {
     step = steps.get(i) else return i
-    is_kept =
-      title_key(step) == title_key(@steps[i]) or (may_retitle and step.takes == @steps[i].takes)
+    is_kept = if title_key(step) == title_key(@steps[i]) {
+      @has_length(i, step.takes) or not repeated.has(title_key(step))
+    } else {
+      may_retitle and step.takes == @steps[i].takes
+    }
+
     if not is_kept { return i }
   }
 
   none
+}
+
+// Says that this begun step began with this length, or has it now.
+pub fn Dish.has_length(self, position: Size, length: Span) -> Bool {
+  require position < @runs.size
+
+  length == @steps[position].takes or length == @runs[position].end - @runs[position].start
+}
+
+fn repeated_titles(steps: [Step]) -> Set<Text> {
+  claim every i, step in steps { result.has(title_key(step)) == shares_title(steps, i) }
+
+  var seen = Set<Text>(), repeated = Set<Text>()
+  for at, step in steps {
+    invariant every key in seen {
+      any i in 0..at { title_key(steps[i]) == key }
+    }
+
+    invariant every i in 0..at { seen.has(title_key(steps[i])) }
+    invariant every key in repeated { seen.has(key) }
+    invariant every i in 0..at {
+      repeated.has(title_key(steps[i])) == shares_title(steps[..at], i)
+    }
+
+    if not seen.add(title_key(step)) { repeated.add(title_key(step)) }
+  }
+
+  repeated
 }
 
 // Says that no step is added or removed, and that each has its own title or one that none had.

@@ -27,8 +27,8 @@ pub fn for_kept_timer(updated: Dish, recipe: Recipe) -> Text? {
   run = try updated.runs.last()
   latest = updated.runs.size - 1
   step = recipe.steps[latest]
+  if updated.has_length(latest, step.takes) { return none }
   timer = run.end - run.start
-  if step.takes == updated.steps[latest].takes or step.takes == timer { return none }
   "{step.title} has already begun, so it stays at {span_text(timer)}. Only more or done changes that."
 }
 

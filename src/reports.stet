@@ -172,17 +172,24 @@ spec fn allowance_for(dish: Dish, i: Int, written: Step) -> Int {
 // Says that `steps` have each begun step in its place, with room for its allowance.
 pub spec fn can_update(dish: Dish, steps: [Step]) -> Bool {
   every i in 0..dish.runs.size {
-    is_in_place(dish.steps, steps, i)
+    is_in_place(dish, steps, i)
       and if steps[i].wait.longest is some(longest) {
         longest + allowance_for(dish, i, steps[i]) <= 365 * 24 * 60 * 60
       }
   }
 }
 
-pub spec fn is_in_place(before: [Step], after: [Step], i: Int) -> Bool {
-  0 <= i < min(before.size, after.size)
-    and (is_titled_alike(before[i], after[i])
-      or (after[i].takes == before[i].takes and moves_no_step(before, after)))
+pub spec fn is_in_place(dish: Dish, steps: [Step], i: Int) -> Bool {
+  0 <= i < min(dish.runs.size, steps.size)
+    and if is_titled_alike(dish.steps[i], steps[i]) {
+      has_begun_length(dish, i, steps[i]) or not shares_title(dish.steps, i)
+    } else {
+      steps[i].takes == dish.steps[i].takes and moves_no_step(dish.steps, steps)
+    }
+}
+
+pub spec fn shares_title(steps: [Step], i: Int) -> Bool {
+  any other in 0..steps.size { other != i and is_titled_alike(steps[other], steps[i]) }
 }
 
 pub spec fn moves_no_step(before: [Step], after: [Step]) -> Bool {
