@@ -1189,7 +1189,7 @@ test "an update that drops a begun step is refused, and says which" with scenari
     saved = read_file(plan_file)
     edit_recipe("beans", "step 5m Trim\n", "")
     expect run_command("update beans")
-      == refusal(1, "Beans: Trim has already begun, so it has to stay as step 1")
+      == refusal(1, "Beans: Trim has already begun, so step 1 has to stay as 5m Trim")
     expect read_file(plan_file) == saved
   })
 }
@@ -1277,11 +1277,19 @@ fn while_bread_rises(scene: fn()) {
 }
 
 test "a begun step that shares its title has to keep its length" with scenarios {
-  (from, to) = each(("step 5m Knead\nstep 1h Rise\n", ""), ("1h Rise", "1h10m Rise"))
+  (from, to, message) = each(
+    (
+      "step 5m Knead\nstep 1h Rise\n",
+      "",
+      "Knead has already begun, so step 1 has to stay as 5m Knead",
+    ),
+    ("1h Rise", "1h10m Rise", "Rise has already begun, so step 2 has to stay as 1h Rise"),
+  )
+
   while_bread_rises(() => {
     saved = read_file(plan_file)
     edit_recipe("bread", from, to)
-    expect run_command("update bread").exit_code == 1
+    expect run_command("update bread") == refusal(1, "Bread: {message}")
     expect read_file(plan_file) == saved and dinner("show").starts_with("Dinner is at 20:22:00")
   })
 }
@@ -1303,6 +1311,52 @@ test "only its length tells a begun step from the next one of its title" with sc
       expect dinner("update sauce").contains("Sauce: Stir has 2m left. Start Plate in 2m.")
     } else {
       expect run_command("update sauce").exit_code == 1
+    }
+  })
+}
+
+test "a begun step's title can be corrected to one that a later step has" with scenarios {
+  in_the_evening(() => {
+    write_file("bread", bread_text.replace("5m Knead", "5m Knaed"))
+    _ = dinner("add bread")
+    misspelled = dinner("start bread")
+    write_file("bread", bread_text)
+    expect dinner("update bread") == misspelled.replace("Knaed", "Knead")
+  })
+}
+
+test "a begun step can't get a new title while a step is added or moved" with scenarios {
+  (before, after, title) = each(
+    (bread_text.replace("5m Knead", "5m Knaed"), bread_text + "step 10m Cool", "Knaed"),
+    ("dish Bread\nstep 5m Chop\nstep 5m Fry", "dish Bread\nstep 5m Fry\nstep 5m Chop", "Chop"),
+  )
+
+  in_the_evening(() => {
+    write_file("bread", before)
+    for command in ["add bread", "start bread"] { _ = dinner(command) }
+    write_file("bread", after)
+    expect run_command("update bread")
+      == refusal(1, "Bread: {title} has already begun, so step 1 has to stay as 5m {title}")
+  })
+}
+
+test "a new title can have the length that its step began with, or has now" with scenarios {
+  length = each("35m", "45m", "40m")
+  in_the_evening(() => {
+    for command in ["add chicken", "start chicken"] { _ = dinner(command) }
+    set_clock("18:05:00")
+    _ = dinner("start chicken")
+    edit_recipe("chicken", "35m Roast", "45m Roast")
+    kept = run_command("update chicken")
+    expect kept.exit_code == 0 and kept.stderr.contains("it stays at 35m")
+    _ = dinner("more chicken 10m")
+
+    edit_recipe("chicken", "45m Roast", "{length} Roast at 200C")
+    if length == "40m" {
+      expect run_command("update chicken")
+        == refusal(1, "Chicken: Roast has already begun, so step 2 has to stay as 35m Roast")
+    } else {
+      expect dinner("update chicken").contains("at 200C      45m  began 18:05:00  ends 18:50:00")
     }
   })
 }
