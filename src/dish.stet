@@ -3,9 +3,9 @@ import json { Json }
 import unicode
 import ./recipe { Name, Recipe, Step, Steps, Wait }
 import ./reports {
-  can_update, continues, has_begun_length, is_allowed_more, is_begun_at, is_ended_at, is_extended,
-  is_held_until, is_in_place, is_titled_alike, is_updated, keeps_starts, moves_no_step,
-  shares_title,
+  can_update, changes_one_title_at_most, continues, has_begun_length, is_allowed_more, is_begun_at,
+  is_ended_at, is_extended, is_held_until, is_in_place, is_titled_alike, is_updated, keeps_starts,
+  moves_no_step, shares_title,
 }
 import ./times { Span, Time, time_to_eat }
 
@@ -147,6 +147,13 @@ pub fn Dish.update(edit self, steps: Steps) {
         not is_titled_alike((old self).steps[later], steps[i])
       }
     }
+  }
+
+  // Any one title can be corrected to any other, in a file that keeps the begun steps' lengths.
+  claim if steps.size == (old self).steps.size
+      and changes_one_title_at_most((old self).steps, steps)
+      and every i in 0..@runs.size { has_begun_length(old self, i, steps[i]) } {
+    never fails Displaced(_)
   }
 
   if @first_displaced(steps) is some(position) {

@@ -198,6 +198,12 @@ pub spec fn moves_no_step(before: [Step], after: [Step]) -> Bool {
   }
 }
 
+pub spec fn changes_one_title_at_most(before: [Step], after: [Step]) -> Bool {
+  every i in 0..min(before.size, after.size) {
+    before[i].title == after[i].title or every j in 0..i { before[j].title == after[j].title }
+  }
+}
+
 // Says that the step has the length that this begun one began with, or the one that it has now.
 pub spec fn has_begun_length(dish: Dish, i: Int, step: Step) -> Bool {
   step.takes == dish.steps[i].takes or dish.runs[i].start + step.takes == dish.runs[i].end
