@@ -1,12 +1,7 @@
 # Notes
 
 ## Open questions
-SPEC.md and the tickets leave these open, so here are the answers that the program gives today.
-
-- **What if an update removes or moves a step that has begun, or puts another before it?** It's refused, with exit code 1, since rule 1 outranks the ticket. A begun step is known by its place and its title, in any case. It can get a new title only if the file keeps its length, and adds, removes and moves no step, since otherwise it can't be told from a different step.
-- **What if an update gives a begun step another length?** The rest is accepted, and that step keeps its length and its timer, by rule 1. If it's the dish's latest step and its timer differs too, a line on standard error says so, and points to `more` and `done`. The wait after a begun step does follow the file.
-- **Does an update undo `allow`?** No, by rule 5. The allowance goes on top of the file's longest wait, and the update is refused if that passes 365 days. A step that was begun before `update` existed has no record of its allowance, so whatever its limit has over the file's is taken to be one.
-- **Does an update undo `delay`?** No, by rule 5. The delay keeps its time, and holds back whichever step is now next. While no step is left, it holds back nothing.
+None.
 
 ## Rules that must always hold
 1. A step that I've begun is never rescheduled.
@@ -45,6 +40,9 @@ SPEC.md and the tickets leave these open, so here are the answers that the progr
 - Only `cook`, `add` and an `at` that sets a time clear a dinner that's over, and not if they're refused. Its times go with it. Its terminals close, as they do at `serve`. `cook` is still refused while that dish's old terminal is open.
 - Dishes are known by name, in any case, and each has at most one terminal. A dish that's taken up again keeps its recorded steps, even if the recipe's file has changed.
 - `update` gives a dish its file's steps and waits, even if that makes dinner impossible. The dish keeps its place, the spelling of its name and its terminal, and still leaves with that terminal if it hasn't begun. An update never adds a dish or clears an old dinner.
+- An update that removes or moves a begun step, or puts another before it, exits 1. A begun step is known by its place and its title, in any case, and where that title is new or shared, by its length too.
+- If an update gives another length to a begun step whose title is its own, the rest is accepted, and that step keeps its length and its timer. If it's the dish's latest step and its timer differs too, a line on standard error says so, and points to `more` and `done`.
+- An update is refused if an allowance on top of the file's longest wait passes 365 days. A step that was begun before `update` existed has no record of its allowance, so whatever its limit has over the file's is taken to be one.
 - The file holds the constraints and not the times. Each process works those out again when it reads or changes the plan, which an open terminal does four times a second.
 - A process waits up to 5 seconds for the plan's lock, and then says that it's held. A terminal shows no times while it can't read the plan. A key that's pressed then isn't recorded, and the screen says so until the next report. A damaged plan.json is never overwritten, so remove it to start afresh.
 - The bell rings once when the plan becomes unreadable. A running timer then rings at the end that was last read, at most ten seconds late, and the screen names its step. It doesn't ring for that end again when the plan is back, though it does for anything else that's new, such as a step that's due.

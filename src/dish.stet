@@ -4,8 +4,8 @@ import unicode
 import ./recipe { Name, Recipe, Step, Steps, Wait }
 import ./reports {
   can_update, changes_one_title_at_most, continues, has_begun_length, is_allowed_more, is_begun_at,
-  is_ended_at, is_extended, is_held_until, is_in_place, is_titled_alike, is_updated, keeps_starts,
-  moves_no_step, shares_title,
+  is_ended_at, is_extended, is_first_displaced, is_held_until, is_in_place, is_titled_alike,
+  is_updated, keeps_starts, moves_no_step, shares_title,
 }
 import ./times { Span, Time, time_to_eat }
 
@@ -52,8 +52,8 @@ pub table Refusal | message: Str {
   too_long        | "that's too long to plan for"
 }
 
-// An update would remove or move this step, which has begun.
-pub data Displaced { position: Size, title: Name }
+// An update's step doesn't match this one, which began with this length.
+pub data Displaced { position: Size, title: Name, takes: Span }
 
 pub fn Dish.new(recipe: Recipe, is_from_terminal: Bool = false) -> Dish {
   Dish { name: recipe.name, steps: recipe.steps, is_from_terminal }
@@ -133,11 +133,13 @@ pub fn Dish.allow(edit self, extra: Span) {
 pub fn Dish.update(edit self, steps: Steps) {
   claim if succeeds { is_updated(old self, self, steps) } else { self == old self }
   claim succeeds == can_update(old self, steps)
+  claim if fails Displaced(step) { is_first_displaced(step, self, steps) }
 
   // No step is skipped by being moved into the place of one that has begun.
   claim every i in 0..@runs.size {
-    title_key(@steps[i]) == title_key((old self).steps[i])
-      or every step in (old self).steps { step.title != @steps[i].title }
+    is_titled_alike(@steps[i], (old self).steps[i]) or every j, step in (old self).steps {
+      if is_titled_alike(step, @steps[i]) { j < @steps.size and is_titled_alike(step, @steps[j]) }
+    }
   }
 
   // A step that's still to come is never taken for a begun one of another length.
@@ -157,7 +159,7 @@ pub fn Dish.update(edit self, steps: Steps) {
   }
 
   if @first_displaced(steps) is some(position) {
-    fail Displaced { position, title: @steps[position].title }
+    fail Displaced { position, title: @steps[position].title, takes: @steps[position].takes }
   }
 
   var updated = copy steps, runs = copy @runs
@@ -177,7 +179,9 @@ pub fn Dish.update(edit self, steps: Steps) {
 // a title is new or is shared, it may be a different step's, so the length has to stay.
 fn Dish.first_displaced(self, steps: [Step]) -> Size? {
   claim if result is some(i) {
-    i < @runs.size and not is_in_place(self, steps, i)
+    i < @runs.size
+      and not is_in_place(self, steps, i)
+      and every earlier in 0..i { is_in_place(self, steps, earlier) }
   } else {
     every i in 0..@runs.size { is_in_place(self, steps, i) }
   }
@@ -189,7 +193,7 @@ fn Dish.first_displaced(self, steps: [Step]) -> Size? {
     is_kept = if title_key(step) == title_key(@steps[i]) {
       @has_length(i, step.takes) or not repeated.has(title_key(step))
     } else {
-      may_retitle and step.takes == @steps[i].takes
+      may_retitle and @has_length(i, step.takes)
     }
 
     if not is_kept { return i }
@@ -226,17 +230,33 @@ fn repeated_titles(steps: [Step]) -> Set<Text> {
   repeated
 }
 
-// Says that no step is added or removed, and that each has its own title or one that none had.
+// Says that the number of steps stays, and that no title leaves one place and appears at another.
 fn is_in_same_order(before: [Step], after: [Step]) -> Bool {
   claim result == moves_no_step(before, after)
 
   if after.size != before.size { return false }
-  known = Set.of(before.map(step => title_key(step)))
+  var left = Set<Text>(), appeared = Set<Text>()
   for i, step in after {
-    if title_key(step) != title_key(before[i]) and known.has(title_key(step)) { return false }
+    invariant every j in 0..i {
+      is_titled_alike(before[j], after[j])
+        or (left.has(title_key(before[j])) and appeared.has(title_key(after[j])))
+    }
+
+    invariant every key in left {
+      any j in 0..i { title_key(before[j]) == key and title_key(after[j]) != key }
+    }
+
+    invariant every key in appeared {
+      any j in 0..i { title_key(after[j]) == key and title_key(before[j]) != key }
+    }
+
+    if title_key(step) != title_key(before[i]) {
+      left.add(title_key(before[i]))
+      appeared.add(title_key(step))
+    }
   }
 
-  true
+  not left.has_any(appeared)
 }
 
 fn title_key(step: Step) -> Text { unicode.name_key(step.title) }

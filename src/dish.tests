@@ -105,7 +105,8 @@ test "an update can't remove or move a step that has begun" {
   )
 
   var rice = begun_at(rice_text, [0, 5])
-  displaced = Displaced { position, title: rice.steps[position].title }
+  Step { title, takes, .. } = rice.steps[position]
+  displaced = Displaced { position, title, takes }
   expect rice.update(steps_of(lines)) fails Displaced(step) and step == displaced
   expect rice == begun_at(rice_text, [0, 5])
 }
@@ -115,6 +116,40 @@ test "a step that has begun can get a new title, even one of two that share thei
   steps = steps_of("step 1m Stir gently\nstep 6m Simmer\nstep 1m Stir")
   risotto.update(steps)
   expect risotto.steps == steps
+}
+
+test "a title has moved only if it leaves one place and newly appears at another, in any case" {
+  (titles, has_moved) = each(
+    (["Fry", "Stir", "Fry"], false),
+    (["Peel", "Stir", "Stir"], false),
+    (["Stir", "STIR", "Plate"], false),
+    (["FRY", "Stir", "Plate"], true),
+    (["Peel", "Stir", "chop"], true),
+    (["Peel", "Fry", "Stir"], true),
+  )
+
+  var onions = begun_at("dish Onions\nstep 5m Chop\nstep 5m Stir\nstep 5m Fry", [0])
+  steps = steps_of(titles.map(title => "step 5m {title}").join("\n"))
+  if has_moved {
+    expect onions.update(steps) fails Displaced { position: 0, .. }
+  } else {
+    expect onions.update(steps) succeeds
+  }
+}
+
+test "a step that was ended early keeps either its first length or its last" {
+  title = each("Stir", "Whisk")
+  (length, is_kept) = each(("2m", true), ("30s", true), ("1m", false))
+  var sauce = begun_at("dish Sauce\nstep 2m Stir\nstep 10m Stir", [0])
+  sauce.finish(30)
+  before = copy sauce
+  steps = steps_of("step {length} {title}\nstep 10m Stir")
+  if is_kept {
+    sauce.update(steps)
+    expect sauce.steps[0] == Step { title, takes: 120 } and sauce.runs == before.runs
+  } else {
+    expect sauce.update(steps) fails Displaced { position: 0, title: "Stir", takes: 120 }
+  }
 }
 
 test "an allowance stays on top of each new limit, and outlasts having none" {

@@ -14,8 +14,8 @@ pub fn for_problem(problem: Problem) -> Text {
     :unknown_dish(name) => "{name} isn't in the plan"
     :not_ready(name) => "{name} isn't ready, so finish it or drop it first"
     :refused(name, refusal) => "{name}: {refusal.message}"
-    :displaced(name, step) =>
-      "{name}: {step.title} has already begun, so it has to stay as step {step.position + 1}"
+    :displaced(name, step) => "{name}: {step.title} has already begun, "
+      + "so step {step.position + 1} has to stay as {span_text(step.takes)} {step.title}"
     :no_time_set => "no time is set for dinner"
     :time_has_passed => "that time has passed"
     :time_out_of_range => "dinner can't be set over 365 days ahead, or before 1970"

@@ -1,7 +1,7 @@
 // What each report does to a dish, and what it has to leave alone. The claims in dish.stet and
 // plan.stet are stated in these terms, which share no code with them.
 import unicode
-import ./dish { Dish, Run }
+import ./dish { Dish, Displaced, Run }
 import ./plan { Report }
 import ./recipe { Recipe, Step }
 import ./times { Span, Time }
@@ -171,6 +171,7 @@ spec fn allowance_for(dish: Dish, i: Int, written: Step) -> Int {
 
 // Says that `steps` have each begun step in its place, with room for its allowance.
 pub spec fn can_update(dish: Dish, steps: [Step]) -> Bool {
+  opaque
   every i in 0..dish.runs.size {
     is_in_place(dish, steps, i)
       and if steps[i].wait.longest is some(longest) {
@@ -184,8 +185,17 @@ pub spec fn is_in_place(dish: Dish, steps: [Step], i: Int) -> Bool {
     and if is_titled_alike(dish.steps[i], steps[i]) {
       has_begun_length(dish, i, steps[i]) or not shares_title(dish.steps, i)
     } else {
-      steps[i].takes == dish.steps[i].takes and moves_no_step(dish.steps, steps)
+      has_begun_length(dish, i, steps[i]) and moves_no_step(dish.steps, steps)
     }
+}
+
+// Says that this is the first begun step that `steps` don't have in its place, as it began.
+pub spec fn is_first_displaced(step: Displaced, dish: Dish, steps: [Step]) -> Bool {
+  step.position < dish.runs.size
+    and step.title == dish.steps[step.position].title
+    and step.takes == dish.steps[step.position].takes
+    and not is_in_place(dish, steps, step.position)
+    and every i in 0..step.position { is_in_place(dish, steps, i) }
 }
 
 pub spec fn shares_title(steps: [Step], i: Int) -> Bool {
@@ -194,7 +204,9 @@ pub spec fn shares_title(steps: [Step], i: Int) -> Bool {
 
 pub spec fn moves_no_step(before: [Step], after: [Step]) -> Bool {
   after.size == before.size and every i, step in after {
-    is_titled_alike(before[i], step) or every other in before { not is_titled_alike(other, step) }
+    is_titled_alike(before[i], step) or every j, other in before {
+      is_titled_alike(other, after[j]) or not is_titled_alike(other, step)
+    }
   }
 }
 
