@@ -1360,3 +1360,54 @@ test "a new title can have the length that its step began with, or has now" with
     }
   })
 }
+
+const roast_was_unseen = "wasn't recorded, because Roast began before this screen showed it."
+
+// The scene gets Chicken's terminal, just after its cook has begun the seasoning with Enter.
+fn while_chicken_is_seasoned(scene: fn(HostProcess)) {
+  in_the_evening(() => {
+    _ = dinner("add rice")
+    chicken = open_terminal("chicken")
+    chicken.type_text("\r")
+    expect shows(chicken, "Season the thighs has")
+    scene(chicken)
+  })
+}
+
+test "a key doesn't reach a step that its screen hasn't shown as begun" with scenarios {
+  while_chicken_is_seasoned(chicken => {
+    _ = dinner("start chicken")
+    saved = read_file(plan_file)
+    expect screen_of(chicken).contains("Season the thighs has")
+    chicken.type_text(each("d", "m", "a"))
+    expect shows(chicken, "Roast has") and read_file(plan_file) == saved
+    expect shows(chicken, roast_was_unseen) and not screen_of(chicken).contains("no longer")
+
+    chicken.type_text("d")
+    expect shows(chicken, "Chicken (yours): Done.")
+    expect not screen_of(chicken).contains("wasn't recorded")
+  })
+}
+
+test "the key l doesn't delay the step after the one that its screen shows as next" with scenarios {
+  in_the_evening(() => {
+    write_file("bread", bread_text)
+    bread = open_terminal("bread")
+    bread.type_text("\r")
+    expect shows(bread, "Knead has")
+    _ = dinner("start bread")
+    saved = read_file(plan_file)
+    expect screen_of(bread).contains("Knead has")
+    bread.type_text("l")
+    expect shows(bread, "Rise has") and read_file(plan_file) == saved
+    expect shows(bread, "wasn't recorded, because Rise began")
+  })
+}
+
+test "a key that's sent along with the cook's own Enter reaches that step" with scenarios {
+  in_the_evening(() => {
+    chicken = open_terminal("chicken")
+    chicken.type_text("\rm")
+    expect shows(chicken, "Season the thighs   6m  began")
+  })
+}
