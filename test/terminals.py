@@ -1,6 +1,7 @@
 #!/usr/bin/env python3
 """Runs three copies of the built program, $PROGRAM, on real pseudo-terminals, and closes them."""
 import fcntl
+import json
 import os
 import pty
 import re
@@ -122,3 +123,30 @@ egg.type("q")
 egg.wait_for("Egg stays in the plan.")
 assert os.waitpid(egg.pid, 0)[1] == 0
 assert egg.output.count(b"\a") == 2, egg.output.count(b"\a")
+
+# A key that waits behind a refresh doesn't reach the step that the refresh finds begun.
+os.environ["XDG_STATE_HOME"] = os.path.abspath("lunch")
+with open("Lamb", "w") as recipe:
+    recipe.write("dish Lamb\nstep 5m Season\nstep 35m Roast\n")
+
+lamb = Terminal("Lamb")
+lamb.type("\r")
+lamb.wait_for("Season has")
+lock = os.open("lunch/dinner", os.O_RDONLY)
+fcntl.flock(lock, fcntl.LOCK_EX)
+with open("lunch/dinner/plan.json") as saved:
+    plan = json.load(saved)
+runs, now = plan["dishes"][0]["runs"], int(time.time())
+runs[0]["end"] = now
+runs.append({"start": now, "end": now + 35 * 60})
+with open("lunch/dinner/plan.json", "w") as saved:
+    json.dump(plan, saved)
+time.sleep(0.6)  # The refresh is waiting for the lock by now.
+lamb.type("d")
+time.sleep(0.1)
+os.close(lock)
+lamb.wait_for("wasn't recorded")
+lamb.wait_for("Roast has")
+lamb.type("d")
+lamb.wait_for("Lamb (yours): Done.")
+lamb.kill()
