@@ -16,6 +16,7 @@ None.
 10. An update changes no other dish, and neither set time.
 11. An update that's refused leaves the plan as it was.
 12. An update never takes a step that's still to come for a begun one of another length.
+13. A key never changes a step that another terminal began, until my screen has shown it as begun.
 
 ## Other rules
 - A step that's really begun outside its wait is recorded, and marked. A wait between two steps that have both begun no longer makes the plan impossible.
@@ -36,6 +37,7 @@ None.
 - The advised allowance is the least that leaves the dish neither out of time nor too early, rounded up to whole minutes, plus one. It covers the wait for the set start. The dish may still be the slower one in another's conflict, or too slow for the set end.
 - A start can't be taken back, except by dropping the dish and adding it again. So Enter asks first, and names every reason: a step is still running, its shortest wait isn't over, or the dish would be too early for another or for the set start, even if it already is. Of those two it names the one that the conflict would. The `start` command never asks.
 - The question follows the plan and the clock. It closes, and starts nothing, once no harm is left, the step has been begun from elsewhere, an update has changed which step is next or the plan can't be read. If a new harm arises just before Enter or y, the key asks about it and doesn't start the step. If an update has just put a step with another title next, the key starts nothing, and says so.
+- A key is for the screen at which it was pressed, even if it waited behind another key or a refresh, or was typed before the screen opened. A screen counts as shown from when the program begins to draw it, so a terminal's own lag isn't allowed for. A start by command is another terminal's. The keys o, p and s work whether or not a start has been shown.
 - `serve` is refused until every dish's last step has ended.
 - Only `cook`, `add` and an `at` that sets a time clear a dinner that's over, and not if they're refused. Its times go with it. Its terminals close, as they do at `serve`. `cook` is still refused while that dish's old terminal is open.
 - Dishes are known by name, in any case, and each has at most one terminal. A dish that's taken up again keeps its recorded steps, even if the recipe's file has changed.

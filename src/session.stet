@@ -34,15 +34,25 @@ fn question_about(name: Str, step: Size, snapshot: Snapshot, zone: Zone) -> Ques
   Question { step, title: dish.steps[step].title, warning }
 }
 
-data StepChanged { title: Text }
+// What has happened to a dish that would send a key to another step than its cook meant.
+type Surprise = begun(title: Text) | next_step(title: Text)
 
-// Fails if the change is a start, and an update has put another step where the cook saw theirs.
-fn check_step(change: Change, shown: Dish?, snapshot: Snapshot) {
-  :report(name, :start_step(position)) = change else return
-  dish = snapshot.plan.dishes[snapshot.plan.find(name) else return]
-  next = dish.next_step() else return
-  if dish.runs.size == position and next.title != shown?.steps[position].title {
-    fail StepChanged { title: next.title }
+// A dish that was dropped and added again may have begun just as many steps, but at other times.
+fn surprise_in(dish: Dish, shown: Dish?) -> Surprise? {
+  if dish.runs.last() is some(run)
+      and (dish.runs.size != shown?.runs.size or run.start != shown?.runs.last()?.start) {
+    return :begun(dish.steps[dish.runs.size - 1].title)
+  }
+
+  next = try dish.next_step()
+  if next.title == shown?.next_step()?.title { none } else { :next_step(next.title) }
+}
+
+fn Surprise.notice(self) -> Text {
+  match self {
+    :begun(title) =>
+      "Your last key wasn't recorded, because {title} began before this screen showed it."
+    :next_step(title) => "Nothing was started, because the next step is now {title}."
   }
 }
 
@@ -63,14 +73,22 @@ type Call =
 
 data StepTimer { title: Text, end: Time }
 
+// A plan that has been read, and has a surprise for any keys that are waiting. It's quiet if none
+// has been reported since the last `catch_up`.
+data HeldBack { snapshot: Snapshot, is_quiet: Bool = false }
+
 pub type Session {
   kitchen: Kitchen,
   zone: Zone,
   pub readonly name: Text,
   pub readonly state: State = :gone,
   pub readonly question: Question? = none,
-  // This terminal's dish, as it was when the plan was last read.
-  last_read: Dish? = none,
+  // This terminal's dish, as the screen last showed it.
+  shown: Dish? = none,
+  held_back: HeldBack? = none,
+  // The dish had begun before this terminal opened, and is held back from keys that were typed
+  // ahead.
+  is_opening: Bool = false,
   // The calls that held when the plan was last read, and any since. The cook already knows of
   // these.
   calls: List<Call> = [],
@@ -101,6 +119,8 @@ pub fn Session.new(kitchen: Kitchen, zone: Zone, name: Str, joined: Snapshot) ->
   var session = Session { kitchen, zone, name }
   if joined.has_cleared_dinner { session.notice = messages.dinner_was_cleared }
   session.see(joined)
+  session.is_opening = session.shown is some(dish) and dish.has_begun()
+  if session.is_opening { session.held_back = HeldBack { snapshot: joined } }
   session
 }
 
@@ -119,9 +139,25 @@ pub fn Session.check_for_news(edit self) -> Bool {
   @calls.any(call => not known.has(call))
 }
 
+pub fn Session.is_behind(self) -> Bool { @held_back is not none }
+
+// Says that nothing should be drawn yet, since a key that followed it would be refused.
+pub fn Session.is_blank(self) -> Bool { @is_opening and @is_behind() }
+
+// Shows the plan that was held back, if no key has been reported since the last call. Returns true
+// if there's a new reason to call the cook.
+pub fn Session.catch_up(edit self) -> Bool {
+  edit held = @held_back else return false
+  if not replace(edit held.is_quiet, true) { return false }
+
+  known = copy @calls
+  @see(held.snapshot)
+  @calls.any(call => not known.has(call))
+}
+
 // Returns the timer that was last read, unless it has already rung.
 fn Session.pending_timer(self) -> StepTimer? {
-  dish = try @last_read
+  dish = try @shown
   run = try dish.runs.last()
   if @calls.has(:timer_rang(run.end)) { return none }
   StepTimer { title: dish.steps[dish.runs.size - 1].title, end: run.end }
@@ -137,11 +173,12 @@ fn Session.refresh(edit self) {
     })
   }
 
-  @see(snapshot)
+  @see_or_hold_back(snapshot)
 }
 
 fn Session.lose_sight(edit self, reason: Str) {
   @state = :unreadable(reason)
+  @held_back = none
   @question = none
 }
 
@@ -169,9 +206,18 @@ pub fn Session.refuse_key(edit self) {
   @notice = "Your last key wasn't recorded, because the plan couldn't be read."
 }
 
+// A key that isn't offered does nothing, but it may have been meant for a step that has just begun.
+pub fn Session.ignore_key(edit self) {
+  held = @held_back else return
+  if @surprise(held.snapshot) is some(surprise) and surprise is :begun(_) {
+    @notice = surprise.notice()
+  }
+}
+
 // Says what becomes of the dish now that this terminal is closing.
 pub fn Session.farewell(edit self) -> Text {
   @refresh()
+  if @held_back.take() is some(held) { @see(held.snapshot) }
   match @state {
     :cooking(sight) if sight.dish().has_begun() or not sight.dish().is_from_terminal =>
       "{@name} stays in the plan. Cook the same recipe to take it up again."
@@ -181,11 +227,32 @@ pub fn Session.farewell(edit self) -> Text {
   }
 }
 
-// The screen may be out of date by now, so a start's step and harms are checked again under the
-// lock.
+fn Session.surprise(self, snapshot: Snapshot) -> Surprise? {
+  dish = snapshot.plan.dishes[try snapshot.plan.find(@name)]
+  if @is_opening { surprise_in(dish, none) } else { surprise_in(dish, @shown) }
+}
+
+// Fails if the change would go to another step than the one that the cook saw.
+fn Session.check_step(self, change: Change, snapshot: Snapshot) {
+  :report(name, report) = change else return
+  surprise = @surprise(snapshot) else return
+  is_astray = match report {
+    // The plan itself refuses a start at any other position.
+    :start_step(position) =>
+      snapshot.plan.find(name) is some(own) and snapshot.plan.dishes[own].runs.size == position
+    :delay(0) => false
+    :start | :done | :more(_) | :delay(_) | :allow(_) => surprise is :begun(_)
+  }
+
+  if is_astray { fail surprise }
+}
+
+// The screen may be out of date by now, so a report's step and a start's harms are checked again
+// under the lock.
 fn Session.apply(edit self, change: Change, accepted: [Harm] = []) {
+  if edit @held_back is some(held) { held.is_quiet = false }
   snapshot = @kitchen.apply_checked(change, latest => {
-    check_step(change, @last_read, latest)
+    @check_step(change, latest)
     check_harms(change, accepted, latest, @zone)
   }) catch e {
     // Otherwise each key that was typed behind this one would wait for the lock too.
@@ -195,7 +262,7 @@ fn Session.apply(edit self, change: Change, accepted: [Harm] = []) {
         @question = question
         return
       }
-      StepChanged(next) => "Nothing was started, because the next step is now {next.title}."
+      Surprise(surprise) => surprise.notice()
       plan.Problem(problem) => messages.for_problem(problem)
       kitchen.Trouble(trouble) => messages.for_trouble(trouble)
       // A save can fail after it has taken effect, so the board is what tells.
@@ -207,13 +274,22 @@ fn Session.apply(edit self, change: Change, accepted: [Harm] = []) {
 
   @notice = ""
   pending = @pending_timer()
-  @see(snapshot)
+  is_own_start = change is :report(_, :start | :start_step(_))
+  if is_own_start { @see(snapshot) } else { @see_or_hold_back(snapshot) }
 
   // What a cook has just done is no news, but a timer that ended during the wait for the lock is.
   if pending is some(timer) { @calls.retain(call => call != :timer_rang(timer.end)) }
 }
 
+// Keys may be waiting, which were pressed at the screen as it is. So they have their turn before it
+// moves on to another step.
+fn Session.see_or_hold_back(edit self, snapshot: Snapshot) {
+  if @surprise(snapshot) is none { @see(snapshot) } else { @held_back = HeldBack { snapshot } }
+}
+
 fn Session.see(edit self, snapshot: Snapshot) {
+  @held_back = none
+  @is_opening = false
   if @question.take() is some(open) {
     latest = question_about(@name, open.step, snapshot, @zone)
     if latest?.title == open.title { @question = latest }
@@ -227,7 +303,7 @@ fn Session.see(edit self, snapshot: Snapshot) {
   clock = WallClock { zone: @zone, now: snapshot.now }
   board = Board.new(snapshot.plan.dishes, snapshot.plan.mealtime, clock)
   sight = Sight { snapshot, board, own }
-  @last_read = sight.dish()
+  @shown = sight.dish()
   @calls = sight.calls()
   @ended_step = none
   @state = :cooking(sight)
@@ -236,7 +312,7 @@ fn Session.see(edit self, snapshot: Snapshot) {
 // The dish that clears an old dinner can have this one's name, but it isn't this terminal's.
 fn Session.find_own(self, snapshot: Snapshot) -> Size? {
   own = try snapshot.plan.find(@name)
-  is_replaced = @last_read is some(known)
+  is_replaced = @shown is some(known)
     and known.is_over(snapshot.now)
     and snapshot.plan.dishes[own].runs.first()?.start != known.runs[0].start
 

@@ -9,7 +9,9 @@ with Fs, Disk, FileInfo, FileControl = FakeDisk.new()
 fn shared_kitchen() -> Kitchen { Kitchen { folder: "kitchen" } }
 
 fn session_for(name: Str) -> Session {
-  Session.new(shared_kitchen(), Zone.new_utc(), name, shared_kitchen().look())
+  var session = Session.new(shared_kitchen(), Zone.new_utc(), name, shared_kitchen().look())
+  _ = session.tick()
+  session
 }
 
 fn Session.sight(self) -> Sight {
@@ -17,12 +19,22 @@ fn Session.sight(self) -> Sight {
   sight
 }
 
+// Refreshes the screen with no key waiting, and returns true if the bell rings.
+fn Session.tick(edit self) -> Bool {
+  var has_rung = @check_for_news()
+  while @is_behind() {
+    if @catch_up() { has_rung = true }
+  }
+
+  has_rung
+}
+
 // Returns how often the bell rings in this many seconds.
 fn Session.bells_within(edit self, seconds: Int) -> Int {
   var bells = 0
   for _ in 0..seconds {
     _ = tasks.sleep(1s)
-    if @check_for_news() { bells += 1 }
+    if @tick() { bells += 1 }
   }
 
   bells
@@ -37,6 +49,7 @@ test "a screen that's out of date can't start the step after the one that it sho
   expect session.notice == "Rice: that step has already begun"
   expect kitchen.look().plan.dishes[0].runs.size == 1
 
+  _ = session.tick()
   session.report(:done)
   expect session.notice == ""
 }
@@ -74,11 +87,11 @@ test "the bell rings for each step that's due, even if no timer is new" {
   _ = kitchen.apply(:add(recipe.parse("dish Bread\nstep 0 Slice\nstep 0 Butter\nstep 1m Toast")))
   var session = session_for("Bread")
   session.report(:start)
-  expect not session.check_for_news()
+  expect not session.tick()
 
   // Butter ends in the same second as Slice did, so all that's new is that Toast is due.
   _ = kitchen.apply(:report("bread", :start))
-  expect session.check_for_news()
+  expect session.tick()
 }
 
 // What can happen behind the back of the rice's cook.
@@ -147,7 +160,7 @@ test "whatever happens, an open question names just the harms that the start wou
   session.kitchen.go_through(each(Happening.all))
   (begun, warning) = session.kitchen.rice_now()
 
-  _ = session.check_for_news()
+  _ = session.tick()
   expect session.shown_warning() == if begun == asked_step { warning } else { "" }
   expect (session.question is none) == session.shown_warning().is_empty()
   expect session.kitchen.rice_now().0 == begun
@@ -175,7 +188,7 @@ test "a question closes when the plan can't be read, since it can't be kept true
   var session = rice_beside_fish()
   session.start(session.sight())
   io.save("kitchen/plan.json", "[")
-  _ = session.check_for_news()
+  _ = session.tick()
   expect session.question is none
 }
 
@@ -193,7 +206,7 @@ fn asked_about_simmer() -> Session {
 test "a question closes if an update replaces or removes its step" {
   var session = asked_about_simmer()
   _ = session.kitchen.apply(:update(recipe.parse(each(soaked_rice, "dish Rice\nstep 2m Rinse"))))
-  _ = session.check_for_news()
+  _ = session.tick()
   expect session.question is none
 }
 
@@ -202,7 +215,7 @@ test "a key on a screen that's out of date can't start a step that an update has
   is_asked = each(false, true)
   if not is_asked {
     _ = tasks.sleep(2m)
-    _ = session.check_for_news()
+    _ = session.tick()
   }
 
   updated = session.kitchen.apply(:update(recipe.parse(soaked_rice))).plan
@@ -216,7 +229,32 @@ test "the bell rings for an update just if it makes another step due" {
   _ = kitchen.apply(:add(recipe.parse(fish_text)))
   var session = session_for("Fish")
   _ = kitchen.apply(:update(recipe.parse("dish Fish\nstep 40m Bake")))
-  expect not session.check_for_news()
+  expect not session.tick()
   _ = kitchen.apply(:update(recipe.parse("dish Fish\nstep 5m Gut\nstep 40m Bake")))
   expect session.bells_within(5) == 1
+}
+
+test "an update doesn't get in the way of a key for the step that's running" {
+  _ = shared_kitchen().apply(:add(recipe.parse(rice_text)))
+  var session = session_for("Rice")
+  session.start(session.sight())
+  _ = session.kitchen.apply(:update(recipe.parse("dish Rice\nstep 2m Wash\nstep 15m Steam")))
+  session.report(:more(60))
+  run = session.kitchen.look().plan.dishes[0].runs[0]
+  expect session.notice == "" and run.end - run.start == 180
+}
+
+test "a screen doesn't move on to another step until the keys have stopped" {
+  _ = shared_kitchen().apply(:add(recipe.parse(rice_text)))
+  var session = session_for("Rice")
+  begun = session.kitchen.apply(:report("rice", :start)).plan
+  _ = session.check_for_news()
+  for _ in 0..3 {
+    _ = session.catch_up()
+    session.report(:delay(60))
+  }
+
+  expect session.kitchen.look().plan == begun and not session.sight().dish().has_begun()
+  for _ in 0..2 { _ = session.catch_up() }
+  expect session.sight().dish().has_begun()
 }

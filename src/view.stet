@@ -21,10 +21,14 @@ table style_of(tone: Tone) -> Style {
 }
 
 pub fn show(edit session: Session) {
-  if ui.every("refresh", tick) and session.check_for_news() { _ = ScreenIo.draw(bell) }
+  if ui.every("refresh", tick) { refresh(edit session) }
+
+  // Keys that are waiting come just after the first beat, and so before the second.
+  if session.is_behind() and ui.every("catch up", 1ms) and session.catch_up() { ring() }
+
   match copy session.state {
     :cooking(sight) => {
-      show_board(sight)
+      if not session.is_blank() { show_board(sight) }
       handle_keys(edit session, sight)
     }
     :unreadable(reason) => {
@@ -41,9 +45,16 @@ pub fn show(edit session: Session) {
 
   if ui.is_pressed(:char('q'), help: "quit") { ui.quit() }
   if not session.notice.is_empty() { ui.text(session.notice, style: style_of(:trouble)) }
-  ui.key_help()
+  if not session.is_blank() { ui.key_help() }
   if copy session.question is some(question) { ask(edit session, question) }
 }
+
+// Reading can wait for the lock, so it's put off while the screen catches up.
+fn refresh(edit session: Session) {
+  if not session.is_behind() and session.check_for_news() { ring() }
+}
+
+fn ring() { _ = ScreenIo.draw(bell) }
 
 // Enter doesn't answer, so that pressing it twice by accident starts nothing.
 fn ask(edit session: Session, question: Question) {
@@ -100,6 +111,20 @@ fn handle_keys(edit session: Session, sight: Sight) {
   if has_limit and is_typed('a', "allow 1m") { session.report(:allow(minute)) }
   if is_time_set and is_typed('p', "postpone 5m") { session.postpone(5 * minute) }
   if is_all_ready and is_typed('s', "serve") { session.serve() }
+  explain_ignored_keys(edit session)
+}
+
+// A key that's not offered here may be one that a newer screen would offer.
+fn explain_ignored_keys(edit session: Session) {
+  ui.on_event(event => {
+    is_ignored = event is :key(:char('d' | 'm' | 'l' | 'a'), :plain)
+    if is_ignored {
+      refresh(edit session)
+      session.ignore_key()
+    }
+
+    is_ignored
+  })
 }
 
 // A key can be pressed at a screen that offers it, and arrive after the wait for the lock has
