@@ -1492,3 +1492,54 @@ test "an Enter that waits behind a refresh can't start a step that an update has
     expect not saved_dishes()[0].has_begun()
   })
 }
+
+test "a split length is refused, whatever kind of space splits it" with scenarios {
+  line = each("step 1h 30~min Roast", "step 1h 30m~Roast", "step 20m to~25m Roast")
+  in_kitchen(() => {
+    write_file("lamb", "dish Lamb\n" + line.replace("~", " "))
+    plain = run_command("add lamb")
+    for space in ["\u{a0}", "\u{202f}", "\u{2009}"] {
+      write_file("lamb", "dish Lamb\n" + line.replace("~", space))
+      expect plain.exit_code == 2 and run_command("add lamb") == plain
+    }
+
+    write_file("lamb", "dish Lamb\nstep 35m\u{a0}Roast")
+    expect dinner("add lamb").contains("  Roast  35m  start")
+  })
+}
+
+test "a name with a no-break space is the name with a plain one" with scenarios {
+  in_kitchen(() => {
+    write_file("copied", "dish Green\u{a0}beans\nstep 5m Trim")
+    write_file("typed", "dish Green beans\nstep 6m Trim")
+    _ = dinner("add copied")
+    expect run_command("add typed") == refusal(1, "Green beans is already in the plan")
+    _ = dinner("update typed")
+    expect dinner("start 'Green\u{a0}beans'").contains("Green beans: Trim has 6m left.")
+    expect dinner("drop 'Green beans'") == "Nothing is planned.\n"
+  })
+}
+
+// Saves a plan that has a dish of each name, as one from before spaces were made plain.
+fn save_dishes_named(names: [Str]) {
+  steps = `"steps":[{"title":"Trim","takes":300}]`
+  dishes = names.map(name => "\{\"name\":\"{name}\",{steps}\}")
+  _ = dinner("at any")  // This makes the folder.
+  write_file(plan_file, `{"dishes":[` + dishes.join(",") + "]}")
+}
+
+test "a saved name with a no-break space can be dropped by either spelling" with scenarios {
+  in_kitchen(() => {
+    save_dishes_named(["Green\u{a0}beans"])
+    expect dinner("drop 'Green{each(" ", "\u{a0}")}beans'") == "Nothing is planned.\n"
+  })
+}
+
+test "an old plan may have a dish under both spellings, and each drop removes one" with scenarios {
+  in_kitchen(() => {
+    save_dishes_named(["Green\u{a0}beans", "Green beans"])
+    expect dinner("show").count("\nGreen beans: ") == 2
+    expect dinner("drop 'Green beans'").count("\nGreen beans: ") == 1
+    expect dinner("drop 'Green beans'") == "Nothing is planned.\n"
+  })
+}
