@@ -10,7 +10,7 @@ import server/scenarios {
 }
 import ./dish { Dish }
 import ./plan { Plan }
-import ./samples { fish_text, rice_text, salad_text }
+import ./samples { fish_text, respaced, rice_text, salad_text }
 
 const plan_file = "home/.local/state/dinner/plan.json"
 
@@ -1541,5 +1541,38 @@ test "an old plan may have a dish under both spellings, and each drop removes on
     expect dinner("show").count("\nGreen beans: ") == 2
     expect dinner("drop 'Green beans'").count("\nGreen beans: ") == 1
     expect dinner("drop 'Green beans'") == "Nothing is planned.\n"
+  })
+}
+
+table Naming | arguments: Str {
+  add        | "add pod"
+  update     | "update pod"
+  start      | "start 'NAME'"
+  done       | "done 'NAME'"
+  more       | "more 'NAME' 1m"
+  delay      | "delay 'NAME' 1m"
+  allow      | "allow 'NAME' 1m"
+  drop       | "drop 'NAME'"
+  unknown    | "drop 'NAME pie'"
+}
+
+test "commands do the same, whatever kinds of space were saved, written or typed" (
+  command: Naming,
+  saved: [u8; 5],
+  typed: [u8; 5],
+) with scenarios {
+  name = "Fine green beans"
+  text = "dish {name}\nstep 5m Top and tail\nwait at most 1h\nstep 3m Blanch\nstep 1m Plate"
+  in_the_evening(() => {
+    write_file("pod", text)
+    for arguments in ["add pod", "start '{name}'"] { _ = dinner(arguments) }
+    before = read_file(plan_file) else panic("it was saved")
+    write_file("pod", text.trim_suffix("step 1m Plate"))
+    expected = run_command(command.arguments.replace("NAME", name))
+
+    write_file(plan_file, respaced(before, saved))
+    write_file("pod", respaced(text.trim_suffix("step 1m Plate"), typed))
+    expect run_command(command.arguments.replace("NAME", respaced(name, typed))) == expected
+    expect expected.exit_code == if command is :add | :unknown { 1 } else { 0 }
   })
 }

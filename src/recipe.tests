@@ -1,3 +1,5 @@
+import ./samples { respaced }
+
 test "a recipe has a name, steps, and a wait after any step" {
   text = """
     # Serves four.
@@ -91,4 +93,31 @@ test "a title may begin with a number or with 'to'" {
 
 test "a number with no unit is part of the title" {
   expect parse("dish Lamb\nstep 1h 30 Roast").steps == [Step { title: "30 Roast", takes: 3600 }]
+}
+
+table SampleLine | text: Str {
+  step           | "step 5m Fry with  garlic "
+  split_minutes  | "step 1h 30 min Roast"
+  split_length   | "step 1h 30m Roast"
+  range          | "step 20m to 25m Roast"
+  untitled       | "step 5m  "
+  wait           | "  wait 1m to 2m"
+  longest_wait   | "wait at most 5m"
+  comment        | " # Serves four."
+  blank          | "  "
+}
+
+test "recipes that differ only in their kinds of space are read alike" (
+  lines: [SampleLine?; 3],
+  choices: [u8; 5],
+) {
+  body = lines.filter_map(line => line).map(line => line.text).join("\n")
+  plain = "dish  Green beans \nstep 1m Top and tail\n{body}"
+  copied = respaced(plain, choices)
+  expect mistake_in(copied) == mistake_in(plain)
+  if mistake_in(plain) is none { expect parse(copied) == parse(plain) }
+}
+
+test "a line separator or a control character isn't a space" {
+  expect mistake_in("dish Green{each("\u{2028}", "\u{85}", "\x0b")}beans") == (1, :bad_name)
 }

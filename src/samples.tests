@@ -66,3 +66,23 @@ pub fn SmallDinner.each_mealtime(self) -> Mealtime? {
   end = Time(start + (1 + @leeway) * unit)
   each(none, some(Mealtime { start }), some(Mealtime { start, end }))
 }
+
+// Unicode's category Zs.
+const spaces = " \u{a0}\u{1680}\u{2000}\u{2001}\u{2002}\u{2003}\u{2004}\u{2005}\u{2006}\u{2007}\u{2008}\u{2009}\u{200a}\u{202f}\u{205f}\u{3000}"
+
+// Returns the text with each of its spaces replaced by one of any kind, as the choices say in turn.
+pub fn respaced(text: Str, choices: [u8; 5]) -> Text {
+  kinds = spaces.char_list()
+  var changed = "", count = 0
+  for char in text.chars {
+    if char != ' ' {
+      changed.push_char(char)
+      continue
+    }
+
+    changed.push_char(kinds[choices[count % choices.size] % kinds.size])
+    count += 1
+  }
+
+  changed
+}
