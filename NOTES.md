@@ -17,6 +17,7 @@ None.
 11. An update that's refused leaves the plan as it was.
 12. An update never takes a step that's still to come for a begun one of another length.
 13. A key never changes a step that another terminal began, until my screen has shown it as begun.
+14. Recipes or names that differ only in their kinds of space are read alike.
 
 ## Other rules
 - A step that's really begun outside its wait is recorded, and marked. A wait between two steps that have both begun no longer makes the plan impossible.
@@ -41,6 +42,7 @@ None.
 - `serve` is refused until every dish's last step has ended.
 - Only `cook`, `add` and an `at` that sets a time clear a dinner that's over, and not if they're refused. Its times go with it. Its terminals close, as they do at `serve`. `cook` is still refused while that dish's old terminal is open.
 - Dishes are known by name, in any case, and each has at most one terminal. A dish that's taken up again keeps its recorded steps, even if the recipe's file has changed.
+- A run of spaces in a name counts as one, whether it's typed, saved or in a recipe. An old plan may have two dishes whose names differed only in their spaces. Both stay, and a command or a terminal goes to the first, until that's dropped.
 - `update` gives a dish its file's steps and waits, even if that makes dinner impossible. The dish keeps its place, the spelling of its name and its terminal, and still leaves with that terminal if it hasn't begun. An update never adds a dish or clears an old dinner.
 - An update that removes or moves a begun step, or puts another before it, exits 1. A begun step is known by its place and its title, in any case, and where that title is new or shared, by its length too.
 - If an update gives another length to a begun step whose title is its own, the rest is accepted, and that step keeps its length and its timer. If it's the dish's latest step and its timer differs too, a line on standard error says so, and points to `more` and `done`.

@@ -59,6 +59,21 @@ pub fn Dish.new(recipe: Recipe, is_from_terminal: Bool = false) -> Dish {
   Dish { name: recipe.name, steps: recipe.steps, is_from_terminal }
 }
 
+// An old plan may have other kinds of space in a name or a title.
+pub fn Dish.with_plain_spaces(self) -> Dish {
+  var steps = copy @steps
+  for edit step in steps {
+    // Every refresh reads every title, and few have anything to change.
+    if not step.title.is_ascii() { step.title = plain_name(step.title) }
+  }
+
+  Dish { ..self, name: plain_name(@name), steps }
+}
+
+fn plain_name(name: Name) -> Name {
+  Name.of(recipe.with_plain_spaces(name)) else panic("a name has more than spaces")
+}
+
 pub fn Dish.has_begun(self) -> Bool { @runs.size > 0 }
 
 pub fn Dish.next_step(self) -> read Step? { @steps.get(@runs.size) }

@@ -129,7 +129,8 @@ fn Kitchen.load(self) -> Plan {
     return Plan.new()
   }
 
-  json.decode_saved<Plan>(saved) catch e { fail Trouble.damaged_plan("{e}") }
+  plan = json.decode_saved<Plan>(saved) catch e { fail Trouble.damaged_plan("{e}") }
+  plan.with_plain_spaces()
 }
 
 fn Kitchen.save(self, plan: Plan) {

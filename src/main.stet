@@ -81,6 +81,10 @@ fn read_mealtime(words: [Text], local: Zone) -> Change {
   :set_time(request else return :remove_time)
 }
 
+fn report_on(dish: Str, report: Report) -> Change {
+  :report(recipe.with_plain_spaces(dish), report)
+}
+
 fn cook(kitchen: Kitchen, local: Zone, recipe: Recipe) {
   // However the screen closes, it gives up no dish.
   claim before Kitchen.commit(_, change) { change is not :drop(_) }
@@ -123,12 +127,12 @@ fn run(options: Options) {
     :add(file) => kitchen.apply(:add(read_recipe(file)))
     :update(file) => update(kitchen, read_recipe(file))
     :show => kitchen.look()
-    :start(dish) => kitchen.apply(:report(dish, :start))
-    :done(dish) => kitchen.apply(:report(dish, :done))
-    :more(dish, time) => kitchen.apply(:report(dish, :more(read_span(time))))
-    :delay(dish, time) => kitchen.apply(:report(dish, :delay(read_span(time))))
-    :allow(dish, time) => kitchen.apply(:report(dish, :allow(read_span(time))))
-    :drop(dish) => kitchen.apply(:drop(dish))
+    :start(dish) => kitchen.apply(report_on(dish, :start))
+    :done(dish) => kitchen.apply(report_on(dish, :done))
+    :more(dish, time) => kitchen.apply(report_on(dish, :more(read_span(time))))
+    :delay(dish, time) => kitchen.apply(report_on(dish, :delay(read_span(time))))
+    :allow(dish, time) => kitchen.apply(report_on(dish, :allow(read_span(time))))
+    :drop(dish) => kitchen.apply(:drop(recipe.with_plain_spaces(dish)))
     :at(words) => kitchen.apply(read_mealtime(words, local))
     :postpone(time) => kitchen.apply(:postpone(read_postponement(time)))
     :serve => kitchen.apply(:serve)

@@ -1535,6 +1535,16 @@ test "a saved name with a no-break space can be dropped by either spelling" with
   })
 }
 
+test "a run of spaces in a name is one space, as it is in a recipe" with scenarios {
+  in_kitchen(() => {
+    name = "\u{a0}Green \u{a0}beans"
+    save_dishes_named([name])
+    write_file("copied", "dish {name}\nstep 6m Trim")
+    expect dinner("update copied").contains("\nGreen beans: ")
+    expect dinner("drop '{each(name, "Green  beans", "Green beans")}'") == "Nothing is planned.\n"
+  })
+}
+
 test "an old plan may have a dish under both spellings, and each drop removes one" with scenarios {
   in_kitchen(() => {
     save_dishes_named(["Green\u{a0}beans", "Green beans"])

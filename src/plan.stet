@@ -176,6 +176,10 @@ pub spec fn is_tidied(before: Plan, after: Plan, attended: Set<Text>) -> Bool {
 
 pub fn Plan.new() -> Plan { Plan {} }
 
+pub fn Plan.with_plain_spaces(self) -> Plan {
+  Plan { ..self, dishes: @dishes.map(dish => dish.with_plain_spaces()) }
+}
+
 // Finds a dish by its name, in any case.
 pub fn Plan.find(self, name: Str) -> Size? {
   claim if result is some(index) {

@@ -14,6 +14,15 @@ fn is_name(text: Str) -> Bool {
   not text.is_blank() and not text.char_list().any(char => char.is_unsafe_to_print())
 }
 
+// Joins the words with one plain space, whatever kinds of space were around them. Recipes, typed
+// names and saved plans are all read through this, so that what looks the same is the same.
+pub fn with_plain_spaces(text: Str) -> Text {
+  unicode
+    .split_where(text, char => unicode.category(char) is :space_separator)
+    .filter(word => not word.is_empty())
+    .join(" ")
+}
+
 // How long the food may stand. With no `longest`, it keeps.
 pub data Wait { shortest: Span = 0, longest: Span? = none }
   where shortest <= (longest else shortest)
@@ -47,7 +56,7 @@ pub fn parse(text: Str) -> Recipe {
   var draft = Draft {}
   lines = text.trim_prefix("\u{feff}").lines()
   for index, line in lines {
-    draft.add_line(unicode.trim(line)) catch mistake {
+    draft.add_line(with_plain_spaces(unicode.trim(line))) catch mistake {
       fail BadRecipe { line_number: index + 1, mistake }
     }
   }
