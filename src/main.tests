@@ -1586,3 +1586,41 @@ test "commands do the same, whatever kinds of space were saved, written or typed
     expect expected.exit_code == if command is :add | :unknown { 1 } else { 0 }
   })
 }
+
+const rinse_is_delayed = "Rinse is delayed until 18:39:00. A delay of 0 ends that."
+
+// Rice is delayed by a minute for a dinner at 19:00:00, which is then set for 17:00:00.
+fn with_forgotten_delay(scene: fn()) {
+  on_january_8("16:00:00", () => {
+    for command in ["add chicken", "add rice", "at 19:00", "delay rice 1m", "at 17:00"] {
+      _ = dinner(command)
+    }
+
+    scene()
+  })
+}
+
+test "a delay is shown below its dish's steps, until it's taken back" with scenarios {
+  with_forgotten_delay(() => {
+    board = dinner("show")
+    expect board.lines()[1] == "Dinner is at 19:01:00, in 3h1m, which is 2h1m late."
+    expect board.ends_with("allowed from 18:41:00\n  {rinse_is_delayed}\n")
+    expect board.count("is delayed") == 1
+    cooks = [open_terminal("chicken"), open_terminal("rice")]
+    expect cooks.all(cook => shows(cook, rinse_is_delayed))
+
+    on_time = dinner("delay rice 0")
+    expect on_time.lines()[1].starts_with("Dinner is at 17:00:00")
+    expect not on_time.contains("is delayed")
+    expect becomes_true(1s, () => not cooks.any(cook => screen_of(cook).contains("is delayed")))
+  })
+}
+
+test "a delay is shown until its time comes" with scenarios {
+  with_forgotten_delay(() => {
+    set_clock("18:38:59")
+    expect dinner("show").contains(rinse_is_delayed)
+    set_clock("18:39:00")
+    expect not dinner("show").contains("is delayed")
+  })
+}
