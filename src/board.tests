@@ -117,3 +117,31 @@ test "the board has the schedule's times, or else every conflict" (small: SmallD
     }
   }
 }
+
+test "while dinner is possible, no delay changes the board without being named on it" (
+  small: SmallDinner,
+) {
+  dishes = small.dishes()
+  clock = WallClock { zone: Zone.new_utc(), now: small.now() }
+  mealtime = small.each_mealtime()
+  outlook = schedule.outlook(dishes, mealtime, clock.now)
+  for i, card in Board.new(dishes, mealtime, clock).cards {
+    dish = dishes[i]
+    remarks = card.steps[dish.steps.size..].map(line => line.text)
+    if outlook is :impossible(_) or dish.next_step() is none {
+      expect remarks.is_empty()
+      continue
+    }
+
+    var on_time = copy dishes
+    on_time[i].hold(none)
+    if schedule.outlook(on_time, mealtime, clock.now) != outlook { expect remarks.size == 1 }
+
+    if dish.held_until is some(until) and until > clock.now {
+      title = dish.steps[dish.runs.size].title
+      expect remarks == ["{title} is delayed until {clock.text(until)}. A delay of 0 ends that."]
+    } else {
+      expect remarks.is_empty()
+    }
+  }
+}
