@@ -10,7 +10,7 @@ import ./wall_clock { WallClock }
 pub type Tone = plain | heading | past | due | trouble
 pub data Line { text: Text, tone: Tone = :plain }
 
-// One dish's part of the board.
+// One dish's part of the board. `steps` has a line for each step, and then one for any delay.
 pub data Card { name: Text, advice: Line, steps: List<Line> }
 
 // The cards are in the order of the plan's dishes.
@@ -24,7 +24,7 @@ pub fn Board.new(dishes: [Dish], mealtime: Mealtime?, clock: WallClock) -> Board
     cards.push(Card {
       name: dish.name,
       advice: advice(dish, times, clock),
-      steps: step_lines(dish, times, clock),
+      steps: step_lines(dish, times, clock) + delay_lines(dish, times, clock),
     })
   }
 
@@ -112,6 +112,14 @@ fn step_lines(dish: Dish, times: DishTimes?, clock: WallClock) -> List<Line> {
   }
 
   lines
+}
+
+// A delay keeps its time when the plan that it was counted from changes, so it has to be seen.
+fn delay_lines(dish: Dish, times: DishTimes?, clock: WallClock) -> List<Line> {
+  until = dish.free_from(clock.now)
+  if times is none or until == clock.now { return [] }
+  step = dish.next_step() else panic("only a step can be delayed")
+  [Line { text: "{step.title} is delayed until {clock.text(until)}. A delay of 0 ends that." }]
 }
 
 fn step_cells(dish: Dish, index: Int, times: DishTimes?, clock: WallClock) -> List<Text> {

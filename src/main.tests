@@ -936,7 +936,8 @@ test "a dish that can't wait for the set start is advised enough to" with scenar
 
 // Returns what the board says of this step after its length.
 fn times_of(title: Str, board: Str) -> Text {
-  line = board.lines().last_where(line => line.starts_with("  {title}")) else panic("it's there")
+  rows = board.lines().filter(line => not line.contains(" is delayed until "))
+  line = rows.last_where(line => line.starts_with("  {title}")) else panic("it's there")
   line.cut_text("  start ").1 else panic("it has a start")
 }
 
