@@ -47,3 +47,21 @@ seq 19999 | awk '{
 recipe Slow 1m > slow
 "$PROGRAM" -k long update slow > out
 [ "$(grep -c '^  Step [0-9]* *1m' out)" = 40000 ]
+
+# The same 20,000 steps with one title, which was saved with a no-break space.
+sed -i 's/Step [0-9]*/Stir\xc2\xa0well/g' begun/plan.json
+sed 's/Step [0-9]*/Stir\xe2\x80\x89well/' quick > stirred
+"$PROGRAM" -k begun update stirred > out
+[ "$(grep -c '^  Stir well .* began' out)" = 19999 ]
+sed -i '39998s/1m/2m/' stirred
+code=0
+"$PROGRAM" -k begun update stirred 2> out || code=$?
+[ "$code" = 1 ]
+grep -q 'step 19999 has to stay as 1m Stir well$' out
+
+# A thousand dishes that are all delayed.
+mkdir delayed
+held="\"held_until\":$(date -d '1 day' +%s)"
+sed "s/\"held_until\":[0-9]*,//; s/\"runs\":\[[^]]*\]/$held/g" many/plan.json > delayed/plan.json
+"$PROGRAM" -k delayed show > out
+[ "$(grep -c '^  Cook is delayed until' out)" = 1000 ]
