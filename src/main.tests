@@ -1,34 +1,16 @@
 // These tests run the real main on a simulated machine.
-import io
-import json
 import sim
-import time
-import extra/tui
 import server/scenarios {
-  CommandResult, HostProcess, becomes_true, consistently, start_command, check_all_or_nothing,
-  check_concurrent, read_file, run_command, write_file,
+  CommandResult, HostProcess, becomes_true, check_all_or_nothing, check_concurrent, consistently,
+  read_file, run_command, start_command, write_file,
 }
-import ./dish { Dish }
-import ./plan { Plan }
-import ./samples { fish_text, respaced, rice_text, salad_text }
-
-const plan_file = "home/.local/state/dinner/plan.json"
-
-fn in_kitchen(scene: fn()) {
-  files = [("fish", fish_text.bytes), ("rice", rice_text.bytes), ("salad", salad_text.bytes)]
-  scenarios.run(main, autostart: false, settings: ["HOME=home"], files: files, scene)
+import ./scenes/helpers {
+  Blackout, Closing, asks, bells, bread_text, close_terminal, dinner, during, edit_recipe,
+  in_kitchen, in_the_evening, offered_keys, on_january_8, open_terminal, plan_file, question_of,
+  refusal, remedy_of, saved_dishes, screen_of, set_clock, shows, times_of, wait_until,
+  while_beans_are_too_early, while_fish_bakes, with_soup_left_out,
 }
-
-// Runs a command that has to succeed, and returns what it prints.
-fn dinner(arguments: Str) -> Text {
-  result = run_command(arguments)
-  expect result.exit_code == 0 and result.stderr == ""
-  result.stdout
-}
-
-fn refusal(exit_code: Int, message: Str) -> CommandResult {
-  CommandResult { exit_code, stderr: "dinner: {message}\n" }
-}
+import ./samples { fish_text, respaced }
 
 test "a dinner goes from its recipes to the table, through a delay and a conflict" with scenarios {
   in_kitchen(() => {
@@ -113,14 +95,6 @@ table Sample | arguments: Str {
   postpone   | "postpone 5m"
 }
 
-fn while_fish_bakes(scene: fn()) {
-  in_kitchen(() => {
-    for command in ["add fish", "add rice", "start fish"] { _ = dinner(command) }
-    write_file("pilaf", "dish Rice\nstep 3m Toast\nstep 15m Simmer")
-    scene()
-  })
-}
-
 test "two commands at once act as if one ran after the other" (first: Sample, second: Sample)
     with scenarios {
   // A command gives way on purpose if the other is paused for longer than it waits for the lock.
@@ -133,22 +107,6 @@ test "whatever fails, a report is saved whole or not at all" with scenarios {
   while_fish_bakes(
     () => check_all_or_nothing(each("add salad", "update pilaf", "more fish 2m", "drop rice"))
   )
-}
-
-fn screen_of(cook: HostProcess) -> Text {
-  var pane = tui.Pane.new(80, 24, 0)
-  _ = pane.push(cook.terminal_output().bytes)
-  pane.frame(0).text()
-}
-
-fn shows(cook: HostProcess, text: Str) -> Bool {
-  becomes_true(1s, () => screen_of(cook).contains(text))
-}
-
-fn open_terminal(recipe_file: Str) -> HostProcess {
-  cook = start_command("cook {recipe_file}", has_terminal: true)
-  expect shows(cook, "quit")
-  cook
 }
 
 test "a delay in one terminal moves the steps in the others" with scenarios {
@@ -209,8 +167,6 @@ test "a harmful start has to be confirmed, and can't start a later step" with sc
   })
 }
 
-fn bells(cook: HostProcess) -> Int { cook.terminal_output().count("\x07") }
-
 test "the bell rings once for a due step, a timer, a conflict and dinner" with scenarios {
   in_kitchen(() => {
     write_file("egg", "dish Egg\nstep 20s Boil\nwait 5s to 10s")
@@ -231,21 +187,6 @@ test "the bell rings once for a due step, a timer, a conflict and dinner" with s
     scenarios.wait(20s)  // The egg has stood too long after 30s.
     expect (bells(egg), bells(toast)) == (3, 3)
   })
-}
-
-type Closing = quit | control_c | hang_up | terminate | kill | power_loss
-
-fn close_terminal(cook: HostProcess, closing: Closing) {
-  match closing {
-    :quit => cook.type_text("q")
-    :control_c => cook.type_text("\x03")
-    :hang_up => cook.signal(:hup)
-    :terminate => cook.signal(:term)
-    :kill => cook.signal(:kill)
-    :power_loss => scenarios.power_loss()
-  }
-
-  _ = cook.wait_for_exit(1s)
 }
 
 test "however a terminal closes, its dish stays if it has begun, and leaves if not" with scenarios {
@@ -370,13 +311,6 @@ test "a start that's pressed while the lock is held for too long isn't lost in s
   })
 }
 
-// Returns the keys that the screen offers, other than the one that quits.
-fn offered_keys(cook: HostProcess) -> List<Text> {
-  help = screen_of(cook).lines().last_where(line => line.contains("q quit")) else ""
-  names = help.trim().split_text("  ").map(entry => Text(entry.cut(' ').0))
-  names.filter(name => name != "q").map(name => if name == "enter" { "\r" } else { name })
-}
-
 // Between them, these two offer every key.
 table Stage | typed: Str | key_count: Int {
   rinsing   | "\rl"      | 6
@@ -422,39 +356,6 @@ test "a terminal can be closed while the plan can't be read" with scenarios {
   })
 }
 
-// Runs the scene with the sample recipes, on a clock that stands at 18:00:00.
-fn in_the_evening(scene: fn()) {
-  in_kitchen(() => {
-    for (name, text) in sample_recipes { write_file(name.trim_suffix(".txt"), text) }
-    sim.set_max_delay(0ms)  // These scenes are timed to the second.
-    set_clock("18:00:00")
-    scene()
-  })
-}
-
-const sample_recipes = embed "../recipes/"
-
-// Returns how long it is until the clock next shows this.
-fn time_until(time_of_day: Str) -> Duration {
-  wanted = time.TimeOfDay.parse(time_of_day) else panic("it's a time of day")
-  now = scenarios.main_host().run_function(() => Clock.now())
-  Duration.from_ms((wanted.ms_since_midnight() - now.ms()).floor_mod(24h.ms()))
-}
-
-fn set_clock(time_of_day: Str) { scenarios.move_clock(time_until(time_of_day)) }
-
-// Returns the words in the screen's dialog, however they're wrapped, or none if there's no dialog.
-fn question_of(cook: HostProcess) -> Text? {
-  rows = screen_of(cook).lines()
-  top = try rows.find_where(row => row.contains(" anyway?"))
-  keys = try rows.find_where(row => row.contains("y: start it now"))
-  rows[top + 1..keys].map(row => Text(row.split_text("│").last_items(2)[0].trim())).join(" ").trim()
-}
-
-fn asks(cook: HostProcess, question: Str?) -> Bool {
-  becomes_true(1s, () => question_of(cook) == question)
-}
-
 test "an open question follows the plan and the clock, and closes once no harm is left"
     with scenarios {
   in_the_evening(() => {
@@ -475,12 +376,6 @@ test "an open question follows the plan and the clock, and closes once no harm i
     set_clock("18:25:00")
     expect asks(rice, none) and shows(rice, "Simmer, covered  15m  start 18:40:00")
   })
-}
-
-// Returns the lines of the first conflict that follow its chains.
-fn remedy_of(board: Str) -> List<Text> {
-  lines = board.cut_text("\n\n").0.lines().map(line => Text(line.trim()))
-  lines[lines.find_where(line => line.contains("would have to")) else lines.size..]
 }
 
 test "the advised allowance catches up with a dish that hasn't begun" with scenarios {
@@ -533,14 +428,6 @@ test "an overdue dish is advised enough to meet the others too" with scenarios {
   })
 }
 
-fn while_beans_are_too_early(scene: fn()) {
-  in_the_evening(() => {
-    for dish in ["chicken", "rice", "beans"] { _ = dinner("add {dish}") }
-    for dish in ["chicken", "beans", "beans"] { _ = dinner("start {dish}") }
-    scene()
-  })
-}
-
 test "a delay counts the same before and after another dish's conflict is mended" with scenarios {
   commands = ["delay rice 10m", "allow beans 30m"]
   first = each(0, 1)
@@ -560,18 +447,6 @@ test "a dish that's itself too early is delayed from its own earliest start" wit
 }
 
 const cleared = "The last dinner was cleared"
-
-// The soup's one step ends at 18:20:00, and nobody serves it. The scene gets its terminal.
-fn with_soup_left_out(scene: fn(HostProcess)) {
-  in_the_evening(() => {
-    write_file("soup", "dish Soup\nstep 20m Simmer")
-    soup = open_terminal("soup")
-    set_clock("18:00:00")
-    soup.type_text("\r")
-    expect shows(soup, "ends 18:20:00")
-    scene(soup)
-  })
-}
 
 test "cook clears a dinner that has been over for three hours, and not before" with scenarios {
   with_soup_left_out(first => {
@@ -655,24 +530,6 @@ test "a dish that was made the day before is kept while its wait lasts" with sce
   })
 }
 
-type Blackout = damage | held_lock
-
-// Keeps the plan from being read for as long as the scene runs.
-fn during(blackout: Blackout, scene: fn()) {
-  match blackout {
-    :damage => {
-      saved = read_file(plan_file) else panic("it was saved")
-      write_file(plan_file, "[")
-      scene()
-      write_file(plan_file, saved)
-    }
-    :held_lock => {
-      _lock = scenarios.main_host().run_function(() => io.lock("home/.local/state/dinner/"))
-      scene()
-    }
-  }
-}
-
 // The egg's timer ends at 18:01:00, and nothing else is due for ten minutes.
 fn while_egg_boils(wait: Str, scene: fn(HostProcess)) {
   in_the_evening(() => {
@@ -684,8 +541,6 @@ fn while_egg_boils(wait: Str, scene: fn(HostProcess)) {
     scene(egg)
   })
 }
-
-fn wait_until(time_of_day: Str) { scenarios.wait(time_until(time_of_day)) }
 
 const boil_has_ended = "Boil's timer has ended."
 
@@ -752,15 +607,6 @@ test "each new trouble rings, but not for a timer that had already rung" with sc
 
       expect shows(egg, "ended 18:01:00") and bells(egg) == 1 + troubles
     }
-  })
-}
-
-// Runs the scene with the sample recipes, from this time on 2027-01-08.
-fn on_january_8(time_of_day: Str, scene: fn()) {
-  in_the_evening(() => {
-    wanted = time.parse("2027-01-08T{time_of_day}Z") else panic("it's a time")
-    scenarios.move_clock(wanted - scenarios.main_host().run_function(() => Clock.now()))
-    scene()
   })
 }
 
@@ -934,13 +780,6 @@ test "a dish that can't wait for the set start is advised enough to" with scenar
   })
 }
 
-// Returns what the board says of this step after its length.
-fn times_of(title: Str, board: Str) -> Text {
-  rows = board.lines().filter(line => not line.contains(" is delayed until "))
-  line = rows.last_where(line => line.starts_with("  {title}")) else panic("it's there")
-  line.cut_text("  start ").1 else panic("it has a start")
-}
-
 test "the set times move every suggested start, and bound the allowed ones" with scenarios {
   on_january_8("17:00:00", () => {
     expect dinner("at 19:00") == "Dinner is set for 19:00:00.\nNothing is planned.\n"
@@ -1054,12 +893,6 @@ test "every key is listed on a screen of 80 columns" with scenarios {
     keys = "enter start  d done  m more 1m  l late 1m  o on time  a allow 1m  p postpone 5m"
     expect shows(rice, "{keys}\nq quit")
   })
-}
-
-fn edit_recipe(file: Str, from: Str, to: Str) {
-  text = read_file(file) else panic("it's there")
-  expect text.contains(from)
-  write_file(file, text.replace(from, to))
 }
 
 test "an update gives a dish its file's steps, in the same place on the board" with scenarios {
@@ -1259,16 +1092,6 @@ test "a delay outlasts every update, but holds nothing back while no step is lef
   })
 }
 
-const bread_text = """
-  dish Bread
-  step 5m Knead
-  step 1h Rise
-  step 2m Knead
-  step 45m Rise
-  step 30m Bake
-
-  """
-
 // The bread's first Knead begins at 18:00:00, and its first Rise at 18:05:00.
 fn while_bread_rises(scene: fn()) {
   in_the_evening(() => {
@@ -1433,10 +1256,6 @@ fn type_during_refresh(cook: HostProcess, keys: Str) {
     scenarios.wait(1s)  // The refresh is waiting for the lock by now.
     cook.type_text(keys)
   })
-}
-
-fn saved_dishes() -> List<Dish> {
-  json.decode_saved<Plan>(read_file(plan_file) else panic("it was saved")).dishes
 }
 
 test "whatever is typed before the screen shows another terminal's start, the dish stays as it is"
