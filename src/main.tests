@@ -25,7 +25,7 @@ test "a dinner goes from its recipes to the table, through a delay and a conflic
     scenarios.wait(18m)
     expect dinner("show").contains("Rice: Start Rinse now")
     _ = dinner("start rice")
-    expect dinner("done rice").contains("Rice: Start Simmer now")
+    expect dinner("done rice").contains("Rice: Start Simmer, covered now")
     _ = dinner("start rice")
     expect run_command("serve") == refusal(1, "Fish isn't ready, so finish it or drop it first")
 
@@ -133,7 +133,7 @@ test "a screen shows every step, and a conflict's chain down to the allowance th
     with scenarios {
   while_fish_bakes(() => {
     fish = open_terminal("fish")
-    expect shows(fish, "Simmer  15m  start 09:10:00  allowed 09:02:0")
+    expect shows(fish, "Simmer, covered  15m  start 09:10:00  allowed 09:02:0")
     _ = dinner("delay rice 8m")
     expect shows(fish, "Bake ends at 09:30:00, then it waits at most 5m")
     expect shows(fish, "Fish would have to be allowed 3m more after Bake.")
@@ -149,13 +149,13 @@ test "a harmful start has to be confirmed, and can't start a later step" with sc
   in_kitchen(() => {
     rice = open_terminal("rice")
     rice.type_text("\r\r\r")
-    expect shows(rice, "Start Simmer anyway?") and shows(rice, "Rinse still has")
+    expect shows(rice, "Start Simmer, covered anyway?") and shows(rice, "Rinse still has")
     rice.type_text(each("n", "\x1b"))
     expect becomes_true(1s, () => not screen_of(rice).contains("anyway?"))
     expect consistently(1s, () => dinner("show").count("began") == 1)
 
     rice.type_text("\r")
-    expect shows(rice, "Start Simmer anyway?")
+    expect shows(rice, "Start Simmer, covered anyway?")
     is_overtaken = each(false, true)
     if is_overtaken {
       _ = dinner("start rice")
@@ -163,7 +163,7 @@ test "a harmful start has to be confirmed, and can't start a later step" with sc
     }
 
     rice.type_text("y")
-    expect shows(rice, "Simmer has") and asks(rice, none)
+    expect shows(rice, "Simmer, covered has") and asks(rice, none)
   })
 }
 

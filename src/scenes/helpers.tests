@@ -10,28 +10,30 @@ import server/scenarios {
 import ../dish { Dish }
 import ../main
 import ../plan { Plan }
-import ../samples { fish_text, rice_text, salad_text }
+import ../samples { fish_text, salad_text }
 
 // ---- The machine and its recipes ----
 
 const sample_recipes = embed "../../recipes/"
 
+// Runs the scene with no plan yet. The sample recipes are in the files beans, chicken and rice, and
+// there are two of one step, in fish and salad.
 pub fn in_kitchen(scene: fn()) {
-  files = [("fish", fish_text.bytes), ("rice", rice_text.bytes), ("salad", salad_text.bytes)]
+  files = sample_recipes.map(((name, text)) => (name.trim_suffix(".txt"), text))
+    + [("fish", fish_text.bytes), ("salad", salad_text.bytes)]
   scenarios.run(main.main, autostart: false, settings: ["HOME=home"], files: files, scene)
 }
 
-// Runs the scene with the sample recipes, on a clock that stands at 18:00:00.
+// Runs the scene on a clock that stands at 18:00:00.
 pub fn in_the_evening(scene: fn()) {
   in_kitchen(() => {
-    for (name, text) in sample_recipes { write_file(name.trim_suffix(".txt"), text) }
     sim.set_max_delay(0ms)  // These scenes are timed to the second.
     set_clock("18:00:00")
     scene()
   })
 }
 
-// Runs the scene with the sample recipes, from this time on 2027-01-08.
+// Runs the scene from this time on 2027-01-08.
 pub fn on_january_8(time_of_day: Str, scene: fn()) {
   in_the_evening(() => {
     wanted = time.parse("2027-01-08T{time_of_day}Z") else panic("it's a time")
