@@ -7,8 +7,8 @@ import server/scenarios {
 import ./scenes/helpers {
   Blackout, Closing, asks, bells, bread_text, close_terminal, dinner, during, edit_recipe,
   in_kitchen, in_the_evening, offered_keys, on_january_8, open_terminal, plan_file, question_of,
-  refusal, remedy_of, saved_dishes, screen_of, set_clock, shows, times_of, wait_until,
-  while_beans_are_too_early, while_fish_bakes, with_soup_left_out,
+  refusal, remedy_of, save_dishes, save_plan, saved_dishes, saved_plan, screen_of, set_clock, shows,
+  times_of, wait_until, while_beans_are_too_early, while_fish_bakes, with_soup_left_out,
 }
 import ./samples { fish_text, respaced }
 
@@ -55,7 +55,7 @@ test "the plan is kept under XDG_STATE_HOME, if that's set" with scenarios {
 test "a mistake is explained, and changes nothing" with scenarios {
   in_kitchen(() => {
     _ = dinner("add fish")
-    saved = read_file(plan_file)
+    saved = saved_plan()
     write_file("soup", "dish Soup\nstir")
     expect run_command("add fish") == refusal(1, "Fish is already in the plan")
     expect run_command("start soup") == refusal(1, "soup isn't in the plan")
@@ -63,19 +63,19 @@ test "a mistake is explained, and changes nothing" with scenarios {
     expect run_command("add soup") == refusal(2, "soup:2: a line begins with dish, step, wait or #")
     expect run_command("add pie") == refusal(2, "\"pie\": no such file or folder")
     expect run_command("delay fish 5") == refusal(2, "expected {times.span_help}")
-    expect read_file(plan_file) == saved
+    expect saved_plan() == saved
   })
 }
 
 test "a damaged plan is never overwritten" with scenarios {
   in_kitchen(() => {
     _ = dinner("add fish")
-    saved = read_file(plan_file) else panic("it was saved")
+    saved = saved_plan()
     damaged = each(saved[..20], saved.replace("1800", "-1"), saved.replace("Bake", "\\u001b"))
-    write_file(plan_file, damaged)
+    save_plan(damaged)
     result = run_command(each("show", "add rice"))
     expect result.exit_code == 3 and result.stderr.contains("plan.json can't be read")
-    expect read_file(plan_file) == damaged
+    expect saved_plan() == damaged
   })
 }
 
@@ -247,10 +247,10 @@ test "a terminal says when a report wasn't saved, and hides times that it can't 
     expect shows(fish, "That wasn't confirmed") and shows(fish, "Start Bake now")
     scenarios.set_disk_fault(:ok)
 
-    saved = read_file(plan_file) else panic("it was saved")
-    write_file(plan_file, "[")
-    expect shows(fish, "No times can be shown") and not screen_of(fish).contains("Bake")
-    write_file(plan_file, saved)
+    during(:damage, () => {
+      expect shows(fish, "No times can be shown") and not screen_of(fish).contains("Bake")
+    })
+
     expect shows(fish, "Start Bake now")
   })
 }
@@ -333,12 +333,11 @@ test "whichever key is pressed while the plan can't be read, the cook is told th
     if is_locked {
       type_while_held_up(rice, keys[key_index])
     } else {
-      saved = read_file(plan_file) else panic("it was saved")
-      write_file(plan_file, "[")
-      expect shows(rice, "No times can be shown")
-      rice.type_text(keys[key_index])
-      scenarios.wait(1s)
-      write_file(plan_file, saved)
+      during(:damage, () => {
+        expect shows(rice, "No times can be shown")
+        rice.type_text(keys[key_index])
+        scenarios.wait(1s)
+      })
     }
 
     expect shows(rice, "Rice (yours)")
@@ -349,9 +348,11 @@ test "whichever key is pressed while the plan can't be read, the cook is told th
 test "a terminal can be closed while the plan can't be read" with scenarios {
   while_fish_bakes(() => {
     fish = open_terminal("fish")
-    write_file(plan_file, "[")
-    expect shows(fish, "No times can be shown")
-    close_terminal(fish, each(:quit, :control_c))
+    during(:damage, () => {
+      expect shows(fish, "No times can be shown")
+      close_terminal(fish, each(:quit, :control_c))
+    })
+
     expect fish.stdout().contains("If Fish has begun, it stays in the plan.")
   })
 }
@@ -463,7 +464,7 @@ test "no other command clears an old dinner, and nor does one that's refused" wi
   with_soup_left_out(_ => {
     write_file("pie", "dish Pie\nbake")
     set_clock("21:20:00")
-    saved = read_file(plan_file)
+    saved = saved_plan()
     expect dinner("show").contains("Soup: Done.")
     for command in ["add pie", "cook rice", "start soup", "drop rice"] {
       expect run_command(command).exit_code != 0
@@ -471,7 +472,7 @@ test "no other command clears an old dinner, and nor does one that's refused" wi
 
     // It's still open.
     expect start_command("cook soup", has_terminal: true).wait_for_exit(1s) == 1
-    expect read_file(plan_file) == saved
+    expect saved_plan() == saved
     expect dinner("more soup 1m").contains("Soup: Simmer has 1m left.")
   })
 }
@@ -631,7 +632,7 @@ test "a time that's refused changes nothing, and doesn't clear an old dinner" wi
   on_january_8("10:00:00", () => {
     for command in ["add salad", "start salad", "at 11:00"] { _ = dinner(command) }
     set_clock("18:00:00")
-    saved = read_file(plan_file)
+    saved = saved_plan()
     for typed in ["", "7pm", "19", "24:00", "19:00 to 19:00", "23:30 to 00:30", "7:00 to 6:00"] {
       expect run_command("at {typed}").exit_code == 2
     }
@@ -653,7 +654,7 @@ test "a time that's refused changes nothing, and doesn't clear an old dinner" wi
     expect run_command("at 1969-12-31 19:00 to 2027-01-08 19:00") == too_far
     for typed in ["365d7h1s", "200y"] { expect run_command("postpone {typed}") == too_far }
     for typed in ["", "5", "-5m"] { expect run_command("postpone {typed}").exit_code == 2 }
-    expect read_file(plan_file) == saved
+    expect saved_plan() == saved
     expect dinner("postpone 365d7h").starts_with("Dinner is set for 2028-01-08 18:00:00.")
   })
 }
@@ -677,22 +678,16 @@ test "whatever fails, the time is saved whole or not at all" with scenarios {
 
 test "a plan that was saved before times could be set has none" with scenarios {
   in_the_evening(() => {
-    _ = dinner("at 19:00")
     step = `{"title":"Toss","takes":300,"wait":{"shortest":0}}`
-    write_file(
-      plan_file,
-      `{"dishes":[{"name":"Salad","steps":[` + step + `],"runs":[],"is_from_terminal":false}]}`,
-    )
-
+    save_dishes([("Salad", `"steps":[` + step + `],"runs":[],"is_from_terminal":false`)])
     expect dinner("show").starts_with("Dinner is at 18:05:00, in 5m.\n")
   })
 }
 
 test "a saved end that isn't after its start is damage" with scenarios {
   in_the_evening(() => {
-    _ = dinner("at 19:00")
     end = each(60, 61)
-    write_file(plan_file, `{"mealtime":{"start":60,"end":` + "{end}}}")
+    save_plan(`{"mealtime":{"start":60,"end":` + "{end}}}")
     expect run_command("show").exit_code == if end == 60 { 3 } else { 0 }
   })
 }
@@ -961,7 +956,7 @@ test "an updated dish keeps its spelling and its terminal, and still leaves with
 test "an update adds no dish, and has add's words for a mistake" with scenarios {
   in_the_evening(() => {
     _ = dinner("add chicken")
-    saved = read_file(plan_file)
+    saved = saved_plan()
     expect run_command("update beans") == refusal(1, "Beans isn't in the plan")
     expect run_command("update").exit_code == 2
 
@@ -971,7 +966,7 @@ test "an update adds no dish, and has add's words for a mistake" with scenarios 
       expect result.exit_code == 2 and result == run_command("add {file}")
     }
 
-    expect read_file(plan_file) == saved
+    expect saved_plan() == saved
   })
 }
 
@@ -988,11 +983,7 @@ test "editing a recipe's file changes nothing, even when its dish is taken up ag
 fn save_simmering_soup(more_fields: Str) {
   simmer = `{"title":"Simmer","takes":300,"wait":{"shortest":0,"longest":1800}}`
   run = `{"start":1799431200,"end":1799431500` + more_fields + "}"
-  _ = dinner("at any")  // This makes the folder.
-  write_file(
-    plan_file,
-    `{"dishes":[{"name":"Soup","steps":[` + simmer + `],"runs":[` + run + "]}]}",
-  )
+  save_dishes([("Soup", `"steps":[` + simmer + `],"runs":[` + run + "]")])
 }
 
 test "a saved step need not have an allowance, but one that's over its wait's limit is damage"
@@ -1023,11 +1014,11 @@ test "an update from a third terminal shows on every screen, while its dish cook
 
 test "an update that drops a begun step is refused, and says which" with scenarios {
   while_beans_are_too_early(() => {
-    saved = read_file(plan_file)
+    saved = saved_plan()
     edit_recipe("beans", "step 5m Trim\n", "")
     expect run_command("update beans")
       == refusal(1, "Beans: Trim has already begun, so step 1 has to stay as 5m Trim")
-    expect read_file(plan_file) == saved
+    expect saved_plan() == saved
   })
 }
 
@@ -1114,10 +1105,10 @@ test "a begun step that shares its title has to keep its length" with scenarios 
   )
 
   while_bread_rises(() => {
-    saved = read_file(plan_file)
+    saved = saved_plan()
     edit_recipe("bread", from, to)
     expect run_command("update bread") == refusal(1, "Bread: {message}")
-    expect read_file(plan_file) == saved and dinner("show").starts_with("Dinner is at 20:22:00")
+    expect saved_plan() == saved and dinner("show").starts_with("Dinner is at 20:22:00")
   })
 }
 
@@ -1204,10 +1195,10 @@ fn while_chicken_is_seasoned(scene: fn(HostProcess)) {
 test "a key doesn't reach a step that its screen hasn't shown as begun" with scenarios {
   while_chicken_is_seasoned(chicken => {
     _ = dinner("start chicken")
-    saved = read_file(plan_file)
+    saved = saved_plan()
     expect screen_of(chicken).contains("Season the thighs has")
     chicken.type_text(each("d", "m", "a"))
-    expect shows(chicken, "Roast has") and read_file(plan_file) == saved
+    expect shows(chicken, "Roast has") and saved_plan() == saved
     expect shows(chicken, roast_was_unseen) and not screen_of(chicken).contains("no longer")
 
     chicken.type_text("d")
@@ -1223,10 +1214,10 @@ test "the key l doesn't delay the step after the one that its screen shows as ne
     bread.type_text("\r")
     expect shows(bread, "Knead has")
     _ = dinner("start bread")
-    saved = read_file(plan_file)
+    saved = saved_plan()
     expect screen_of(bread).contains("Knead has")
     bread.type_text("l")
-    expect shows(bread, "Rise has") and read_file(plan_file) == saved
+    expect shows(bread, "Rise has") and saved_plan() == saved
     expect shows(bread, "wasn't recorded, because Rise began")
   })
 }
@@ -1342,10 +1333,7 @@ test "a name with a no-break space is the name with a plain one" with scenarios 
 
 // Saves a plan that has a dish of each name, as one from before spaces were made plain.
 fn save_dishes_named(names: [Str]) {
-  steps = `"steps":[{"title":"Trim","takes":300}]`
-  dishes = names.map(name => "\{\"name\":\"{name}\",{steps}\}")
-  _ = dinner("at any")  // This makes the folder.
-  write_file(plan_file, `{"dishes":[` + dishes.join(",") + "]}")
+  save_dishes(names.map(name => (name, `"steps":[{"title":"Trim","takes":300}]`)))
 }
 
 test "a saved name with a no-break space can be dropped by either spelling" with scenarios {
@@ -1396,11 +1384,11 @@ test "commands do the same, whatever kinds of space were saved, written or typed
   in_the_evening(() => {
     write_file("pod", text)
     for arguments in ["add pod", "start '{name}'"] { _ = dinner(arguments) }
-    before = read_file(plan_file) else panic("it was saved")
+    before = saved_plan()
     write_file("pod", text.trim_suffix("step 1m Plate"))
     expected = run_command(command.arguments.replace("NAME", name))
 
-    write_file(plan_file, respaced(before, saved))
+    save_plan(respaced(before, saved))
     write_file("pod", respaced(text.trim_suffix("step 1m Plate"), typed))
     expect run_command(command.arguments.replace("NAME", respaced(name, typed))) == expected
     expect expected.exit_code == if command is :add | :unknown { 1 } else { 0 }

@@ -127,11 +127,24 @@ pub fn remedy_of(board: Str) -> List<Text> {
 
 // ---- The saved plan ----
 
-pub const plan_file = "home/.local/state/dinner/plan.json"
+const plan_folder = "home/.local/state/dinner/"
+pub const plan_file = "{plan_folder}plan.json"
 
-pub fn saved_dishes() -> List<Dish> {
-  json.decode_saved<Plan>(read_file(plan_file) else panic("it was saved")).dishes
+pub fn saved_plan() -> Text { read_file(plan_file) else panic("it was saved") }
+
+// Saves a plan that today's program wouldn't, such as an old or a damaged one.
+pub fn save_plan(text: Str) {
+  scenarios.main_host().run_function(() => io.make_folders(plan_folder))
+  write_file(plan_file, text)
 }
+
+// Saves a plan with no set time. Each dish is its name, and the JSON of its other fields.
+pub fn save_dishes(dishes: [(Str, Str)]) {
+  objects = dishes.map(((name, fields)) => "\{\"name\":\"{name}\",{fields}}")
+  save_plan(`{"dishes":[` + objects.join(",") + "]}")
+}
+
+pub fn saved_dishes() -> List<Dish> { json.decode_saved<Plan>(saved_plan()).dishes }
 
 pub type Blackout = damage | held_lock
 
@@ -139,13 +152,13 @@ pub type Blackout = damage | held_lock
 pub fn during(blackout: Blackout, scene: fn()) {
   match blackout {
     :damage => {
-      saved = read_file(plan_file) else panic("it was saved")
-      write_file(plan_file, "[")
+      saved = saved_plan()
+      save_plan("[")
       scene()
-      write_file(plan_file, saved)
+      save_plan(saved)
     }
     :held_lock => {
-      _lock = scenarios.main_host().run_function(() => io.lock("home/.local/state/dinner/"))
+      _lock = scenarios.main_host().run_function(() => io.lock(plan_folder))
       scene()
     }
   }
