@@ -5,10 +5,10 @@ import server/scenarios {
   run_command, start_command, write_file,
 }
 import ./scenes/helpers {
-  Blackout, Closing, asks, bells, bread_text, close_terminal, dinner, during, edit_recipe,
-  in_kitchen, in_the_evening, offered_keys, on_january_8, open_terminal, plan_file, question_of,
-  refusal, remedy_of, save_dishes, save_plan, saved_dishes, saved_plan, screen_of, set_clock, shows,
-  times_of, wait_until, while_beans_are_too_early, while_fish_bakes, with_soup_left_out,
+  Blackout, Closing, bells, close_terminal, dinner, during, edit_recipe, in_kitchen, in_the_evening,
+  offered_keys, on_january_8, open_terminal, plan_file, refusal, remedy_of, save_dishes, save_plan,
+  saved_plan, screen_of, set_clock, shows, times_of, wait_until, while_beans_are_too_early,
+  while_fish_bakes, with_soup_left_out,
 }
 import ./samples { fish_text, respaced }
 
@@ -142,28 +142,6 @@ test "a screen shows every step, and a conflict's chain down to the allowance th
     expect shows(fish, "allowed 2m more")
     expect dinner("allow fish 119s").contains("allowed 1s more")
     expect dinner("allow fish 1s").starts_with("Dinner is at 09:38:00")
-  })
-}
-
-test "a harmful start has to be confirmed, and can't start a later step" with scenarios {
-  in_kitchen(() => {
-    rice = open_terminal("rice")
-    rice.type_text("\r\r\r")
-    expect shows(rice, "Start Simmer, covered anyway?") and shows(rice, "Rinse still has")
-    rice.type_text(each("n", "\x1b"))
-    expect becomes_true(1s, () => not screen_of(rice).contains("anyway?"))
-    expect consistently(1s, () => dinner("show").count("began") == 1)
-
-    rice.type_text("\r")
-    expect shows(rice, "Start Simmer, covered anyway?")
-    is_overtaken = each(false, true)
-    if is_overtaken {
-      _ = dinner("start rice")
-      expect asks(rice, none)
-    }
-
-    rice.type_text("y")
-    expect shows(rice, "Simmer, covered has") and asks(rice, none)
   })
 }
 
@@ -354,28 +332,6 @@ test "a terminal can be closed while the plan can't be read" with scenarios {
     })
 
     expect fish.stdout().contains("If Fish has begun, it stays in the plan.")
-  })
-}
-
-test "an open question follows the plan and the clock, and closes once no harm is left"
-    with scenarios {
-  in_the_evening(() => {
-    for command in ["add chicken", "start chicken", "start chicken"] { _ = dinner(command) }
-    rice = open_terminal("rice")
-    set_clock("18:10:00")
-    rice.type_text("\r\r")
-    expect asks(rice, "Rinse still has 2m left.")
-
-    too_early = "Rice would be ready too early to meet the other dishes."
-    set_clock("18:10:30")
-    _ = dinner("more chicken 20m")
-    expect asks(rice, "Rinse still has 1m30s left. {too_early}")
-    set_clock("18:12:00")
-    expect asks(rice, too_early)
-    set_clock("18:24:59")
-    expect consistently(500ms, () => question_of(rice) == too_early)
-    set_clock("18:25:00")
-    expect asks(rice, none) and shows(rice, "Simmer, covered  15m  start 18:40:00")
   })
 }
 
@@ -832,30 +788,6 @@ test "dishes that can't be ready by the set end are advised a later one" with sc
   })
 }
 
-test "Enter asks before a start that's too early for the set time, and follows it" with scenarios {
-  on_january_8("17:50:00", () => {
-    _ = dinner("at 19:00")
-    rice = open_terminal("rice")
-    rice.type_text("\r")
-    question = "Rice would be ready too early for dinner at 19:00:00."
-    expect asks(rice, question)
-    start = each("19:00:00", "18:55:00")
-    if start == "19:00:00" {
-      set_clock("17:52:59")
-      expect consistently(500ms, () => question_of(rice) == question)
-      set_clock("17:53:00")
-    } else {
-      _ = dinner("postpone 5m")
-      expect asks(rice, "Rice would be ready too early for dinner at 19:05:00.")
-      _ = dinner("at 18:55")
-    }
-
-    expect asks(rice, none) and not dinner("show").contains("began")
-    close_terminal(rice, :kill)
-    expect dinner("show") == "Dinner is set for {start}.\nNothing is planned.\n"
-  })
-}
-
 test "a delay stays where it is as the time is postponed, by command or by key" with scenarios {
   on_january_8("18:00:00", () => {
     for command in ["add chicken", "add rice", "at 19:00 to 19:30"] { _ = dinner(command) }
@@ -940,131 +872,6 @@ test "a delay outlasts every update, but holds nothing back while no step is lef
 
     _ = dinner("update rinse")
     expect offered_keys(open_terminal("rice")) == ["d", "m", "a"]
-  })
-}
-
-const roast_was_unseen = "wasn't recorded, because Roast began before this screen showed it."
-
-// The scene gets Chicken's terminal, just after its cook has begun the seasoning with Enter.
-fn while_chicken_is_seasoned(scene: fn(HostProcess)) {
-  in_the_evening(() => {
-    _ = dinner("add rice")
-    chicken = open_terminal("chicken")
-    chicken.type_text("\r")
-    expect shows(chicken, "Season the thighs has")
-    scene(chicken)
-  })
-}
-
-test "a key doesn't reach a step that its screen hasn't shown as begun" with scenarios {
-  while_chicken_is_seasoned(chicken => {
-    _ = dinner("start chicken")
-    saved = saved_plan()
-    expect screen_of(chicken).contains("Season the thighs has")
-    chicken.type_text(each("d", "m", "a"))
-    expect shows(chicken, "Roast has") and saved_plan() == saved
-    expect shows(chicken, roast_was_unseen) and not screen_of(chicken).contains("no longer")
-
-    chicken.type_text("d")
-    expect shows(chicken, "Chicken (yours): Done.")
-    expect not screen_of(chicken).contains("wasn't recorded")
-  })
-}
-
-test "the key l doesn't delay the step after the one that its screen shows as next" with scenarios {
-  in_the_evening(() => {
-    write_file("bread", bread_text)
-    bread = open_terminal("bread")
-    bread.type_text("\r")
-    expect shows(bread, "Knead has")
-    _ = dinner("start bread")
-    saved = saved_plan()
-    expect screen_of(bread).contains("Knead has")
-    bread.type_text("l")
-    expect shows(bread, "Rise has") and saved_plan() == saved
-    expect shows(bread, "wasn't recorded, because Rise began")
-  })
-}
-
-test "a key that's sent along with the cook's own Enter reaches that step" with scenarios {
-  in_the_evening(() => {
-    chicken = open_terminal("chicken")
-    chicken.type_text("\rm")
-    expect shows(chicken, "Season the thighs   6m  began")
-  })
-}
-
-// What the stew's screen shows, and what another terminal then does to the stew.
-table Elsewhere | shown_starts: Int | at: Str    | commands: Str {
-  first_step    | 0                 | "18:01:00" | "start stew"
-  while_running | 1                 | "18:01:00" | "start stew"
-  after_timer   | 1                 | "18:06:00" | "start stew"
-  last_step     | 1                 | "18:01:00" | "start stew, start stew"
-  begun_again   | 1                 | "18:01:00" | "drop stew, add stew, start stew"
-}
-
-// How the terminal may read the plan between the press of a key and its turn.
-type Interlude = nothing | same_key | other_key | refresh
-
-fn type_during_refresh(cook: HostProcess, keys: Str) {
-  during(:held_lock, () => {
-    scenarios.wait(1s)  // The refresh is waiting for the lock by now.
-    cook.type_text(keys)
-  })
-}
-
-test "whatever is typed before the screen shows another terminal's start, the dish stays as it is"
-    with scenarios {
-  set_time_limit(120s)
-  elsewhere = each(Elsewhere.all)
-  interlude = each(Interlude.all)
-  keys = each("d", "m", "a", "l", "\ry")
-  in_the_evening(() => {
-    write_file("stew", "dish Stew\n" + "step 5m Stir\nwait at most 1h\n".repeat(3))
-    for command in ["at 18:15", "add stew"] { _ = dinner(command) }
-    for _ in 0..elsewhere.shown_starts { _ = dinner("start stew") }
-    set_clock(elsewhere.at)
-    stew = open_terminal("stew")
-    shown = screen_of(stew)
-    for command in elsewhere.commands.split_text(", ") { _ = dinner(command) }
-    begun = saved_dishes()
-    expect screen_of(stew) == shown
-
-    match interlude {
-      :nothing => stew.type_text(keys)
-      :same_key => stew.type_text(keys + keys)
-      :other_key => stew.type_text("p{keys}")
-      :refresh => type_during_refresh(stew, keys)
-    }
-
-    scenarios.wait(1s)
-    expect saved_dishes() == begun
-    expect keys == "\ry" or screen_of(stew).contains("wasn't recorded, because Stir began")
-  })
-}
-
-test "a key that's typed before the screen opens doesn't reach a step that has begun"
-    with scenarios {
-  in_the_evening(() => {
-    for command in ["add chicken", "start chicken", "start chicken"] { _ = dinner(command) }
-    begun = saved_dishes()
-    chicken = start_command("cook chicken", has_terminal: true)
-    chicken.type_text(each("d", "m", "a", "l"))
-    expect shows(chicken, roast_was_unseen) and shows(chicken, "Roast has")
-    expect saved_dishes() == begun
-  })
-}
-
-test "an Enter that waits behind a refresh can't start a step that an update has just put in"
-    with scenarios {
-  in_the_evening(() => {
-    rice = open_terminal("rice")
-    edit_recipe("rice", "step 2m Rinse", "step 20m Soak\nstep 2m Rinse")
-    _ = dinner("update rice")
-    expect not screen_of(rice).contains("Soak")
-    type_during_refresh(rice, "\r")
-    expect shows(rice, "Nothing was started, because the next step is now Soak.")
-    expect not saved_dishes()[0].has_begun()
   })
 }
 

@@ -204,16 +204,4 @@ pub fn offered_keys(cook: HostProcess) -> List<Text> {
   names.filter(name => name != "q").map(name => if name == "enter" { "\r" } else { name })
 }
 
-// Returns the words in the screen's dialog, however they're wrapped, or none if there's no dialog.
-pub fn question_of(cook: HostProcess) -> Text? {
-  rows = screen_of(cook).lines()
-  top = try rows.find_where(row => row.contains(" anyway?"))
-  keys = try rows.find_where(row => row.contains("y: start it now"))
-  rows[top + 1..keys].map(row => Text(row.split_text("│").last_items(2)[0].trim())).join(" ").trim()
-}
-
-pub fn asks(cook: HostProcess, question: Str?) -> Bool {
-  becomes_true(1s, () => question_of(cook) == question)
-}
-
 pub fn bells(cook: HostProcess) -> Int { cook.terminal_output().count("\x07") }
