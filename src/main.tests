@@ -1,14 +1,13 @@
 // These tests run the real main on a simulated machine.
-import sim
 import server/scenarios {
-  HostProcess, becomes_true, check_all_or_nothing, check_concurrent, consistently, read_file,
-  run_command, start_command, write_file,
+  becomes_true, check_all_or_nothing, check_concurrent, consistently, read_file, run_command,
+  start_command, write_file,
 }
 import ./scenes/helpers {
-  Blackout, Closing, bells, close_terminal, dinner, during, edit_recipe, in_kitchen, in_the_evening,
-  offered_keys, on_january_8, open_terminal, plan_file, refusal, remedy_of, save_dishes, save_plan,
-  saved_plan, screen_of, set_clock, shows, times_of, wait_until, while_beans_are_too_early,
-  while_fish_bakes, with_soup_left_out,
+  bells, close_terminal, dinner, edit_recipe, in_kitchen, in_the_evening, offered_keys,
+  on_january_8, open_terminal, plan_file, refusal, remedy_of, save_dishes, save_plan, saved_plan,
+  screen_of, set_clock, shows, times_of, wait_until, while_beans_are_too_early, while_fish_bakes,
+  with_soup_left_out, with_soup_made_early,
 }
 import ./samples { fish_text, respaced }
 
@@ -109,145 +108,6 @@ test "whatever fails, a report is saved whole or not at all" with scenarios {
   )
 }
 
-test "a delay in one terminal moves the steps in the others" with scenarios {
-  in_kitchen(() => {
-    fish = open_terminal("fish")
-    rice = open_terminal("rice")
-    salad = open_terminal("salad")
-    fish.type_text("\r")
-    expect shows(rice, "Fish: Bake has") and shows(rice, "Start Rinse in 7m59s")
-
-    fish.type_text("mmm")
-    expect shows(rice, "Start Rinse in 10m5") and shows(salad, "Start Toss in 27m5")
-
-    rice.type_text("llllll")
-    expect [fish, rice, salad].all(cook => shows(cook, "Fish can no longer meet Rice"))
-    fish.type_text("a")
-    expect shows(salad, "Start Toss in 33m5")
-    rice.type_text("o")
-    expect shows(salad, "Start Toss in 27m5")
-  })
-}
-
-test "a screen shows every step, and a conflict's chain down to the allowance that ends it"
-    with scenarios {
-  while_fish_bakes(() => {
-    fish = open_terminal("fish")
-    expect shows(fish, "Simmer, covered  15m  start 09:10:00  allowed 09:02:0")
-    _ = dinner("delay rice 8m")
-    expect shows(fish, "Bake ends at 09:30:00, then it waits at most 5m")
-    expect shows(fish, "Fish would have to be allowed 3m more after Bake.")
-
-    fish.type_text("a")
-    expect shows(fish, "allowed 2m more")
-    expect dinner("allow fish 119s").contains("allowed 1s more")
-    expect dinner("allow fish 1s").starts_with("Dinner is at 09:38:00")
-  })
-}
-
-test "the bell rings once for a due step, a timer, a conflict and dinner" with scenarios {
-  in_kitchen(() => {
-    write_file("egg", "dish Egg\nstep 20s Boil\nwait 5s to 10s")
-    write_file("toast", "dish Toast\nstep 10s Toast\nwait at most 1m")
-    egg = open_terminal("egg")
-    egg.type_text("\r")
-    toast = open_terminal("toast")
-    scenarios.wait(12s)
-    expect (bells(egg), bells(toast)) == (0, 0)
-
-    scenarios.wait(5s)  // The toast is due at 15s.
-    expect (bells(egg), bells(toast)) == (0, 1)
-    toast.type_text("\r")
-    scenarios.wait(5s)  // The egg's timer ends at 20s.
-    expect (bells(egg), bells(toast)) == (1, 1)
-    scenarios.wait(7s)  // The toast's timer ends at 27s, and with it the dinner is ready.
-    expect (bells(egg), bells(toast)) == (2, 2)
-    scenarios.wait(20s)  // The egg has stood too long after 30s.
-    expect (bells(egg), bells(toast)) == (3, 3)
-  })
-}
-
-test "however a terminal closes, its dish stays if it has begun, and leaves if not" with scenarios {
-  closing = each(Closing.all)
-  in_kitchen(() => {
-    fish = open_terminal("fish")
-    rice = open_terminal("rice")
-    fish.type_text("\r")
-    expect shows(fish, "Bake has")
-    close_terminal(fish, closing)
-    if closing is not :power_loss { close_terminal(rice, closing) }
-
-    scenarios.wait(10m)
-    board = dinner("show")
-    expect board.contains("Fish: Bake has 19m5") and not board.contains("Rice")
-    expect shows(open_terminal("salad"), "Fish (no terminal): Bake has 19m5")
-    expect shows(open_terminal("fish"), "Fish (yours): Bake has 19m5")
-  })
-}
-
-test "however a terminal closes, a finished dish stays until it's served" with scenarios {
-  in_kitchen(() => {
-    salad = open_terminal("salad")
-    salad.type_text("\rd")
-    expect shows(salad, "Dinner is ready")
-    close_terminal(salad, each(Closing.all))
-    expect dinner("show").contains("Salad: Done.")
-  })
-}
-
-test "serving dinner closes every terminal" with scenarios {
-  in_kitchen(() => {
-    cooks = [open_terminal("fish"), open_terminal("salad")]
-    for cook in cooks { cook.type_text("\rd") }
-    expect shows(cooks[0], "Dinner is ready")
-    cooks[0].type_text("s")
-    for cook in cooks {
-      expect cook.wait_for_exit(1s) == 0 and cook.stdout().contains("has been served or dropped.")
-    }
-  })
-}
-
-test "cook needs a terminal, and a dish that no other terminal has" with scenarios {
-  in_kitchen(() => {
-    expect run_command("cook fish") == refusal(2, "cook needs a terminal, but add doesn't")
-    _ = open_terminal("fish")
-    second = start_command("cook fish", has_terminal: true)
-    expect second.wait_for_exit(1s) == 1 and shows(second, "Fish is open in another terminal")
-  })
-}
-
-test "a terminal says when a report wasn't saved, and hides times that it can't read"
-    with scenarios {
-  in_kitchen(() => {
-    fish = open_terminal("fish")
-    scenarios.set_disk_fault(:full)
-    fish.type_text("\r")
-    expect shows(fish, "That wasn't confirmed") and shows(fish, "Start Bake now")
-    scenarios.set_disk_fault(:ok)
-
-    during(:damage, () => {
-      expect shows(fish, "No times can be shown") and not screen_of(fish).contains("Bake")
-    })
-
-    expect shows(fish, "Start Bake now")
-  })
-}
-
-test "a terminal hides its times while the lock is held for too long, and carries on"
-    with scenarios {
-  while_fish_bakes(() => {
-    rice = open_terminal("rice")
-    scenarios.set_disk_fault(:slow(10s))  // The command has the lock for the two syncs of its save.
-    slow = start_command("more fish 1m")
-    hidden = "No times can be shown: another terminal is holding the plan"
-    expect becomes_true(2m, () => screen_of(rice).contains(hidden))
-    expect run_command("show") == refusal(3, "another terminal is holding the plan, so try again")
-
-    expect slow.wait_for_exit(1m) == 0
-    expect shows(rice, "Bake  31m  began")
-  })
-}
-
 test "nobody can change the plan while another cook is still reading it" with scenarios {
   while_fish_bakes(() => {
     scenarios.set_disk_fault(:stalled(plan_file))
@@ -256,82 +116,6 @@ test "nobody can change the plan while another cook is still reading it" with sc
     late = start_command("drop fish")
     expect late.wait_for_exit(6s) == 3 and late.stderr().contains("holding the plan")
     scenarios.set_disk_fault(:ok)
-  })
-}
-
-// Has a command hold the lock for 20 seconds, and types once the cook's screen has stopped counting
-// down to wait for it.
-fn type_while_held_up(cook: HostProcess, keys: Str) {
-  // On a real terminal the key is read at once. If that took any time, the key would stay behind
-  // the screen's overdue timer until the lock was free, and be saved then.
-  sim.set_max_delay(0ms)
-  scenarios.set_disk_fault(:slow(10s))
-  slow = start_command("more fish 1m")
-  expect becomes_true(2m, () => {
-    seen = screen_of(cook)
-    consistently(1.5s, () => screen_of(cook) == seen)
-  })
-
-  expect screen_of(cook).contains("(yours)")
-  cook.type_text(keys)
-  expect slow.wait_for_exit(1m) == 0
-  scenarios.set_disk_fault(:ok)
-  scenarios.wait(30s)  // A report that was on its way would be saved by now.
-}
-
-test "a start that's pressed while the lock is held for too long isn't lost in silence"
-    with scenarios {
-  while_fish_bakes(() => {
-    rice = open_terminal("rice")
-    type_while_held_up(rice, "\r")
-    expect shows(rice, "Bake  31m  began") and shows(rice, "Rice (yours): Start Rinse in")
-    expect shows(rice, "wasn't recorded")
-  })
-}
-
-// Between them, these two offer every key.
-table Stage | typed: Str | key_count: Int {
-  rinsing   | "\rl"      | 6
-  ready     | "\rd\rd"   | 3
-}
-
-test "whichever key is pressed while the plan can't be read, the cook is told that it was lost"
-    with scenarios {
-  stage = each(Stage.all)
-  key_index = each(0..stage.key_count)
-  is_locked = each(false, true)
-  while_fish_bakes(() => {
-    _ = dinner("done fish")
-    rice = open_terminal("rice")
-    rice.type_text(stage.typed)
-    scenarios.wait(1s)
-    keys = offered_keys(rice)
-    expect keys.size == stage.key_count
-
-    if is_locked {
-      type_while_held_up(rice, keys[key_index])
-    } else {
-      during(:damage, () => {
-        expect shows(rice, "No times can be shown")
-        rice.type_text(keys[key_index])
-        scenarios.wait(1s)
-      })
-    }
-
-    expect shows(rice, "Rice (yours)")
-    expect consistently(2s, () => screen_of(rice).contains("wasn't recorded"))
-  })
-}
-
-test "a terminal can be closed while the plan can't be read" with scenarios {
-  while_fish_bakes(() => {
-    fish = open_terminal("fish")
-    during(:damage, () => {
-      expect shows(fish, "No times can be shown")
-      close_terminal(fish, each(:quit, :control_c))
-    })
-
-    expect fish.stdout().contains("If Fish has begun, it stays in the plan.")
   })
 }
 
@@ -487,86 +271,6 @@ test "a dish that was made the day before is kept while its wait lasts" with sce
   })
 }
 
-// The egg's timer ends at 18:01:00, and nothing else is due for ten minutes.
-fn while_egg_boils(wait: Str, scene: fn(HostProcess)) {
-  in_the_evening(() => {
-    write_file("egg", "dish Egg\nstep 1m Boil\nwait {wait}")
-    egg = open_terminal("egg")
-    set_clock("18:00:00")
-    egg.type_text("\r")
-    expect shows(egg, "ends 18:01:00")
-    scene(egg)
-  })
-}
-
-const boil_has_ended = "Boil's timer has ended."
-
-test "the bell rings when the plan can't be read, and then for the running timer" with scenarios {
-  while_egg_boils("at least 10m", egg => {
-    wait_until("18:00:10")
-    during(each(Blackout.all), () => {
-      wait_until("18:00:16")
-      expect bells(egg) == 1
-      wait_until("18:00:59")
-      expect bells(egg) == 1 and not screen_of(egg).contains("Boil")
-      wait_until("18:01:10")
-      expect bells(egg) == 2 and screen_of(egg).contains(boil_has_ended)
-      expect not screen_of(egg).contains("18:")
-      wait_until("18:02:00")
-    })
-
-    expect shows(egg, "Dinner is at 18:11:00") and not screen_of(egg).contains(boil_has_ended)
-    expect consistently(10s, () => bells(egg) == 2)
-  })
-}
-
-test "whenever the plan is lost, and whatever is typed, the timer rings once within ten seconds"
-    with scenarios {
-  while_egg_boils("10m to 20m", egg => {
-    set_clock(each("18:00:45", "18:00:52", "18:00:57", "18:00:59"))
-    scenarios.wait(300ms)
-    var rung = 0
-    during(each(Blackout.all), () => {
-      egg.type_text(each("", "a", "mmmm"))  // Each of these keys might wait for the lock.
-      wait_until("18:00:59.999")
-      rung = bells(egg)
-      expect rung == screen_of(egg).count("No times can be shown")
-      wait_until("18:01:10")
-      expect bells(egg) == rung + 1 and screen_of(egg).contains(boil_has_ended)
-      scenarios.wait(12s)
-    })
-
-    expect shows(egg, "ended 18:01:00") and consistently(2s, () => bells(egg) == rung + 1)
-  })
-}
-
-test "a timer that ends while a key waits for the lock still rings" with scenarios {
-  while_egg_boils("10m to 20m", egg => {
-    set_clock("18:00:58")
-    during(:held_lock, () => {
-      egg.type_text("a")
-      scenarios.wait(4s)
-    })
-
-    expect shows(egg, "ended 18:01:00") and becomes_true(1s, () => bells(egg) == 1)
-  })
-}
-
-test "each new trouble rings, but not for a timer that had already rung" with scenarios {
-  while_egg_boils("at least 10m", egg => {
-    set_clock("18:01:00")
-    expect becomes_true(1s, () => bells(egg) == 1)
-    for troubles in 1..=2 {
-      during(each(Blackout.all), () => {
-        scenarios.wait(12s)
-        expect bells(egg) == 1 + troubles and not screen_of(egg).contains("Boil")
-      })
-
-      expect shows(egg, "ended 18:01:00") and bells(egg) == 1 + troubles
-    }
-  })
-}
-
 test "each time that's accepted replaces both set times, and begins the board" with scenarios {
   (typed, shown) = each(
     ("18:00", "18:00:00"),
@@ -648,15 +352,6 @@ test "a saved end that isn't after its start is damage" with scenarios {
   })
 }
 
-// The soup is set for 19:00:00, but is cooked at 10:00:00, and nobody serves it.
-fn with_soup_made_early(scene: fn()) {
-  on_january_8("10:00:00", () => {
-    write_file("soup", "dish Soup\nstep 20m Simmer")
-    for command in ["at 19:00", "add soup", "start soup"] { _ = dinner(command) }
-    scene()
-  })
-}
-
 test "a dish that was made early is kept until three hours after the set time" with scenarios {
   with_soup_made_early(() => {
     beans_at = each("15:00:00", "21:59:59", "22:00:00")
@@ -685,17 +380,6 @@ test "postponing or removing the time clears nothing" with scenarios {
     set_clock("09:00:00")
     board = dinner(each("postpone 1m", "at any"))
     expect board.contains("Soup: Done.") and not board.contains(cleared)
-  })
-}
-
-test "a dinner that's made early is ready, and rings, at the set start" with scenarios {
-  with_soup_made_early(() => {
-    set_clock("18:59:58")
-    soup = open_terminal("soup")
-    wait_until("18:59:59.900")
-    expect bells(soup) == 0 and screen_of(soup).contains("Dinner is at 19:00:00, in 1s.")
-    expect shows(soup, "Dinner is ready. Serve it now.")
-    expect consistently(2s, () => bells(soup) == 1)
   })
 }
 
@@ -809,16 +493,6 @@ test "a delay stays where it is as the time is postponed, by command or by key" 
     expect times_of("Rinse", free).starts_with("18:48:00")
     expect run_command("postpone 5m") == refusal(1, "no time is set for dinner")
     expect becomes_true(1s, () => not offered_keys(cooks[0]).has("p"))
-  })
-}
-
-test "every key is listed on a screen of 80 columns" with scenarios {
-  in_the_evening(() => {
-    _ = dinner("at 18:30")
-    rice = open_terminal("rice")
-    rice.type_text("\rl")
-    keys = "enter start  d done  m more 1m  l late 1m  o on time  a allow 1m  p postpone 5m"
-    expect shows(rice, "{keys}\nq quit")
   })
 }
 

@@ -70,6 +70,15 @@ pub fn with_soup_left_out(scene: fn(HostProcess)) {
   })
 }
 
+// The soup is set for 19:00:00, but is cooked at 10:00:00, and nobody serves it.
+pub fn with_soup_made_early(scene: fn()) {
+  on_january_8("10:00:00", () => {
+    write_file("soup", "dish Soup\nstep 20m Simmer")
+    for command in ["at 19:00", "add soup", "start soup"] { _ = dinner(command) }
+    scene()
+  })
+}
+
 pub const bread_text = """
   dish Bread
   step 5m Knead
