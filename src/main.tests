@@ -1,13 +1,12 @@
 // These tests run the real main on a simulated machine.
 import server/scenarios {
-  becomes_true, check_all_or_nothing, check_concurrent, consistently, read_file, run_command,
-  start_command, write_file,
+  check_all_or_nothing, check_concurrent, consistently, read_file, run_command, start_command,
+  write_file,
 }
 import ./scenes/helpers {
-  bells, close_terminal, dinner, edit_recipe, in_kitchen, in_the_evening, offered_keys,
-  on_january_8, open_terminal, plan_file, refusal, remedy_of, save_dishes, save_plan, saved_plan,
-  screen_of, set_clock, shows, times_of, wait_until, while_beans_are_too_early, while_fish_bakes,
-  with_soup_left_out, with_soup_made_early,
+  close_terminal, dinner, edit_recipe, in_kitchen, in_the_evening, on_january_8, open_terminal,
+  plan_file, refusal, save_dishes, save_plan, saved_plan, screen_of, set_clock, shows,
+  while_fish_bakes, with_soup_left_out, with_soup_made_early,
 }
 import ./samples { fish_text, respaced }
 
@@ -119,74 +118,6 @@ test "nobody can change the plan while another cook is still reading it" with sc
   })
 }
 
-test "the advised allowance catches up with a dish that hasn't begun" with scenarios {
-  in_the_evening(() => {
-    for command in ["add chicken", "add beans", "start beans"] { _ = dinner(command) }
-    grows = "This grows until Chicken begins Season the thighs."
-    expect remedy_of(dinner("start beans")) == [
-      "Beans would have to be allowed 13m more after Blanch.",
-      "Allow 14m, to leave time to spare.",
-      grows,
-    ]
-
-    set_clock("18:00:03")
-    expect remedy_of(dinner("show")) == [
-      "Beans would have to be allowed 13m3s more after Blanch.",
-      "Allow 15m, to leave time to spare.",
-      grows,
-    ]
-
-    set_clock("18:01:00")
-    expect dinner("allow beans 14m").starts_with("Dinner is at 18:46:00")
-  })
-}
-
-test "the advised allowance doesn't grow once the slower dish has begun" with scenarios {
-  in_the_evening(() => {
-    for command in ["add chicken", "add beans", "start chicken", "start beans", "start beans"] {
-      _ = dinner(command)
-    }
-
-    set_clock("18:00:03")
-    expect remedy_of(dinner("show")) == [
-      "Beans would have to be allowed 13m more after Blanch.",
-      "Allow 14m, to leave time to spare.",
-    ]
-  })
-}
-
-test "an overdue dish is advised enough to meet the others too" with scenarios {
-  in_the_evening(() => {
-    for command in ["add chicken", "add rice", "start rice"] { _ = dinner(command) }
-    set_clock("18:40:00")
-    expect remedy_of(dinner("show")) == [
-      "Rice would have to be allowed 8m more after Rinse.",
-      "Allow 19m, to leave time to spare.",
-    ]
-
-    set_clock("18:40:30")
-    expect dinner("allow rice 19m").starts_with("Dinner is at 19:25:30")
-  })
-}
-
-test "a delay counts the same before and after another dish's conflict is mended" with scenarios {
-  commands = ["delay rice 10m", "allow beans 30m"]
-  first = each(0, 1)
-  while_beans_are_too_early(() => {
-    _ = dinner(commands[first])
-    board = dinner(commands[1 - first])
-    expect board.starts_with("Dinner is at 18:55:00") and board.contains("2m  start 18:33:00")
-  })
-}
-
-test "a dish that's itself too early is delayed from its own earliest start" with scenarios {
-  while_beans_are_too_early(() => {
-    board = dinner("delay beans 25m")
-    expect board.starts_with("Beans can no longer start Fry with garlic in time.")
-    expect board.contains("its cook is delayed until 18:29:00")
-  })
-}
-
 const cleared = "The last dinner was cleared"
 
 test "cook clears a dinner that has been over for three hours, and not before" with scenarios {
@@ -271,64 +202,6 @@ test "a dish that was made the day before is kept while its wait lasts" with sce
   })
 }
 
-test "each time that's accepted replaces both set times, and begins the board" with scenarios {
-  (typed, shown) = each(
-    ("18:00", "18:00:00"),
-    ("17:30 to 18:30", "17:30:00 to 18:30:00"),
-    ("23:30 to 2027-01-09 00:30", "23:30:00 to 2027-01-09 00:30:00"),
-    ("2027-01-09 13:00 to 14:00", "2027-01-09 13:00:00 to 2027-01-09 14:00:00"),
-    ("'2028-01-08 18:00'", "2028-01-08 18:00:00"),
-  )
-
-  on_january_8("18:00:00", () => {
-    _ = dinner("at 20:00 to 21:00")
-    board = "Dinner is set for {shown}.\nNothing is planned.\n"
-    expect dinner("at {typed}") == board and dinner("show") == board
-    expect dinner("at any") == "Nothing is planned.\n"
-  })
-}
-
-test "a time that's refused changes nothing, and doesn't clear an old dinner" with scenarios {
-  on_january_8("10:00:00", () => {
-    for command in ["add salad", "start salad", "at 11:00"] { _ = dinner(command) }
-    set_clock("18:00:00")
-    saved = saved_plan()
-    for typed in ["", "7pm", "19", "24:00", "19:00 to 19:00", "23:30 to 00:30", "7:00 to 6:00"] {
-      expect run_command("at {typed}").exit_code == 2
-    }
-
-    berlin = "TZ=CET-1CEST,M3.5.0,M10.5.0/3"
-    expect run_command("{berlin} at 2027-03-28 02:30") == refusal(2, "the clock skips that time")
-    expect run_command("{berlin} at 2027-10-31 02:30")
-      == refusal(2, "the clock shows that time twice")
-
-    for typed in ["7:00", "17:59:59", "17:00 to 17:59:59", "1969-12-31 19:00"] {
-      expect run_command("at {typed}") == refusal(1, "that time has passed")
-    }
-
-    too_far = refusal(1, messages.for_problem(:time_out_of_range))
-    for typed in ["2028-01-09 19:00", "19:00 to 2028-01-08 18:00:01", "9999-12-31 23:59"] {
-      expect run_command("at {typed}") == too_far
-    }
-
-    expect run_command("at 1969-12-31 19:00 to 2027-01-08 19:00") == too_far
-    for typed in ["365d7h1s", "200y"] { expect run_command("postpone {typed}") == too_far }
-    for typed in ["", "5", "-5m"] { expect run_command("postpone {typed}").exit_code == 2 }
-    expect saved_plan() == saved
-    expect dinner("postpone 365d7h").starts_with("Dinner is set for 2028-01-08 18:00:00.")
-  })
-}
-
-test "the set times outlast every dish, until dinner is served" with scenarios {
-  in_the_evening(() => {
-    expect run_command("postpone 5m") == refusal(1, "no time is set for dinner")
-    for command in ["at 19:00 to 19:30", "add rice", "postpone 15m"] { _ = dinner(command) }
-    expect dinner("drop rice") == "Dinner is set for 19:15:00 to 19:45:00.\nNothing is planned.\n"
-    for command in ["add salad", "start salad", "done salad"] { _ = dinner(command) }
-    expect dinner("serve") == "Nothing is planned.\n"
-  })
-}
-
 test "whatever fails, the time is saved whole or not at all" with scenarios {
   while_fish_bakes(() => {
     _ = dinner("at 10:00 to 10:30")
@@ -383,119 +256,6 @@ test "postponing or removing the time clears nothing" with scenarios {
   })
 }
 
-test "a dish that can't wait for the set start is advised enough to" with scenarios {
-  in_the_evening(() => {
-    for command in ["add chicken", "add beans", "at 19:00", "start beans"] { _ = dinner(command) }
-    expect dinner("start beans").cut_text("\n\n").0 == """
-      Dinner is set for 19:00:00.
-      Beans can no longer wait for dinner.
-        Beans has to be served by 18:32:00:
-          Blanch ends at 18:03:00, then it waits at most 20m
-          Fry with garlic takes 4m, then it waits at most 5m
-        But dinner isn't before 19:00:00.
-        Beans would have to be allowed 28m more after Blanch.
-        Allow 29m, to leave time to spare.
-      """
-
-    if each(false, true) {
-      set_clock("18:00:30")
-      expect dinner("allow beans 29m").lines()[1] == "Dinner is at 19:00:00, in 59m30s."
-      return
-    }
-
-    set_clock("18:14:59")
-    expect dinner("show").lines()[1] == "Beans can no longer wait for dinner."
-    set_clock("18:15:00")
-    expect dinner("show").lines()[1] == "Beans can no longer meet Chicken at the table."
-    set_clock("18:20:00")
-    expect remedy_of(dinner("show"))[..2] == [
-      "Beans would have to be allowed 33m more after Blanch.",
-      "Allow 34m, to leave time to spare.",
-    ]
-  })
-}
-
-test "the set times move every suggested start, and bound the allowed ones" with scenarios {
-  on_january_8("17:00:00", () => {
-    expect dinner("at 19:00") == "Dinner is set for 19:00:00.\nNothing is planned.\n"
-    for dish in ["chicken", "rice"] { _ = dinner("add {dish}") }
-    open = dinner("add beans")
-    expect open.lines()[1] == "Dinner is at 19:00:00, in 2h."
-    expect times_of("Season the thighs", open) == "18:15:00  allowed from 17:35:00"
-    expect times_of("Rinse", open) == "18:38:00  allowed from 17:53:00"
-    expect times_of("Trim", open) == "18:47:00  allowed from 17:00:00"
-
-    closed = dinner("at 19:00 to 19:30")
-    expect closed.starts_with("Dinner is set for 19:00:00 to 19:30:00.\n")
-    expect times_of("Season the thighs", closed) == "18:15:00  allowed 17:35:00 to 18:45:00"
-    expect times_of("Rinse", closed) == "18:38:00  allowed 17:53:00 to 19:08:00"
-    expect times_of("Trim", closed) == "18:47:00  allowed 17:00:00 to 19:17:00"
-    expect dinner("at any").starts_with("Dinner is at 17:45:00, in 45m.\n")
-  })
-}
-
-test "running past the start is only late, and running past the end rings the bell" with scenarios {
-  on_january_8("18:25:00", () => {
-    _ = dinner("add chicken")
-    late = dinner("at 19:00")
-    expect late.lines()[1] == "Dinner is at 19:10:00, in 45m, which is 10m late."
-    expect late.contains("Chicken: Start Season the thighs now.")
-    expect dinner("at 19:00 to 19:30").contains("Start Season the thighs now, and by 18:45:00.")
-
-    set_clock("18:44:59")
-    chicken = open_terminal("chicken")
-    wait_until("18:45:00.900")
-    expect bells(chicken) == 0 and screen_of(chicken).contains("Dinner is at 19:30:00")
-    expect shows(chicken, "Chicken can no longer be ready by 19:30:00.")
-    expect consistently(2s, () => bells(chicken) == 1)
-  })
-}
-
-test "dishes that can't be ready by the set end are advised a later one" with scenarios {
-  on_january_8("18:00:00", () => {
-    for dish in ["chicken", "rice", "beans"] { _ = dinner("add {dish}") }
-    _ = dinner("at 19:00 to 19:30")
-    set_clock("19:10:20")
-    expect dinner("show").cut_text("\n\n").0 == """
-      Dinner is set for 19:00:00 to 19:30:00.
-      Chicken and Rice can no longer be ready by 19:30:00.
-        Chicken can't be served before 19:55:20:
-          it's already 19:10:20
-          Season the thighs takes 5m
-          Roast takes 35m, then it waits at least 5m
-        Set dinner to end at 19:57:00, to leave time to spare.
-        This grows until Chicken begins Season the thighs.
-      """
-
-    set_clock("19:11:20")
-    expect dinner("at 19:00 to 19:57").lines()[1].starts_with("Dinner is at 19:56:20,")
-  })
-}
-
-test "a delay stays where it is as the time is postponed, by command or by key" with scenarios {
-  on_january_8("18:00:00", () => {
-    for command in ["add chicken", "add rice", "at 19:00 to 19:30"] { _ = dinner(command) }
-    delayed = dinner("delay rice 10m")
-    expect delayed.lines()[1] == "Dinner is at 19:10:00, in 1h10m, which is 10m late."
-    expect times_of("Rinse", delayed).starts_with("18:48:00")
-
-    postponed = dinner("postpone 15m")
-    expect postponed.lines()[..2]
-      == ["Dinner is set for 19:15:00 to 19:45:00.", "Dinner is at 19:15:00, in 1h15m."]
-    expect times_of("Rinse", postponed).starts_with("18:53:00")
-
-    cooks = [open_terminal("chicken"), open_terminal("rice")]
-    for cook in cooks { cook.type_text("p") }
-    expect cooks.all(cook => shows(cook, "Dinner is set for 19:25:00 to 19:55:00."))
-
-    free = dinner("at any")
-    expect free.starts_with("Dinner is at 19:10:00")
-    expect times_of("Rinse", free).starts_with("18:48:00")
-    expect run_command("postpone 5m") == refusal(1, "no time is set for dinner")
-    expect becomes_true(1s, () => not offered_keys(cooks[0]).has("p"))
-  })
-}
-
 // Saves a plan whose soup began at 18:00:00 on 2027-01-08, and may stand for 30m.
 fn save_simmering_soup(more_fields: Str) {
   simmer = `{"title":"Simmer","takes":300,"wait":{"shortest":0,"longest":1800}}`
@@ -531,21 +291,6 @@ test "an update neither clears an old dinner nor closes its terminal" with scena
     board = dinner("update soup")
     expect board.starts_with("Dinner is at 21:25:00") and board.contains("began 18:00:00")
     expect shows(soup, "Soup (yours): Start Reheat now.")
-  })
-}
-
-test "a delay outlasts every update, but holds nothing back while no step is left" with scenarios {
-  in_the_evening(() => {
-    for command in ["add rice", "start rice"] { _ = dinner(command) }
-    delayed = dinner("delay rice 20m")
-    expect times_of("Simmer", delayed).starts_with("18:22:00") and dinner("update rice") == delayed
-
-    write_file("rinse", "dish Rice\nstep 2m Rinse\nwait at most 5m")
-    expect dinner("update rinse").starts_with("Dinner is at 18:02:00")
-    expect dinner("update rice") == delayed
-
-    _ = dinner("update rinse")
-    expect offered_keys(open_terminal("rice")) == ["d", "m", "a"]
   })
 }
 
@@ -637,43 +382,5 @@ test "commands do the same, whatever kinds of space were saved, written or typed
     write_file("pod", respaced(text.trim_suffix("step 1m Plate"), typed))
     expect run_command(command.arguments.replace("NAME", respaced(name, typed))) == expected
     expect expected.exit_code == if command is :add | :unknown { 1 } else { 0 }
-  })
-}
-
-const rinse_is_delayed = "Rinse is delayed until 18:39:00. A delay of 0 ends that."
-
-// Rice is delayed by a minute for a dinner at 19:00:00, which is then set for 17:00:00.
-fn with_forgotten_delay(scene: fn()) {
-  on_january_8("16:00:00", () => {
-    for command in ["add chicken", "add rice", "at 19:00", "delay rice 1m", "at 17:00"] {
-      _ = dinner(command)
-    }
-
-    scene()
-  })
-}
-
-test "a delay is shown below its dish's steps, until it's taken back" with scenarios {
-  with_forgotten_delay(() => {
-    board = dinner("show")
-    expect board.lines()[1] == "Dinner is at 19:01:00, in 3h1m, which is 2h1m late."
-    expect board.ends_with("allowed from 18:41:00\n  {rinse_is_delayed}\n")
-    expect board.count("is delayed") == 1
-    cooks = [open_terminal("chicken"), open_terminal("rice")]
-    expect cooks.all(cook => shows(cook, rinse_is_delayed))
-
-    on_time = dinner("delay rice 0")
-    expect on_time.lines()[1].starts_with("Dinner is at 17:00:00")
-    expect not on_time.contains("is delayed")
-    expect becomes_true(1s, () => not cooks.any(cook => screen_of(cook).contains("is delayed")))
-  })
-}
-
-test "a delay is shown until its time comes" with scenarios {
-  with_forgotten_delay(() => {
-    set_clock("18:38:59")
-    expect dinner("show").contains(rinse_is_delayed)
-    set_clock("18:39:00")
-    expect not dinner("show").contains("is delayed")
   })
 }

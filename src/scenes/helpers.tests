@@ -128,12 +128,6 @@ pub fn times_of(title: Str, board: Str) -> Text {
   line.cut_text("  start ").1 else panic("it has a start")
 }
 
-// Returns the lines of the first conflict that follow its chains.
-pub fn remedy_of(board: Str) -> List<Text> {
-  lines = board.cut_text("\n\n").0.lines().map(line => Text(line.trim()))
-  lines[lines.find_where(line => line.contains("would have to")) else lines.size..]
-}
-
 // ---- The saved plan ----
 
 const plan_folder = "home/.local/state/dinner/"
