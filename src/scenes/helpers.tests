@@ -58,18 +58,6 @@ pub fn while_beans_are_too_early(scene: fn()) {
   })
 }
 
-// The soup's one step ends at 18:20:00, and nobody serves it. The scene gets its terminal.
-pub fn with_soup_left_out(scene: fn(HostProcess)) {
-  in_the_evening(() => {
-    write_file("soup", "dish Soup\nstep 20m Simmer")
-    soup = open_terminal("soup")
-    set_clock("18:00:00")
-    soup.type_text("\r")
-    expect shows(soup, "ends 18:20:00")
-    scene(soup)
-  })
-}
-
 // The soup is set for 19:00:00, but is cooked at 10:00:00, and nobody serves it.
 pub fn with_soup_made_early(scene: fn()) {
   on_january_8("10:00:00", () => {
