@@ -5,7 +5,7 @@ import ./samples { fish_text, rice_text }
 
 with Fs, Disk, FileInfo, FileControl = FakeDisk.new()
 
-fn shared_kitchen() -> Kitchen { Kitchen { folder: "kitchen" } }
+pub fn shared_kitchen() -> Kitchen { Kitchen { folder: "kitchen" } }
 
 fn Kitchen.names(self) -> Text { @look().plan.dishes.map(dish => dish.name).join(" ") }
 

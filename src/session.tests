@@ -1,12 +1,11 @@
 import system { FakeDisk }
 import tasks
+import ./kitchen { shared_kitchen }
 import ./mealtime { Request }
 import ./recipe
 import ./samples { fish_text, rice_text }
 
 with Fs, Disk, FileInfo, FileControl = FakeDisk.new()
-
-fn shared_kitchen() -> Kitchen { Kitchen { folder: "kitchen" } }
 
 fn session_for(name: Str) -> Session {
   var session = Session.new(shared_kitchen(), Zone.new_utc(), name, shared_kitchen().look())
