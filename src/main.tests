@@ -44,6 +44,13 @@ test "the plan is kept under XDG_STATE_HOME, if that's set" with scenarios {
   })
 }
 
+test "with neither HOME nor XDG_STATE_HOME, the kitchen has to be named" with scenarios {
+  scenarios.run(main, autostart: false, () => {
+    expect run_command("show") == refusal(2, "HOME isn't set, so name a folder with --kitchen")
+    expect dinner("--kitchen k show") == "Nothing is planned.\n"
+  })
+}
+
 test "a mistake is explained, and changes nothing" with scenarios {
   in_kitchen(() => {
     _ = dinner("add fish")

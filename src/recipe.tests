@@ -95,6 +95,16 @@ test "a number with no unit is part of the title" {
   expect parse("dish Lamb\nstep 1h 30 Roast").steps == [Step { title: "30 Roast", takes: 3600 }]
 }
 
+test "a second length that's set off in another way is part of the title" {
+  (line, takes, title) = each(
+    ("step 1h and 30m Roast", 3600, "and 30m Roast"),
+    ("step 1h 30m: Roast", 3600, "30m: Roast"),
+    ("step 20m - 25m Roast", 1200, "- 25m Roast"),
+  )
+
+  expect parse("dish Lamb\n{line}").steps == [Step { title, takes }]
+}
+
 table SampleLine | text: Str {
   step           | "step 5m Fry with  garlic "
   split_minutes  | "step 1h 30 min Roast"

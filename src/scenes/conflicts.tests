@@ -1,6 +1,6 @@
-// The allowance or the later end that a conflict advises.
+// What ends a conflict: the allowance or the later end that it advises, or more time.
 import server/scenarios
-import ./helpers { dinner, in_the_evening, on_january_8, set_clock }
+import ./helpers { dinner, in_the_evening, on_january_8, set_clock, times_of }
 
 // Returns the lines of the first conflict that follow its chains.
 fn remedy_of(board: Str) -> List<Text> {
@@ -55,6 +55,19 @@ test "an overdue dish is advised enough to meet the others too" with scenarios {
 
     set_clock("18:40:30")
     expect dinner("allow rice 19m").starts_with("Dinner is at 19:25:30")
+  })
+}
+
+test "more time after a wait has run out starts that wait afresh" with scenarios {
+  in_the_evening(() => {
+    for command in ["add beans", "start beans", "start beans"] { _ = dinner(command) }
+    set_clock("18:28:00")
+    expect dinner("show").starts_with("Beans can no longer start Fry with garlic in time.\n")
+
+    board = dinner("more beans 1m")
+    expect board.starts_with("Dinner is at 18:34:00")
+    expect board.contains("Blanch           29m  began 18:00:00  ends 18:29:00")
+    expect times_of("Fry with garlic", board).ends_with("allowed 18:30:00 to 18:49:00")
   })
 }
 

@@ -48,6 +48,23 @@ test "the key l doesn't delay the step after the one that its screen shows as ne
   })
 }
 
+test "the key o ends a delay, even of a step that its screen doesn't yet show as next"
+    with scenarios {
+  in_the_evening(() => {
+    rice = open_terminal("rice")
+    rice.type_text("l")
+    expect shows(rice, "Rinse is delayed")
+    set_clock("18:00:00")
+    for command in ["start rice", "delay rice 5m"] { _ = dinner(command) }
+    expect screen_of(rice).contains("Rinse is delayed")
+
+    rice.type_text("o")
+    expect shows(rice, "2m  began 18:00:00  ends 18:02:00") and shows(rice, "15m  start 18:02:00")
+    expect saved_dishes()[0].held_until is none and not screen_of(rice).contains("is delayed")
+    expect not screen_of(rice).contains("wasn't recorded")
+  })
+}
+
 test "a key that's sent along with the cook's own Enter reaches that step" with scenarios {
   in_the_evening(() => {
     chicken = open_terminal("chicken")

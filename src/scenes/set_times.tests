@@ -6,6 +6,8 @@ import ./helpers {
 }
 import ../messages
 
+const berlin = "TZ=CET-1CEST,M3.5.0,M10.5.0/3"
+
 test "each time that's accepted replaces both set times, and begins the board" with scenarios {
   (typed, shown) = each(
     ("18:00", "18:00:00"),
@@ -32,7 +34,6 @@ test "a time that's refused changes nothing, and doesn't clear an old dinner" wi
       expect run_command("at {typed}").exit_code == 2
     }
 
-    berlin = "TZ=CET-1CEST,M3.5.0,M10.5.0/3"
     expect run_command("{berlin} at 2027-03-28 02:30") == refusal(2, "the clock skips that time")
     expect run_command("{berlin} at 2027-10-31 02:30")
       == refusal(2, "the clock shows that time twice")
@@ -61,6 +62,14 @@ test "the set times outlast every dish, until dinner is served" with scenarios {
     expect dinner("drop rice") == "Dinner is set for 19:15:00 to 19:45:00.\nNothing is planned.\n"
     for command in ["add salad", "start salad", "done salad"] { _ = dinner(command) }
     expect dinner("serve") == "Nothing is planned.\n"
+  })
+}
+
+test "a postponement is in real time, even across a change of the clocks" with scenarios {
+  on_january_8("18:00:00", () => {
+    _ = dinner("{berlin} at 2027-03-28 01:30 to 04:00")
+    expect dinner("{berlin} postpone 1h")
+      .starts_with("Dinner is set for 2027-03-28 03:30:00 to 2027-03-28 05:00:00.\n")
   })
 }
 

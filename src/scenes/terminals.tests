@@ -1,8 +1,8 @@
 // What a cook's screen shows, and what becomes of a dish when its terminal closes.
 import server/scenarios { run_command, start_command }
 import ./helpers {
-  Closing, close_terminal, dinner, in_kitchen, in_the_evening, open_terminal, refusal, shows,
-  while_fish_bakes,
+  Closing, close_terminal, dinner, in_kitchen, in_the_evening, on_january_8, open_terminal, refusal,
+  shows, while_fish_bakes,
 }
 
 test "a delay in one terminal moves the steps in the others" with scenarios {
@@ -97,5 +97,16 @@ test "serving dinner closes every terminal" with scenarios {
     for cook in cooks {
       expect cook.wait_for_exit(1s) == 0 and cook.stdout().contains("has been served or dropped.")
     }
+  })
+}
+
+test "the key s doesn't ask, even if dinner is set for another day" with scenarios {
+  on_january_8("18:00:00", () => {
+    _ = dinner("at 2027-01-09 19:00")
+    salad = open_terminal("salad")
+    salad.type_text("\rd")
+    expect shows(salad, "Salad (yours): Done.")
+    salad.type_text("s")
+    expect salad.wait_for_exit(1s) == 0 and dinner("show") == "Nothing is planned.\n"
   })
 }

@@ -118,6 +118,17 @@ test "an update doesn't bring back a conflict that an allowance ended" with scen
   })
 }
 
+test "an allowance that's also written into the file counts twice" with scenarios {
+  in_the_evening(() => {
+    for command in ["add beans", "start beans", "start beans"] { _ = dinner(command) }
+    allowed = dinner("allow beans 14m")
+    expect times_of("Fry with garlic", allowed).ends_with("allowed 18:04:00 to 18:37:00")
+    edit_recipe("beans", "wait 1m to 20m", "wait 1m to 34m")
+    updated = dinner("update beans")
+    expect times_of("Fry with garlic", updated).ends_with("allowed 18:04:00 to 18:51:00")
+  })
+}
+
 test "an update says so if it couldn't give the latest step its new length" with scenarios {
   in_the_evening(() => {
     for command in ["add chicken", "start chicken", "start chicken"] { _ = dinner(command) }
@@ -204,6 +215,17 @@ test "a begun step's title can be corrected to one that a later step has" with s
     misspelled = dinner("start bread")
     write_file("bread", bread_text)
     expect dinner("update bread") == misspelled.replace("Knaed", "Knead")
+  })
+}
+
+test "a different step of the same length can pass as a new title" with scenarios {
+  in_the_evening(() => {
+    write_file("eggs", "dish Salad\nstep 5m Boil eggs\nstep 10m Cool")
+    for command in ["add eggs", "start salad"] { _ = dinner(command) }
+    write_file("eggs", "dish Salad\nstep 5m Make dressing\nstep 10m Boil the eggs")
+    board = dinner("update eggs")
+    expect board.starts_with("Dinner is at 18:15:00")
+    expect board.contains("Make dressing   5m  began 18:00:00")
   })
 }
 
