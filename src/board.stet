@@ -86,8 +86,8 @@ fn meal_lines(meal: Int, dishes: [Dish], mealtime: Mealtime?, clock: WallClock) 
 // Says what the dish's cook should do next. There are no `times` while the plan is impossible.
 fn advice(dish: Dish, times: DishTimes?, clock: WallClock) -> Line {
   var text = ""
-  if dish.runs.last() is some(run) and dish.is_running(clock.now) {
-    text = "{dish.steps[dish.runs.size - 1].title} has {span_text(run.end - clock.now)} left. "
+  if dish.latest() is some(latest) and dish.is_running(clock.now) {
+    text = "{latest.step.title} has {span_text(latest.run.end - clock.now)} left. "
   }
 
   step = dish.next_step()

@@ -1,7 +1,7 @@
 // Traces a conflict to two chains of steps and waits, which a cook can add up to check it.
 part proofs/chains
 
-import ./dish { Dish }
+import ./dish { BegunStep, Dish }
 import ./mealtime { Mealtime }
 import ./recipe { Name }
 import ./reports { is_allowed_more }
@@ -228,10 +228,9 @@ pub fn longest_chain(dish: Dish, step_count: Size) -> Chain {
   claim is_longest_chain(result, dish, step_count)
   claim total(result) == deadline(dish, step_count)
 
-  latest = dish.runs.size - 1
-  step = dish.steps[latest]
+  latest = dish.latest() else never
   Chain {
-    anchor: :run(step.title, dish.runs[latest].end, step.wait.longest else never),
+    anchor: :run(latest.step.title, latest.run.end, latest.step.wait.longest else never),
     links: dish.steps[dish.runs.size..step_count].map(next => {
       Link { title: next.title, takes: next.takes, wait: next.wait.longest else never }
     }),
@@ -254,9 +253,8 @@ pub fn shortest_chain(dish: Dish, step_count: Size, now: Time) -> Chain {
 
 fn holdup(dish: Dish, now: Time) -> Anchor {
   free = dish.free_from(now)
-  if dish.runs.last() is some(run) {
-    step = dish.steps[dish.runs.size - 1]
-    if run.end + step.wait.shortest > free { return :run(step.title, run.end, step.wait.shortest) }
+  if dish.latest() is some(BegunStep { step, run, .. }) and run.end + step.wait.shortest > free {
+    return :run(step.title, run.end, step.wait.shortest)
   }
 
   if free > now { :delay(free) } else { :clock(now) }

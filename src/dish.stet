@@ -17,6 +17,9 @@ pub data Run {
   allowance: Span? = none,
 } where start <= end
 
+// A step that has begun, at its position among its dish's steps.
+pub data BegunStep { position: Size, step: read Step, run: Run }
+
 pub type Dish {
   pub readonly name: Name,
   pub readonly steps: Steps,
@@ -76,6 +79,13 @@ fn plain_name(name: Name) -> Name {
 
 pub fn Dish.has_begun(self) -> Bool { @runs.size > 0 }
 
+// Returns the latest step to begin, which may still be running.
+pub fn Dish.latest(self) -> BegunStep? {
+  run = try @runs.last()
+  position = @runs.size - 1
+  BegunStep { position, step: @steps[position], run }
+}
+
 pub fn Dish.next_step(self) -> read Step? { @steps.get(@runs.size) }
 
 // Returns when the cook can move on. A delay holds nothing back if an update has left no step.
@@ -89,8 +99,8 @@ pub fn Dish.is_ready(self, now: Time) -> Bool { @runs.size == @steps.size and no
 
 pub fn Dish.is_over(self, now: Time) -> Bool {
   if @runs.size < @steps.size { return false }
-  wait = @steps[@runs.size - 1].wait
-  @runs[@runs.size - 1].end + (wait.longest else wait.shortest) + time_to_eat <= now
+  last = @latest() else panic("a dish has a step")
+  last.run.end + (last.step.wait.longest else last.step.wait.shortest) + time_to_eat <= now
 }
 
 // Begins the next step, even outside its wait, since the cook is saying what has happened. That
@@ -110,7 +120,7 @@ pub fn Dish.finish(edit self, now: Time) {
   claim if succeeds { is_ended_at(old self, self, now) } else { self == old self }
 
   if not @is_running(now) { fail Refusal.not_running }
-  edit run = @runs[@runs.size - 1]
+  edit run = @runs.last() else never
   run.end = max(run.start, now)  // The clock may have been set back since it began.
 }
 
@@ -118,8 +128,7 @@ pub fn Dish.finish(edit self, now: Time) {
 pub fn Dish.extend(edit self, by: Span, now: Time) {
   claim if succeeds { is_extended(old self, self, by, now) } else { self == old self }
 
-  if not @has_begun() { fail Refusal.not_begun }
-  edit run = @runs[@runs.size - 1]
+  edit run = @runs.last() else fail Refusal.not_begun
   run.end = Time.of(max(run.end, now) + by) else fail Refusal.too_long
 }
 
@@ -135,11 +144,11 @@ pub fn Dish.hold(edit self, until: Time?) {
 pub fn Dish.allow(edit self, extra: Span) {
   claim if succeeds { is_allowed_more(old self, self, extra) } else { self == old self }
 
-  if not @has_begun() { fail Refusal.not_begun }
-  edit wait = @steps[@runs.size - 1].wait
+  latest = @latest()?.position else fail Refusal.not_begun
+  edit wait = @steps[latest].wait
   longest = wait.longest else fail Refusal.keeps
   wait.longest = Span.of(longest + extra) else fail Refusal.too_long
-  edit run = @runs[@runs.size - 1]
+  edit run = @runs[latest]
   if run.allowance is some(earlier) { run.allowance = earlier + extra }
 }
 

@@ -10,6 +10,13 @@ test "a step runs until its timer ends, and the dish is ready after the last" {
   expect not begun_at(rice_text, [0]).is_ready(1200)
 }
 
+test "the latest step is the last to have begun, and there's none before the first" {
+  expect dish_of(rice_text).latest() is none
+  rice = begun_at(rice_text, [0, 5])
+  latest = rice.latest() else panic("it has begun")
+  expect latest.position == 1 and latest.step.title == "Simmer" and latest.run.start == 300
+}
+
 test "beginning a step ends the one before it, and any delay" {
   var rice = begun_at(rice_text, [0])
   rice.hold(600)

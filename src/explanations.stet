@@ -56,7 +56,7 @@ pub fn explain(
   if conflict.dish() is some(i) {
     dish = dishes[i]
     extra = span_text(clash.shortfall())
-    title = dish.steps[dish.runs.size - 1].title
+    title = dish.latest()?.step.title else panic("only a dish that has begun has a deadline")
     lines.push("  {dish.name} would have to be allowed {extra} more after {title}.")
 
     advice = allowances.advised(dishes, i, mealtime, clock.now)

@@ -24,11 +24,10 @@ pub fn for_problem(problem: Problem) -> Text {
 
 // A cook who has updated the length of the latest step to begin may think that its timer has moved.
 pub fn for_kept_timer(updated: Dish, recipe: Recipe) -> Text? {
-  run = try updated.runs.last()
-  latest = updated.runs.size - 1
-  step = recipe.steps[latest]
-  if updated.has_length(latest, step.takes) { return none }
-  timer = run.end - run.start
+  latest = try updated.latest()
+  step = recipe.steps[latest.position]
+  if updated.has_length(latest.position, step.takes) { return none }
+  timer = latest.run.end - latest.run.start
   "{step.title} has already begun, so it stays at {span_text(timer)}. Only more or done changes that."
 }
 

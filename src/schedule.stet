@@ -90,8 +90,8 @@ fn set_window(mealtime: Mealtime?) -> Window {
 // Returns when the dish's next step may start, or if there's none, when it may be served.
 pub fn next_window(dish: Dish, now: Time) -> Window {
   free = Window { earliest: dish.free_from(now) }
-  run = dish.runs.last() else return free
-  free.overlap(exactly(run.end).after(0, dish.steps[dish.runs.size - 1].wait))
+  latest = dish.latest() else return free
+  free.overlap(exactly(latest.run.end).after(0, latest.step.wait))
 }
 
 // Says that `next` is `window` moved on by a step and its wait.

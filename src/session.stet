@@ -39,9 +39,9 @@ type Surprise = begun(title: Text) | next_step(title: Text)
 
 // A dish that was dropped and added again may have begun just as many steps, but at other times.
 fn surprise_in(dish: Dish, shown: Dish?) -> Surprise? {
-  if dish.runs.last() is some(run)
-      and (dish.runs.size != shown?.runs.size or run.start != shown?.runs.last()?.start) {
-    return :begun(dish.steps[dish.runs.size - 1].title)
+  if dish.latest() is some(latest)
+      and (dish.runs.size != shown?.runs.size or latest.run.start != shown?.latest()?.run.start) {
+    return :begun(latest.step.title)
   }
 
   next = try dish.next_step()
@@ -157,10 +157,9 @@ pub fn Session.catch_up(edit self) -> Bool {
 
 // Returns the timer that was last read, unless it has already rung.
 fn Session.pending_timer(self) -> StepTimer? {
-  dish = try @shown
-  run = try dish.runs.last()
-  if @calls.has(:timer_rang(run.end)) { return none }
-  StepTimer { title: dish.steps[dish.runs.size - 1].title, end: run.end }
+  latest = try @shown?.latest()
+  if @calls.has(:timer_rang(latest.run.end)) { return none }
+  StepTimer { title: latest.step.title, end: latest.run.end }
 }
 
 fn Session.refresh(edit self) {

@@ -99,7 +99,7 @@ fn handle_keys(edit session: Session, sight: Sight) {
   now = sight.snapshot.now
   has_next = dish.next_step() is not none
   is_delayed = dish.free_from(now) > now
-  has_limit = dish.has_begun() and dish.steps[dish.runs.size - 1].wait.longest is not none
+  has_limit = dish.latest()?.step.wait.longest is not none
   is_time_set = sight.snapshot.plan.mealtime is not none
   is_all_ready = sight.snapshot.plan.dishes.all(other => other.is_ready(now))
 

@@ -1,5 +1,5 @@
 // A start can't be taken back, so a terminal asks before one that would do harm.
-import ./dish { Dish }
+import ./dish { BegunStep, Dish }
 import ./mealtime { Mealtime }
 import ./schedule { Conflict }
 import ./times { Time, span_text }
@@ -32,15 +32,13 @@ pub fn before_start(
   trial[index].begin_next(now) catch _ { return none }  // The real start will say why it's refused.
 
   var warning = Warning {}
-  if dish.runs.last() is some(run) {
-    latest = dish.runs.size - 1
-    step = dish.steps[latest]
+  if dish.latest() is some(BegunStep { position, step, run }) {
     if now < run.end {
       warning.add(:cuts_step_short, "{step.title} still has {span_text(run.end - now)} left.")
     }
 
     // The start ends a step that's running, so its wait counts from then.
-    rested = trial[index].runs[latest].end + step.wait.shortest
+    rested = trial[index].runs[position].end + step.wait.shortest
     if now < rested {
       warning.add(
         :cuts_wait_short,
