@@ -1,7 +1,7 @@
 // What the cooks read: when dinner is or why it can't be, and what to do next for each dish.
 import unicode
 import ./dish { Dish }
-import ./explanations
+import ./explanations { Explanation }
 import ./mealtime { Mealtime }
 import ./schedule { DishTimes, Outlook, Window }
 import ./times { span_text }
@@ -60,10 +60,16 @@ fn overview(dishes: [Dish], mealtime: Mealtime?, outlook: Outlook, clock: WallCl
   match outlook {
     :possible(timetable) => meal_lines(timetable.meal, dishes, mealtime, clock)
     :impossible(conflicts) => conflicts.flat_map(conflict => {
-      explanations.explain(conflict, dishes, mealtime, clock)
-        .map(text => Line { text, tone: if text.starts_with(" ") { :plain } else { :trouble } })
+      conflict_lines(explanations.explain(conflict, dishes, mealtime, clock))
     })
   }
+}
+
+fn conflict_lines(take explanation: Explanation) -> List<Line> {
+  Explanation { headline, details } = take explanation
+  var lines: List<Line> = [Line { text: headline, tone: :trouble }]
+  for text in take details { lines.push(Line { text }) }
+  lines
 }
 
 fn meal_lines(meal: Int, dishes: [Dish], mealtime: Mealtime?, clock: WallClock) -> List<Line> {

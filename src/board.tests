@@ -1,4 +1,5 @@
 import zone { Zone }
+import ./explanations { explain, lines_of }
 import ./times { Time }
 import ./samples { SmallDinner, begun_at, dish_of, fish_text, rice_text, salad_text }
 
@@ -42,6 +43,13 @@ test "an impossible plan suggests no start" {
   text = board_at(20, [begun_at(fish_text, [0]), dish_of(rice_text)])
   expect text.starts_with("Fish can no longer meet Rice at the table.\n")
   expect text.ends_with("Rice: Next is Rinse.\n  Rinse    2m\n  Simmer  15m\n")
+}
+
+test "only a conflict's headline is shown as trouble" {
+  clock = WallClock { zone: Zone.new_utc(), now: 20 * 60 }
+  overview = Board.new([begun_at(fish_text, [0]), dish_of(rice_text)], none, clock).overview
+  expect overview[0] == Line { text: "Fish can no longer meet Rice at the table.", tone: :trouble }
+  expect overview[1..].all(line => line.tone is :plain)
 }
 
 test "a step that began outside its wait is marked" {
@@ -112,7 +120,7 @@ test "the board has the schedule's times, or else every conflict" (small: SmallD
     }
     :impossible(conflicts) => {
       expect board.overview[if mealtime is none { 0 } else { 1 }..].map(line => line.text)
-        == conflicts.flat_map(conflict => explanations.explain(conflict, dishes, mealtime, clock))
+        == conflicts.flat_map(conflict => lines_of(explain(conflict, dishes, mealtime, clock)))
       expect not board.text().contains("Start ") and not board.text().contains("  start ")
     }
   }

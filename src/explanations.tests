@@ -3,10 +3,14 @@ import zone { Zone }
 import ./times { Time }
 import ./samples { SmallDinner, begun_at, dish_of, fish_text, rice_text }
 
+pub fn lines_of(explanation: Explanation) -> List<Text> {
+  [explanation.headline] + explanation.details
+}
+
 fn explained_at(minute: u8, dishes: [Dish], mealtime: Mealtime? = none) -> Text {
   clock = WallClock { zone: Zone.new_utc(), now: Int(minute) * 60 }
   :impossible(conflicts) = schedule.outlook(dishes, mealtime, clock.now) else return ""
-  conflicts.flat_map(conflict => explain(conflict, dishes, mealtime, clock)).join("\n")
+  conflicts.flat_map(conflict => lines_of(explain(conflict, dishes, mealtime, clock))).join("\n")
 }
 
 test "a dish that began too early is set against the slowest" {
@@ -137,7 +141,7 @@ test "a conflict's words add up, and name the least allowance that ends it" (sma
   mealtime = small.each_mealtime()
   for conflict in conflicts_of(dishes, mealtime, clock.now) {
     if conflict is :late(_, _) { continue }  // It has no allowance, and is tested below.
-    lines = explain(conflict, dishes, mealtime, clock)
+    lines = lines_of(explain(conflict, dishes, mealtime, clock))
     limit = passage(lines, " has to ")
     need = passage(lines, "But ")
     expect total_of(limit[..1]) == total_of(limit[1..])
@@ -190,7 +194,7 @@ test "the advice, typed within a minute, leaves the dish in no conflict" (small:
   mealtime = small.each_mealtime()
   for conflict in conflicts_of(dishes, mealtime, clock.now) {
     stuck = conflict.dish() else continue
-    advice = advice_in(explain(conflict, dishes, mealtime, clock))
+    advice = advice_in(lines_of(explain(conflict, dishes, mealtime, clock)))
     for late in [0, 1, 59, 60] {
       expect not is_stuck_after(advice, stuck, dishes, mealtime, clock.now + late)
     }
@@ -207,7 +211,7 @@ test "the end's conflict adds up, and its advice lasts a minute" (small: SmallDi
   set = small.each_mealtime() else return
   conflict = conflicts_of(dishes, set, clock.now).last() else return
   :late(_, end) = conflict else return
-  lines = explain(conflict, dishes, set, clock)
+  lines = lines_of(explain(conflict, dishes, set, clock))
 
   ready_times = dishes.map(dish => schedule.table_window(dish, clock.now).earliest)
   expect total_of(lines[..1]) == end
