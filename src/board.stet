@@ -4,17 +4,27 @@ import ./dish { Dish }
 import ./explanations { Explanation }
 import ./mealtime { Mealtime }
 import ./schedule { DishTimes, Outlook, Window }
-import ./times { span_text }
+import ./times { Time, span_text }
 import ./wall_clock { WallClock }
 
+// A tone is only for the eye. Code that needs a fact reads it from the board's or a card's fields.
 pub type Tone = plain | heading | past | due | trouble
 pub data Line { text: Text, tone: Tone = :plain }
 
-// One dish's part of the board. `steps` has a line for each step, and then one for any delay.
-pub data Card { name: Text, advice: Line, steps: List<Line> }
+// One dish's part of the board.
+pub data Card {
+  name: Text,
+  // The suggested start of its next step has come.
+  is_due: Bool,
+  advice: Line,
+  steps: List<Line>,
+  delay: Line?,
+}
+
+pub type Status = nothing_planned | on_its_way | ready | impossible
 
 // The cards are in the order of the plan's dishes.
-pub data Board { overview: List<Line>, cards: List<Card> }
+pub data Board { status: Status, overview: List<Line>, cards: List<Card> }
 
 pub fn Board.new(dishes: [Dish], mealtime: Mealtime?, clock: WallClock) -> Board {
   outlook = schedule.outlook(dishes, mealtime, clock.now)
@@ -23,12 +33,15 @@ pub fn Board.new(dishes: [Dish], mealtime: Mealtime?, clock: WallClock) -> Board
     times = if outlook is :possible(timetable) { some(timetable.dishes[i]) } else { none }
     cards.push(Card {
       name: dish.name,
+      is_due: is_due(dish, times, clock.now),
       advice: advice(dish, times, clock),
-      steps: step_lines(dish, times, clock) + delay_lines(dish, times, clock),
+      steps: step_lines(dish, times, clock),
+      delay: delay_line(dish, times, clock),
     })
   }
 
   Board {
+    status: status(dishes, outlook, clock.now),
     overview: set_time_lines(mealtime, clock) + overview(dishes, mealtime, outlook, clock),
     cards,
   }
@@ -40,9 +53,28 @@ pub fn Board.text(self) -> Text {
   for card in @cards {
     text.add("\n{card.name}: {card.advice.text}\n")
     for line in card.steps { text.add("  {line.text}\n") }
+    if card.delay is some(line) { text.add("  {line.text}\n") }
   }
 
   text
+}
+
+fn status(dishes: [Dish], outlook: Outlook, now: Time) -> Status {
+  if dishes.is_empty() { return :nothing_planned }
+  match outlook {
+    :possible(timetable) => if is_ready(timetable.meal, dishes, now) { :ready } else { :on_its_way }
+    :impossible(_) => :impossible
+  }
+}
+
+fn is_ready(meal: Int, dishes: [Dish], now: Time) -> Bool {
+  meal == now and dishes.all(dish => dish.is_ready(now))
+}
+
+fn is_due(dish: Dish, times: DishTimes?, now: Time) -> Bool {
+  dish.next_step() is not none
+    and times is some(planned)
+    and planned.suggested[dish.runs.size] <= now
 }
 
 fn set_time_lines(mealtime: Mealtime?, clock: WallClock) -> List<Line> {
@@ -79,7 +111,7 @@ fn meal_lines(meal: Int, dishes: [Dish], mealtime: Mealtime?, clock: WallClock) 
     none
   }
 
-  if meal == clock.now and dishes.all(dish => dish.is_ready(clock.now)) {
+  if is_ready(meal, dishes, clock.now) {
     ready = Line { text: "Dinner is ready. Serve it now.", tone: :due }
     return if late is some(span) { [ready, Line { text: "It's {span} late." }] } else { [ready] }
   }
@@ -100,8 +132,8 @@ fn advice(dish: Dish, times: DishTimes?, clock: WallClock) -> Line {
     else return Line { text: text + if text.is_empty() { "Done." } else { "Then it's done." } }
 
   planned = times else return Line { text: "{text}Next is {step.title}." }
-  start = planned.suggested[dish.runs.size]
-  if start > clock.now {
+  if not is_due(dish, times, clock.now) {
+    start = planned.suggested[dish.runs.size]
     return Line { text: "{text}Start {step.title} in {span_text(start - clock.now)}." }
   }
 
@@ -113,19 +145,19 @@ fn step_lines(dish: Dish, times: DishTimes?, clock: WallClock) -> List<Line> {
   rows = List.filled_by(dish.steps.size, i => step_cells(dish, i, times, clock))
   var lines = List<Line>()
   for i, text in unicode.format_table(rows, [:left, :right]).lines() {
-    is_over = dish.runs.get(i) is some(run) and run.end <= clock.now
-    lines.push(Line { text, tone: if is_over { :past } else { :plain } })
+    has_ended = dish.runs.get(i) is some(run) and run.end <= clock.now
+    lines.push(Line { text, tone: if has_ended { :past } else { :plain } })
   }
 
   lines
 }
 
 // A delay keeps its time when the plan that it was counted from changes, so it has to be seen.
-fn delay_lines(dish: Dish, times: DishTimes?, clock: WallClock) -> List<Line> {
+fn delay_line(dish: Dish, times: DishTimes?, clock: WallClock) -> Line? {
   until = dish.free_from(clock.now)
-  if times is none or until == clock.now { return [] }
+  if times is none or until == clock.now { return none }
   step = dish.next_step() else panic("only a step can be delayed")
-  [Line { text: "{step.title} is delayed until {clock.text(until)}. A delay of 0 ends that." }]
+  Line { text: "{step.title} is delayed until {clock.text(until)}. A delay of 0 ends that." }
 }
 
 fn step_cells(dish: Dish, index: Int, times: DishTimes?, clock: WallClock) -> List<Text> {

@@ -1,6 +1,5 @@
 import zone { Zone }
 import ./explanations { explain, lines_of }
-import ./times { Time }
 import ./samples { SmallDinner, begun_at, dish_of, fish_text, rice_text, salad_text }
 
 fn board_at(minute: u8, dishes: [Dish]) -> Text {
@@ -126,6 +125,20 @@ test "the board has the schedule's times, or else every conflict" (small: SmallD
   }
 }
 
+test "the facts that ring the bell are the ones that the board tells" (small: SmallDinner) {
+  clock = WallClock { zone: Zone.new_utc(), now: small.now() }
+  board = Board.new(small.dishes(), small.each_mealtime(), clock)
+  words = match board.status {
+    :nothing_planned => "Nothing is planned."
+    :on_its_way => "Dinner is at "
+    :ready => "Dinner is ready."
+    :impossible => " can no longer "
+  }
+
+  expect board.text().contains(words)
+  for card in board.cards { expect card.is_due == card.advice.text.contains(" now") }
+}
+
 test "while dinner is possible, no delay changes the board without being named on it" (
   small: SmallDinner,
 ) {
@@ -135,21 +148,22 @@ test "while dinner is possible, no delay changes the board without being named o
   outlook = schedule.outlook(dishes, mealtime, clock.now)
   for i, card in Board.new(dishes, mealtime, clock).cards {
     dish = dishes[i]
-    remarks = card.steps[dish.steps.size..].map(line => line.text)
+    expect card.steps.size == dish.steps.size
     if outlook is :impossible(_) or dish.next_step() is none {
-      expect remarks.is_empty()
+      expect card.delay is none
       continue
     }
 
     var on_time = copy dishes
     on_time[i].hold(none)
-    if schedule.outlook(on_time, mealtime, clock.now) != outlook { expect remarks.size == 1 }
+    if schedule.outlook(on_time, mealtime, clock.now) != outlook { expect card.delay is not none }
 
     if dish.held_until is some(until) and until > clock.now {
       title = dish.steps[dish.runs.size].title
-      expect remarks == ["{title} is delayed until {clock.text(until)}. A delay of 0 ends that."]
+      expect card.delay?.text
+        == "{title} is delayed until {clock.text(until)}. A delay of 0 ends that."
     } else {
-      expect remarks.is_empty()
+      expect card.delay is none
     }
   }
 }

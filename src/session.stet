@@ -106,12 +106,12 @@ fn Sight.calls(self) -> List<Call> {
     calls.push(:timer_rang(run.end))
   }
 
-  if @board.cards[@own].advice.tone is :due and @dish().next_step() is some(step) {
+  if @board.cards[@own].is_due and @dish().next_step() is some(step) {
     calls.push(:step_is_due(@dish().runs.size, step.title))
   }
 
-  if @board.overview.any(line => line.tone is :trouble) { calls.push(:plan_is_impossible) }
-  if @board.overview.any(line => line.tone is :due) { calls.push(:dinner_is_ready) }
+  if @board.status is :impossible { calls.push(:plan_is_impossible) }
+  if @board.status is :ready { calls.push(:dinner_is_ready) }
   calls
 }
 

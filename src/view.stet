@@ -87,7 +87,10 @@ fn show_card(card: Card, remark: Str) {
       tui.Run { text: "{title}: ", style: style_of(:heading) },
       tui.Run { text: card.advice.text, style: style_of(card.advice.tone) },
     ])
-    ui.column(padding: (2, 0), () => for line in card.steps { show_line(line) })
+    ui.column(padding: (2, 0), () => {
+      for line in card.steps { show_line(line) }
+      if card.delay is some(line) { show_line(line) }
+    })
   })
 }
 
