@@ -2,12 +2,13 @@
 // at once, so it may close at any time.
 import io
 import zone { Zone }
+import ./bell { Bell }
 import ./board { Board }
 import ./dish { Dish }
 import ./kitchen { Kitchen, Snapshot }
 import ./messages
 import ./plan { Change, Report }
-import ./times { Span, Time }
+import ./times { Span }
 import ./wall_clock { WallClock }
 import ./warnings { Harm, Warning }
 
@@ -63,16 +64,6 @@ fn check_harms(change: Change, accepted: [Harm], snapshot: Snapshot, zone: Zone)
   if question.warning.harms.any(harm => not accepted.has(harm)) { fail question }
 }
 
-// A reason for the cook to look up from the stove.
-type Call =
-  | timer_rang(end: Time)
-  | step_is_due(step: Size, title: Text)
-  | plan_is_impossible
-  | plan_is_unreadable
-  | dinner_is_ready
-
-data StepTimer { title: Text, end: Time }
-
 // A plan that has been read, and has a surprise for any keys that are waiting. It's quiet if none
 // has been reported since the last `catch_up`.
 data HeldBack { snapshot: Snapshot, is_quiet: Bool = false }
@@ -89,31 +80,12 @@ pub type Session {
   // The dish had begun before this terminal opened, and is held back from keys that were typed
   // ahead.
   is_opening: Bool = false,
-  // The calls that held when the plan was last read, and any since. The cook already knows of
-  // these.
-  calls: List<Call> = [],
-  // The title of the step whose timer has rung since the plan became unreadable.
-  pub readonly ended_step: Text? = none,
+  pub readonly bell: Bell = Bell.new(),
   // Why the last key did nothing, or that joining cleared an old dinner.
   pub readonly notice: Text = "",
 }
 
 pub fn Sight.dish(self) -> read Dish { @snapshot.plan.dishes[@own] }
-
-fn Sight.calls(self) -> List<Call> {
-  var calls = List<Call>()
-  if @dish().runs.last() is some(run) and run.end <= @snapshot.now {
-    calls.push(:timer_rang(run.end))
-  }
-
-  if @board.cards[@own].is_due and @dish().next_step() is some(step) {
-    calls.push(:step_is_due(@dish().runs.size, step.title))
-  }
-
-  if @board.status is :impossible { calls.push(:plan_is_impossible) }
-  if @board.status is :ready { calls.push(:dinner_is_ready) }
-  calls
-}
 
 pub fn Session.new(kitchen: Kitchen, zone: Zone, name: Str, joined: Snapshot) -> Session {
   var session = Session { kitchen, zone, name }
@@ -126,17 +98,10 @@ pub fn Session.new(kitchen: Kitchen, zone: Zone, name: Str, joined: Snapshot) ->
 
 // Reads the plan again, and returns true if there's a new reason to call the cook.
 pub fn Session.check_for_news(edit self) -> Bool {
-  known = copy @calls
+  before = copy @bell
   @refresh()
-  if @state is :unreadable(_) {
-    @calls.push_unique(:plan_is_unreadable)
-    if @pending_timer() is some(timer) and timer.end <= Clock.now().seconds() {
-      @calls.push(:timer_rang(timer.end))
-      @ended_step = timer.title
-    }
-  }
-
-  @calls.any(call => not known.has(call))
+  if @state is :unreadable(_) { @bell.follow_clock(Clock.now().seconds()) }
+  @bell.has_news_since(before)
 }
 
 pub fn Session.is_behind(self) -> Bool { @held_back is not none }
@@ -150,16 +115,9 @@ pub fn Session.catch_up(edit self) -> Bool {
   edit held = @held_back else return false
   if not replace(edit held.is_quiet, true) { return false }
 
-  known = copy @calls
+  before = copy @bell
   @see(held.snapshot)
-  @calls.any(call => not known.has(call))
-}
-
-// Returns the timer that was last read, unless it has already rung.
-fn Session.pending_timer(self) -> StepTimer? {
-  latest = try @shown?.latest()
-  if @calls.has(:timer_rang(latest.run.end)) { return none }
-  StepTimer { title: latest.step.title, end: latest.run.end }
+  @bell.has_news_since(before)
 }
 
 fn Session.refresh(edit self) {
@@ -272,12 +230,12 @@ fn Session.apply(edit self, change: Change, accepted: [Harm] = []) {
   }
 
   @notice = ""
-  pending = @pending_timer()
+  before = copy @bell
   is_own_start = change is :report(_, :start | :start_step(_))
   if is_own_start { @see(snapshot) } else { @see_or_hold_back(snapshot) }
 
   // What a cook has just done is no news, but a timer that ended during the wait for the lock is.
-  if pending is some(timer) { @calls.retain(call => call != :timer_rang(timer.end)) }
+  @bell.keep_timer_of(before)
 }
 
 // Keys may be waiting, which were pressed at the screen as it is. So they have their turn before it
@@ -303,8 +261,7 @@ fn Session.see(edit self, snapshot: Snapshot) {
   board = Board.new(snapshot.plan.dishes, snapshot.plan.mealtime, clock)
   sight = Sight { snapshot, board, own }
   @shown = sight.dish()
-  @calls = sight.calls()
-  @ended_step = none
+  @bell.follow(sight)
   @state = :cooking(sight)
 }
 

@@ -32,7 +32,7 @@ pub fn show(edit session: Session) {
       handle_keys(edit session, sight)
     }
     :unreadable(reason) => {
-      if session.ended_step is some(title) {
+      if session.bell.ended_step is some(title) {
         ui.text("{title}'s timer has ended.", style: style_of(:due))
       }
 
