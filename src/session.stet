@@ -5,6 +5,7 @@ import zone { Zone }
 import ./bell { Bell }
 import ./board { Board }
 import ./dish { Dish }
+import ./key_guard { KeyGuard, Surprise }
 import ./kitchen { Kitchen, Snapshot }
 import ./messages
 import ./plan { Change, Report }
@@ -35,28 +36,6 @@ fn question_about(name: Str, step: Size, snapshot: Snapshot, zone: Zone) -> Ques
   Question { step, title: dish.steps[step].title, warning }
 }
 
-// What has happened to a dish that would send a key to another step than its cook meant.
-type Surprise = begun(title: Text) | next_step(title: Text)
-
-// A dish that was dropped and added again may have begun just as many steps, but at other times.
-fn surprise_in(dish: Dish, shown: Dish?) -> Surprise? {
-  if dish.latest() is some(latest)
-      and (dish.runs.size != shown?.runs.size or latest.run.start != shown?.latest()?.run.start) {
-    return :begun(latest.step.title)
-  }
-
-  next = try dish.next_step()
-  if next.title == shown?.next_step()?.title { none } else { :next_step(next.title) }
-}
-
-fn Surprise.notice(self) -> Text {
-  match self {
-    :begun(title) =>
-      "Your last key wasn't recorded, because {title} began before this screen showed it."
-    :next_step(title) => "Nothing was started, because the next step is now {title}."
-  }
-}
-
 // Fails with the question to ask, if the change is a start with a harm that wasn't accepted.
 fn check_harms(change: Change, accepted: [Harm], snapshot: Snapshot, zone: Zone) {
   :report(name, :start_step(step)) = change else return
@@ -64,22 +43,15 @@ fn check_harms(change: Change, accepted: [Harm], snapshot: Snapshot, zone: Zone)
   if question.warning.harms.any(harm => not accepted.has(harm)) { fail question }
 }
 
-// A plan that has been read, and has a surprise for any keys that are waiting. It's quiet if none
-// has been reported since the last `catch_up`.
-data HeldBack { snapshot: Snapshot, is_quiet: Bool = false }
-
 pub type Session {
   kitchen: Kitchen,
   zone: Zone,
   pub readonly name: Text,
   pub readonly state: State = :gone,
   pub readonly question: Question? = none,
-  // This terminal's dish, as the screen last showed it.
-  shown: Dish? = none,
-  held_back: HeldBack? = none,
-  // The dish had begun before this terminal opened, and is held back from keys that were typed
-  // ahead.
-  is_opening: Bool = false,
+  // This terminal's dish as it was last seen, to tell it from a later one of its name.
+  last_seen: Dish? = none,
+  pub readonly guard: KeyGuard,
   pub readonly bell: Bell = Bell.new(),
   // Why the last key did nothing, or that joining cleared an old dinner.
   pub readonly notice: Text = "",
@@ -88,11 +60,9 @@ pub type Session {
 pub fn Sight.dish(self) -> read Dish { @snapshot.plan.dishes[@own] }
 
 pub fn Session.new(kitchen: Kitchen, zone: Zone, name: Str, joined: Snapshot) -> Session {
-  var session = Session { kitchen, zone, name }
+  var session = Session { kitchen, zone, name, guard: KeyGuard.new(name, joined) }
   if joined.has_cleared_dinner { session.notice = messages.dinner_was_cleared }
-  session.see(joined)
-  session.is_opening = session.shown is some(dish) and dish.has_begun()
-  if session.is_opening { session.held_back = HeldBack { snapshot: joined } }
+  session.take_in(joined)
   session
 }
 
@@ -104,19 +74,12 @@ pub fn Session.check_for_news(edit self) -> Bool {
   @bell.has_news_since(before)
 }
 
-pub fn Session.is_behind(self) -> Bool { @held_back is not none }
-
-// Says that nothing should be drawn yet, since a key that followed it would be refused.
-pub fn Session.is_blank(self) -> Bool { @is_opening and @is_behind() }
-
-// Shows the plan that was held back, if no key has been reported since the last call. Returns true
-// if there's a new reason to call the cook.
-pub fn Session.catch_up(edit self) -> Bool {
-  edit held = @held_back else return false
-  if not replace(edit held.is_quiet, true) { return false }
-
+// Counts a beat of the guard's timer, and shows the plan that the guard held back once it lets go.
+// Returns true if there's a new reason to call the cook.
+pub fn Session.count_beat(edit self) -> Bool {
+  snapshot = @guard.count_beat() else return false
   before = copy @bell
-  @see(held.snapshot)
+  @show(snapshot)
   @bell.has_news_since(before)
 }
 
@@ -130,12 +93,12 @@ fn Session.refresh(edit self) {
     })
   }
 
-  @see_or_hold_back(snapshot)
+  @show_or_hold_back(snapshot)
 }
 
 fn Session.lose_sight(edit self, reason: Str) {
   @state = :unreadable(reason)
-  @held_back = none
+  _ = @guard.release()
   @question = none
 }
 
@@ -165,16 +128,13 @@ pub fn Session.refuse_key(edit self) {
 
 // A key that isn't offered does nothing, but it may have been meant for a step that has just begun.
 pub fn Session.ignore_key(edit self) {
-  held = @held_back else return
-  if @surprise(held.snapshot) is some(surprise) and surprise is :begun(_) {
-    @notice = surprise.notice()
-  }
+  if @guard.unseen_start() is some(surprise) { @notice = surprise.notice() }
 }
 
 // Says what becomes of the dish now that this terminal is closing.
 pub fn Session.farewell(edit self) -> Text {
   @refresh()
-  if @held_back.take() is some(held) { @see(held.snapshot) }
+  if @guard.release() is some(snapshot) { @show(snapshot) }
   match @state {
     :cooking(sight) if sight.dish().has_begun() or not sight.dish().is_from_terminal =>
       "{@name} stays in the plan. Cook the same recipe to take it up again."
@@ -184,32 +144,12 @@ pub fn Session.farewell(edit self) -> Text {
   }
 }
 
-fn Session.surprise(self, snapshot: Snapshot) -> Surprise? {
-  dish = snapshot.plan.dishes[try snapshot.plan.find(@name)]
-  if @is_opening { surprise_in(dish, none) } else { surprise_in(dish, @shown) }
-}
-
-// Fails if the change would go to another step than the one that the cook saw.
-fn Session.check_step(self, change: Change, snapshot: Snapshot) {
-  :report(name, report) = change else return
-  surprise = @surprise(snapshot) else return
-  is_astray = match report {
-    // The plan itself refuses a start at any other position.
-    :start_step(position) =>
-      snapshot.plan.find(name) is some(own) and snapshot.plan.dishes[own].runs.size == position
-    :delay(0) => false
-    :start | :done | :more(_) | :delay(_) | :allow(_) => surprise is :begun(_)
-  }
-
-  if is_astray { fail surprise }
-}
-
 // The screen may be out of date by now, so a report's step and a start's harms are checked again
 // under the lock.
 fn Session.apply(edit self, change: Change, accepted: [Harm] = []) {
-  if edit @held_back is some(held) { held.is_quiet = false }
+  @guard.note_key()
   snapshot = @kitchen.apply_checked(change, latest => {
-    @check_step(change, latest)
+    @guard.check(change, latest)
     check_harms(change, accepted, latest, @zone)
   }) catch e {
     // Otherwise each key that was typed behind this one would wait for the lock too.
@@ -232,21 +172,23 @@ fn Session.apply(edit self, change: Change, accepted: [Harm] = []) {
   @notice = ""
   before = copy @bell
   is_own_start = change is :report(_, :start | :start_step(_))
-  if is_own_start { @see(snapshot) } else { @see_or_hold_back(snapshot) }
+  if is_own_start { @show(snapshot) } else { @show_or_hold_back(snapshot) }
 
   // What a cook has just done is no news, but a timer that ended during the wait for the lock is.
   @bell.keep_timer_of(before)
 }
 
-// Keys may be waiting, which were pressed at the screen as it is. So they have their turn before it
-// moves on to another step.
-fn Session.see_or_hold_back(edit self, snapshot: Snapshot) {
-  if @surprise(snapshot) is none { @see(snapshot) } else { @held_back = HeldBack { snapshot } }
+fn Session.show_or_hold_back(edit self, snapshot: Snapshot) {
+  if not @guard.try_hold_back(snapshot) { @show(snapshot) }
 }
 
-fn Session.see(edit self, snapshot: Snapshot) {
-  @held_back = none
-  @is_opening = false
+fn Session.show(edit self, snapshot: Snapshot) {
+  @guard.mark_shown(snapshot)
+  @take_in(snapshot)
+}
+
+// Brings the question, the board and the bell up to date.
+fn Session.take_in(edit self, snapshot: Snapshot) {
   if @question.take() is some(open) {
     latest = question_about(@name, open.step, snapshot, @zone)
     if latest?.title == open.title { @question = latest }
@@ -260,7 +202,7 @@ fn Session.see(edit self, snapshot: Snapshot) {
   clock = WallClock { zone: @zone, now: snapshot.now }
   board = Board.new(snapshot.plan.dishes, snapshot.plan.mealtime, clock)
   sight = Sight { snapshot, board, own }
-  @shown = sight.dish()
+  @last_seen = sight.dish()
   @bell.follow(sight)
   @state = :cooking(sight)
 }
@@ -268,7 +210,7 @@ fn Session.see(edit self, snapshot: Snapshot) {
 // The dish that clears an old dinner can have this one's name, but it isn't this terminal's.
 fn Session.find_own(self, snapshot: Snapshot) -> Size? {
   own = try snapshot.plan.find(@name)
-  is_replaced = @shown is some(known)
+  is_replaced = @last_seen is some(known)
     and known.is_over(snapshot.now)
     and snapshot.plan.dishes[own].runs.first()?.start != known.runs[0].start
 

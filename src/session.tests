@@ -21,8 +21,8 @@ fn Session.sight(self) -> Sight {
 // Refreshes the screen with no key waiting, and returns true if the bell rings.
 fn Session.tick(edit self) -> Bool {
   var has_rung = @check_for_news()
-  while @is_behind() {
-    if @catch_up() { has_rung = true }
+  while @guard.is_behind() {
+    if @count_beat() { has_rung = true }
   }
 
   has_rung
@@ -249,11 +249,11 @@ test "a screen doesn't move on to another step until the keys have stopped" {
   begun = session.kitchen.apply(:report("rice", :start)).plan
   _ = session.check_for_news()
   for _ in 0..3 {
-    _ = session.catch_up()
+    _ = session.count_beat()
     session.report(:delay(60))
   }
 
   expect session.kitchen.look().plan == begun and not session.sight().dish().has_begun()
-  for _ in 0..2 { _ = session.catch_up() }
+  for _ in 0..2 { _ = session.count_beat() }
   expect session.sight().dish().has_begun()
 }

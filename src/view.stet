@@ -3,6 +3,7 @@ import screen_io { ScreenIo }
 import extra/term_ui as ui
 import extra/tui { Style }
 import ./board { Card, Line, Tone }
+import ./key_guard
 import ./session { Question, Session, Sight }
 
 // The plan is read again this often. Waiting for it to change wouldn't do, as the clock moves it
@@ -22,13 +23,13 @@ table style_of(tone: Tone) -> Style {
 
 pub fn show(edit session: Session) {
   if ui.every("refresh", tick) { refresh(edit session) }
-
-  // Keys that are waiting come just after the first beat, and so before the second.
-  if session.is_behind() and ui.every("catch up", 1ms) and session.catch_up() { ring() }
+  if session.guard.is_behind() and ui.every("beat", key_guard.beat) and session.count_beat() {
+    ring()
+  }
 
   match copy session.state {
     :cooking(sight) => {
-      if not session.is_blank() { show_board(sight) }
+      if not session.guard.is_blank() { show_board(sight) }
       handle_keys(edit session, sight)
     }
     :unreadable(reason) => {
@@ -45,13 +46,13 @@ pub fn show(edit session: Session) {
 
   if ui.is_pressed(:char('q'), help: "quit") { ui.quit() }
   if not session.notice.is_empty() { ui.text(session.notice, style: style_of(:trouble)) }
-  if not session.is_blank() { ui.key_help() }
+  if not session.guard.is_blank() { ui.key_help() }
   if copy session.question is some(question) { ask(edit session, question) }
 }
 
 // Reading can wait for the lock, so it's put off while the screen catches up.
 fn refresh(edit session: Session) {
-  if not session.is_behind() and session.check_for_news() { ring() }
+  if not session.guard.is_behind() and session.check_for_news() { ring() }
 }
 
 fn ring() { _ = ScreenIo.draw(bell) }
