@@ -122,12 +122,12 @@ pub fn Session.postpone(edit self, by: Span) { @apply(:postpone(by)) }
 pub fn Session.serve(edit self) { @apply(:serve) }
 
 // The notice outlasts the trouble, so it's still there for a cook who had turned away.
-pub fn Session.refuse_key(edit self) {
+pub fn Session.tell_of_lost_key(edit self) {
   @notice = "Your last key wasn't recorded, because the plan couldn't be read."
 }
 
-// A key that isn't offered does nothing, but it may have been meant for a step that has just begun.
-pub fn Session.ignore_key(edit self) {
+// Says that the last key wasn't recorded, if a step has begun that the screen doesn't show yet.
+pub fn Session.tell_of_unseen_start(edit self) {
   if @guard.unseen_start() is some(surprise) { @notice = surprise.notice() }
 }
 

@@ -3,8 +3,11 @@ import screen_io { ScreenIo }
 import extra/term_ui as ui
 import extra/tui { Style }
 import ./board { Card, Line, Tone }
+import ./dish { Dish }
 import ./key_guard
+import ./plan { Report }
 import ./session { Question, Session, Sight }
+import ./times { Time }
 
 // The plan is read again this often. Waiting for it to change wouldn't do, as the clock moves it
 // too.
@@ -39,7 +42,7 @@ pub fn show(edit session: Session) {
 
       ui.text("No times can be shown: {reason}", style: style_of(:trouble))
       ui.spacer()
-      refuse_keys(edit session)
+      handle_keys_without_plan(edit session)
     }
     :gone => ui.quit()
   }
@@ -97,47 +100,55 @@ fn show_card(card: Card, remark: Str) {
 
 fn show_line(line: Line) { ui.text(line.text, style: style_of(line.tone)) }
 
+// The keys that report on the cook's own dish, in the order that they're listed.
+table ReportKey | letter: Char | help: Str  | report: Report {
+  done          | 'd'          | "done"     | :done
+  more          | 'm'          | "more 1m"  | :more(minute)
+  late          | 'l'          | "late 1m"  | :delay(minute)
+  on_time       | 'o'          | "on time"  | :delay(0)
+  allow         | 'a'          | "allow 1m" | :allow(minute)
+}
+
+fn ReportKey.is_offered(self, dish: Dish, now: Time) -> Bool {
+  match self {
+    :done => dish.is_running(now)
+    :more => dish.has_begun()
+    :late => dish.next_step() is not none
+    :on_time => dish.free_from(now) > now
+    :allow => dish.latest()?.step.wait.longest is not none
+  }
+}
+
 // Only the keys that make sense now are offered.
 fn handle_keys(edit session: Session, sight: Sight) {
   dish = sight.dish()
   now = sight.snapshot.now
   has_next = dish.next_step() is not none
-  is_delayed = dish.free_from(now) > now
-  has_limit = dish.latest()?.step.wait.longest is not none
   is_time_set = sight.snapshot.plan.mealtime is not none
   is_all_ready = sight.snapshot.plan.dishes.all(other => other.is_ready(now))
 
   if has_next and ui.is_pressed(:enter, help: "start") { session.start(sight) }
-  if dish.is_running(now) and is_typed('d', "done") { session.report(:done) }
-  if dish.has_begun() and is_typed('m', "more 1m") { session.report(:more(minute)) }
-  if has_next and is_typed('l', "late 1m") { session.report(:delay(minute)) }
-  if is_delayed and is_typed('o', "on time") { session.report(:delay(0)) }
-  if has_limit and is_typed('a', "allow 1m") { session.report(:allow(minute)) }
+  for key in ReportKey.all {
+    if key.is_offered(dish, now) {
+      if is_typed(key.letter, key.help) { session.report(key.report) }
+    } else if key_guard.is_guarded(key.report) and ui.is_pressed(:char(key.letter)) {
+      // It does nothing here, but it may have been meant for a step that has just begun.
+      refresh(edit session)
+      session.tell_of_unseen_start()
+    }
+  }
+
   if is_time_set and is_typed('p', "postpone 5m") { session.postpone(5 * minute) }
   if is_all_ready and is_typed('s', "serve") { session.serve() }
-  explain_ignored_keys(edit session)
-}
-
-// A key that's not offered here may be one that a newer screen would offer.
-fn explain_ignored_keys(edit session: Session) {
-  ui.on_event(event => {
-    is_ignored = event is :key(:char('d' | 'm' | 'l' | 'a'), :plain)
-    if is_ignored {
-      refresh(edit session)
-      session.ignore_key()
-    }
-
-    is_ignored
-  })
 }
 
 // A key can be pressed at a screen that offers it, and arrive after the wait for the lock has
 // failed.
-fn refuse_keys(edit session: Session) {
+fn handle_keys_without_plan(edit session: Session) {
   ui.on_event(event => {
-    is_refused = event is :key(:enter | :char(_), :plain) and event is not :key(:char('q'), _)
-    if is_refused { session.refuse_key() }
-    is_refused
+    is_lost = event is :key(:enter | :char(_), :plain) and event is not :key(:char('q'), _)
+    if is_lost { session.tell_of_lost_key() }
+    is_lost
   })
 }
 
