@@ -1,11 +1,11 @@
 // One dish: its recipe, and what its cook has reported so far.
 import json { Json }
-import unicode
+import ./matching
 import ./recipe { Name, Recipe, Step, Steps, Wait }
 import ./reports {
   can_update, changes_one_title_at_most, continues, has_begun_length, is_allowed_more, is_begun_at,
-  is_ended_at, is_extended, is_first_displaced, is_held_until, is_in_place, is_titled_alike,
-  is_updated, keeps_starts, moves_no_step, shares_title,
+  is_ended_at, is_extended, is_first_displaced, is_held_until, is_titled_alike, is_updated,
+  keeps_starts,
 }
 import ./times { Span, Time, time_to_eat }
 
@@ -182,7 +182,7 @@ pub fn Dish.update(edit self, steps: Steps) {
     never fails Displaced(_)
   }
 
-  if @first_displaced(steps) is some(position) {
+  if matching.first_displaced(self, steps) is some(position) {
     fail Displaced { position, title: @steps[position].title, takes: @steps[position].takes }
   }
 
@@ -199,91 +199,12 @@ pub fn Dish.update(edit self, steps: Steps) {
   self = Dish { ..self, steps: updated, runs }
 }
 
-// Returns the position of the first step that has begun, and that `steps` don't have there. Where
-// a title is new or is shared, it may be a different step's, so the length has to stay.
-fn Dish.first_displaced(self, steps: [Step]) -> Size? {
-  claim if result is some(i) {
-    i < @runs.size
-      and not is_in_place(self, steps, i)
-      and every earlier in 0..i { is_in_place(self, steps, earlier) }
-  } else {
-    every i in 0..@runs.size { is_in_place(self, steps, i) }
-  }
-
-  may_retitle = is_in_same_order(@steps, steps)
-  repeated = repeated_titles(@steps)
-  for i in 0..@runs.size {
-    step = steps.get(i) else return i
-    is_kept = if title_key(step) == title_key(@steps[i]) {
-      @has_length(i, step.takes) or not repeated.has(title_key(step))
-    } else {
-      may_retitle and @has_length(i, step.takes)
-    }
-
-    if not is_kept { return i }
-  }
-
-  none
-}
-
 // Says that this begun step began with this length, or has it now.
 pub fn Dish.has_length(self, position: Size, length: Span) -> Bool {
   require position < @runs.size
 
   length == @steps[position].takes or length == @runs[position].end - @runs[position].start
 }
-
-fn repeated_titles(steps: [Step]) -> Set<Text> {
-  claim every i, step in steps { result.has(title_key(step)) == shares_title(steps, i) }
-
-  var seen = Set<Text>(), repeated = Set<Text>()
-  for at, step in steps {
-    invariant every key in seen {
-      any i in 0..at { title_key(steps[i]) == key }
-    }
-
-    invariant every i in 0..at { seen.has(title_key(steps[i])) }
-    invariant every key in repeated { seen.has(key) }
-    invariant every i in 0..at {
-      repeated.has(title_key(steps[i])) == shares_title(steps[..at], i)
-    }
-
-    if not seen.add(title_key(step)) { repeated.add(title_key(step)) }
-  }
-
-  repeated
-}
-
-// Says that the number of steps stays, and that no title leaves one place and appears at another.
-fn is_in_same_order(before: [Step], after: [Step]) -> Bool {
-  claim result == moves_no_step(before, after)
-
-  if after.size != before.size { return false }
-  var left = Set<Text>(), appeared = Set<Text>()
-  for i, step in after {
-    invariant every j in 0..i {
-      is_titled_alike(before[j], after[j])
-        or (left.has(title_key(before[j])) and appeared.has(title_key(after[j])))
-    }
-
-    invariant every key in left {
-      any j in 0..i { title_key(before[j]) == key and title_key(after[j]) != key }
-    }
-
-    invariant every key in appeared {
-      any j in 0..i { title_key(after[j]) == key and title_key(before[j]) != key }
-    }
-
-    if title_key(step) != title_key(before[i]) {
-      left.add(title_key(before[i]))
-      appeared.add(title_key(step))
-    }
-  }
-
-  not left.has_any(appeared)
-}
-
-fn title_key(step: Step) -> Text { unicode.name_key(step.title) }
 
 // Returns what a recorded limit has over a recipe's. In an old plan, that may be an allowance.
 fn excess(recorded: Wait, written: Wait) -> Span {
