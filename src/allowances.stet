@@ -1,8 +1,8 @@
 // What the cooks are advised to allow, to end a conflict: a longer wait for a dish, or a later end
 // for dinner.
 import ./dish { Dish }
+import ./dish_spec { is_allowed_more }
 import ./mealtime { Mealtime }
-import ./reports { is_allowed_more }
 import ./schedule { Window }
 import ./times { Span, Time }
 import ./waits { is_due_before, is_ready_after, runs_out }

@@ -2,9 +2,9 @@
 part proofs/chains
 
 import ./dish { BegunStep, Dish }
+import ./dish_spec { is_allowed_more }
 import ./mealtime { Mealtime }
 import ./recipe { Name }
-import ./reports { is_allowed_more }
 import ./schedule { Conflict, Outlook, is_shown_by_sums, is_stuck, suits }
 import ./times { Span, Time }
 import ./waits { deadline, has_deadline, runs_out, soonest }

@@ -1,12 +1,12 @@
 // One dish: its recipe, and what its cook has reported so far.
 import json { Json }
-import ./matching
-import ./recipe { Name, Recipe, Step, Steps, Wait }
-import ./reports {
+import ./dish_spec {
   can_update, changes_one_title_at_most, continues, has_begun_length, is_allowed_more, is_begun_at,
   is_ended_at, is_extended, is_first_displaced, is_held_until, is_titled_alike, is_updated,
   keeps_starts,
 }
+import ./matching
+import ./recipe { Name, Recipe, Step, Steps, Wait }
 import ./times { Span, Time, time_to_eat }
 
 // A step that has begun. It ends when its timer does, unless the cook reports otherwise.

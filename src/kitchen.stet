@@ -5,7 +5,8 @@ import io
 import json
 import sha256
 import unicode
-import ./plan { Change, Plan, is_applied, is_tidied, keeps_cooking }
+import ./plan { Change, Plan }
+import ./plan_spec { is_applied, is_tidied, keeps_cooking }
 import ./recipe { Recipe }
 import ./times { Time }
 

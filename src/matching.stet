@@ -2,8 +2,8 @@
 // steps is which, so they're known by their places, titles and lengths.
 import unicode
 import ./dish { Dish }
+import ./dish_spec { is_in_place, is_titled_alike, moves_no_step, shares_title }
 import ./recipe { Step }
-import ./reports { is_in_place, is_titled_alike, moves_no_step, shares_title }
 
 // Returns the position of the first step that has begun, and that `steps` don't have there. Where
 // a title is new or is shared, it may be a different step's, so the length has to stay.

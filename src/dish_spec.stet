@@ -1,10 +1,13 @@
-// What each report does to a dish, and what it has to leave alone. The claims in dish.stet and
-// plan.stet are stated in these terms, which share no code with them.
+// What each report and each update does to a dish, what it has to leave alone, and when a dish is
+// finished. The claims in dish.stet, matching.stet and plan.stet are stated in these terms, which
+// share no code with them.
 import unicode
 import ./dish { Dish, Displaced, Run }
 import ./plan { Report }
 import ./recipe { Recipe, Step }
 import ./times { Span, Time }
+
+// ---- A new dish, and what a change has to keep ----
 
 pub spec fn is_fresh(dish: Dish, recipe: Recipe, is_from_terminal: Bool) -> Bool {
   dish.name == recipe.name
@@ -60,6 +63,8 @@ spec fn keeps_allowances(before: Dish, after: Dish) -> Bool {
   after.runs.size >= before.runs.size
     and every i, run in before.runs { after.runs[i].allowance == run.allowance }
 }
+
+// ---- Reports ----
 
 // Says that the next step began at this time with a full timer, which ended the step before it and
 // any delay.
@@ -130,6 +135,43 @@ spec fn is_allowance_raised(before: Run, after: Run, extra: Int) -> Bool {
       after.allowance is none
     }
 }
+
+// Says that `after` is `before` with this report, and no other change.
+pub spec fn is_recorded(report: Report, before: Dish, after: Dish, now: Int) -> Bool {
+  match report {
+    :start => is_begun_at(before, after, now)
+    :start_step(step) => step == before.runs.size and is_begun_at(before, after, now)
+    :done => is_on_timer(before, now) and is_ended_at(before, after, now)
+    :more(span) => is_extended(before, after, span, now)
+    :delay(0) => is_held_until(before, after, none)
+    :delay(span) => after.held_until is some(until)
+      and until >= max(now, before.held_until else now) + span
+      and is_held_until(before, after, until)
+    :allow(span) => is_allowed_more(before, after, span)
+  }
+}
+
+// Says that the report makes sense for the dish as it stands, and keeps within the limits of time.
+pub spec fn is_acceptable(report: Report, dish: Dish, now: Int) -> Bool {
+  begun = dish.runs.size
+  can_begin = begun < dish.steps.size and Time.of(now + dish.steps[begun].takes) is not none
+  match report {
+    :start => can_begin
+    :start_step(step) => can_begin and step == begun
+    :done => is_on_timer(dish, now)
+    :more(span) => dish.runs.last() is some(run) and Time.of(max(run.end, now) + span) is not none
+    :delay(_) => begun < dish.steps.size
+    :allow(span) => begun > 0
+      and dish.steps[begun - 1].wait.longest is some(longest)
+      and Span.of(longest + span) is not none
+  }
+}
+
+spec fn is_on_timer(dish: Dish, now: Int) -> Bool {
+  dish.runs.last() is some(run) and now < run.end
+}
+
+// ---- Updates ----
 
 // Says that the dish has these steps and waits, except that a begun step keeps its length and has
 // its allowance on top, and that nothing else has changed.
@@ -225,40 +267,7 @@ pub spec fn is_titled_alike(one: Step, other: Step) -> Bool {
   unicode.name_key(one.title) == unicode.name_key(other.title)
 }
 
-// Says that `after` is `before` with this report, and no other change.
-pub spec fn is_recorded(report: Report, before: Dish, after: Dish, now: Int) -> Bool {
-  match report {
-    :start => is_begun_at(before, after, now)
-    :start_step(step) => step == before.runs.size and is_begun_at(before, after, now)
-    :done => is_on_timer(before, now) and is_ended_at(before, after, now)
-    :more(span) => is_extended(before, after, span, now)
-    :delay(0) => is_held_until(before, after, none)
-    :delay(span) => after.held_until is some(until)
-      and until >= max(now, before.held_until else now) + span
-      and is_held_until(before, after, until)
-    :allow(span) => is_allowed_more(before, after, span)
-  }
-}
-
-// Says that the report makes sense for the dish as it stands, and keeps within the limits of time.
-pub spec fn is_acceptable(report: Report, dish: Dish, now: Int) -> Bool {
-  begun = dish.runs.size
-  can_begin = begun < dish.steps.size and Time.of(now + dish.steps[begun].takes) is not none
-  match report {
-    :start => can_begin
-    :start_step(step) => can_begin and step == begun
-    :done => is_on_timer(dish, now)
-    :more(span) => dish.runs.last() is some(run) and Time.of(max(run.end, now) + span) is not none
-    :delay(_) => begun < dish.steps.size
-    :allow(span) => begun > 0
-      and dish.steps[begun - 1].wait.longest is some(longest)
-      and Span.of(longest + span) is not none
-  }
-}
-
-spec fn is_on_timer(dish: Dish, now: Int) -> Bool {
-  dish.runs.last() is some(run) and now < run.end
-}
+// ---- A finished dish ----
 
 // Says that every step has begun, and that the last one has ended.
 pub spec fn is_off_the_stove(dish: Dish, now: Int) -> Bool {
@@ -266,7 +275,7 @@ pub spec fn is_off_the_stove(dish: Dish, now: Int) -> Bool {
 }
 
 // Says that the last step has ended, and that the wait after it ran out at least three hours ago.
-pub spec fn is_long_past(dish: Dish, now: Int) -> Bool {
+pub spec fn is_dish_over(dish: Dish, now: Int) -> Bool {
   wait = dish.steps[dish.steps.size - 1].wait
   dish.runs.size == dish.steps.size
     and dish.runs.last() is some(run)
