@@ -86,10 +86,6 @@ fn Plan.is_over(self, now: Time) -> Bool {
   may_be_over and @dishes.all(dish => dish.is_over(now))
 }
 
-fn Plan.clear_if_over(edit self, now: Time) {
-  if @is_over(now) { self = Plan.new() }
-}
-
 pub fn Plan.apply(edit self, change: Change, now: Time) {
   claim keeps_cooking(change, old self, self, now)
 
@@ -122,14 +118,21 @@ pub fn Plan.apply(edit self, change: Change, now: Time) {
   claim succeeds == can_apply(change, old self, now)
     or (change is :report(_, :delay(_)) and fails :refused(_, :too_long))
 
+  if not @is_cleared_by(change, now) { return @make(change, now) }
+
+  // The old dinner stays if the change is refused.
+  var fresh = Plan.new()
+  fresh.make(change, now)
+  self = fresh
+}
+
+fn Plan.make(edit self, change: Change, now: Time) {
   match change {
     :add(recipe) => {
-      @clear_if_over(now)
       if @find(recipe.name) is not none { fail Problem.name_taken(recipe.name) }
       @dishes.push(Dish.new(recipe))
     }
     :join(recipe) => {
-      @clear_if_over(now)
       if @find(recipe.name) is none { @dishes.push(Dish.new(recipe, is_from_terminal: true)) }
     }
     :update(recipe) => {
@@ -157,9 +160,7 @@ pub fn Plan.apply(edit self, change: Change, now: Time) {
     }
     :set_time(request) => {
       if request.last() < now { fail Problem.time_has_passed }
-      set = mealtime_in_range(request, now)
-      @clear_if_over(now)
-      @mealtime = set
+      @mealtime = mealtime_in_range(request, now)
     }
     :remove_time => @mealtime = none
     :postpone(by) => {
