@@ -14,7 +14,7 @@ import ../samples { fish_text, salad_text }
 
 // ---- The machine and its recipes ----
 
-const sample_recipes = embed "../../recipes/"
+pub const sample_recipes = embed "../../recipes/"
 
 // Runs the scene with no plan yet. The sample recipes are in the files beans, chicken and rice, and
 // there are two of one step, in fish and salad.
